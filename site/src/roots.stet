@@ -1,0 +1,90 @@
+// Which root grew from which, which have been bitten, and what they hold. There are no places or
+// lengths here. Other modules can change the roots only through these methods, so the rules hold
+// whatever they do.
+
+// A root's number is its place in the order of growth, and a thing's is its place in the list of
+// what was buried.
+pub type RootId = Size
+pub type ThingId = Size
+
+// The first root is the turnip's own tail, and all the others branch from it.
+pub const tail: RootId = 0
+
+// One short length of root. The tail is its own parent.
+pub data Root { parent: RootId, clasps: ThingId?, is_bitten: Bool = false, is_living: Bool = true }
+
+pub type Roots { pub readonly all: List<Root> }
+  claim @all.size > 0 and @all[tail].is_living == not @all[tail].is_bitten
+  claim every id in 1..@all.size { @all[id].parent < id }
+  claim every id in 1..@all.size {
+    @all[id].is_living == (not @all[id].is_bitten and @all[@all[id].parent].is_living)
+  }
+
+pub fn Roots.new() -> Roots {
+  claim result.all == [Root { parent: tail, clasps: none }]
+
+  Roots { all: [Root { parent: tail, clasps: none }] }
+}
+
+pub fn Roots.is_living(self, id: RootId) -> Bool { id < @all.size and @all[id].is_living }
+
+// Adds a root at the end of a living one. Returns false, and adds nothing, for any other parent.
+pub fn Roots.grow(edit self, parent: RootId, clasps: ThingId?) -> Bool {
+  claim result == old @is_living(parent)
+  claim @all == if result { old @all + [Root { parent, clasps }] } else { old @all }
+
+  if not @is_living(parent) { return false }
+  @all.push(Root { parent, clasps })
+  true
+}
+
+// Bites through one root, which kills it and all that grew from it.
+pub fn Roots.bite(edit self, bitten: RootId) {
+  require bitten < @all.size
+  claim @all.size == old @all.size
+  claim every id, root in old @all {
+    @all[id].parent == root.parent
+      and @all[id].clasps == root.clasps
+      and @all[id].is_bitten == (root.is_bitten or id == bitten)
+  }
+
+  // No bite brings a dead root back to life.
+  claim every id, root in old @all { root.is_living or not @all[id].is_living }
+
+  @all[bitten].is_bitten = true
+  @all[bitten].is_living = false
+
+  // A parent comes before its children, so one pass reaches them all.
+  for id in bitten + 1..@all.size {
+    if not @all[@all[id].parent].is_living { @all[id].is_living = false }
+  }
+}
+
+// Whether the thing would come up with the turnip.
+pub fn Roots.holds(self, thing: ThingId) -> Bool {
+  @all.any(root => root.is_living and root.clasps == thing)
+}
+
+// Follows a strand from this root back to the turnip, and says whether it's unbitten all the way.
+spec fn is_unbroken(all: [Root], id: Int) -> Bool {
+  decreases id
+
+  if id < 0 or id >= all.size or all[id].is_bitten { return false }
+  id == tail or (all[id].parent < id and is_unbroken(all, all[id].parent))
+}
+
+pub proof fn lives_exactly_when_joined(roots: Roots, id: RootId) {
+  decreases id
+  claim roots.is_living(id) == is_unbroken(roots.all, id)
+
+  if tail < id < roots.all.size { lives_exactly_when_joined(roots, roots.all[id].parent) }
+}
+
+pub proof fn comes_up_exactly_when_joined(roots: Roots, thing: ThingId) {
+  claim roots.holds(thing)
+    == any id in 0..roots.all.size { roots.all[id].clasps == thing and is_unbroken(roots.all, id) }
+
+  prove every id in 0..roots.all.size { roots.all[id].is_living == is_unbroken(roots.all, id) } by {
+    lives_exactly_when_joined(roots, id)
+  }
+}
