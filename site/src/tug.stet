@@ -1,0 +1,83 @@
+// The tug of war between the seven and the soil, in whole units of grip.
+import ./roots { Root, RootId, Roots, ThingId, tail }
+
+// A root that's wound round something grips twice as hard as one in bare soil.
+pub fn grip_of(root: Root) -> Int {
+  if root.clasps is none { 1 } else { 2 }
+}
+
+fn living_grip_of(root: Root) -> Int {
+  if root.is_living { grip_of(root) } else { 0 }
+}
+
+// `grown` is the grip of every root that ever grew, and `hold` is that of those still living.
+pub type Tug { pub readonly roots: Roots, pub readonly grown: Int, pub readonly hold: Int }
+  claim @grown == @roots.all.sum(grip_of) and @grown > 0
+  claim @hold == @roots.all.sum(living_grip_of)
+
+pub fn Tug.new() -> Tug { Tug { roots: Roots(), grown: 1, hold: 1 } }
+
+// The seven rise to the occasion, and pull seven eighths of whatever has grown. The last eighth is
+// left for the mouse.
+pub fn Tug.strength(self) -> Int { @grown * 7 / 8 }
+
+// How much more grip the mouse has to bite away.
+pub fn Tug.shortfall(self) -> Int { @hold - @strength() }
+
+pub fn Tug.is_free(self) -> Bool { @shortfall() <= 0 }
+
+// Adds a root, unless its parent is dead or the turnip is already out.
+pub fn Tug.grow(edit self, parent: RootId, clasps: ThingId?) -> Bool {
+  claim result == (old @roots.is_living(parent) and not old @is_free())
+  claim if result { @roots.all == old @roots.all + [Root { parent, clasps }] }
+  claim if not result { identical(self, old self) }
+
+  // No amount of watering gets the turnip out.
+  claim @is_free() == old @is_free()
+
+  if @is_free() or not @roots.grow(parent, clasps) { return false }
+  grip = grip_of(Root { parent, clasps })
+  @grown += grip
+  @hold += grip
+  true
+}
+
+// Once the turnip is out, what it holds is settled, and a bite changes nothing.
+pub fn Tug.bite(edit self, bitten: RootId) {
+  require bitten < @roots.all.size
+  claim if old @is_free() { identical(self, old self) } else { @roots.all[bitten].is_bitten }
+
+  // The mouse never makes it harder for the seven.
+  claim @shortfall() <= old @shortfall()
+
+  if @is_free() { return }
+  @roots.bite(bitten)
+  @hold = @roots.all.sum(living_grip_of)
+}
+
+// The grip that each root passes on toward the turnip, which is what a bite there would take away.
+pub fn Tug.loads(self) -> List<Int> {
+  var loads = @roots.all.map(living_grip_of)
+  for id in reverse 1..loads.size { loads[@roots.all[id].parent] += loads[id] }
+  loads
+}
+
+pub proof fn the_seven_alone_are_just_short(tug: Tug) {
+  require every root in tug.roots.all { not root.is_bitten }
+  claim not tug.is_free()
+  claim 0 < tug.hold - tug.strength() <= tug.hold / 8 + 1
+
+  prove every id in 0..tug.roots.all.size { tug.roots.all[id].is_living } by {
+    roots.lives_unless_bitten(tug.roots, id)
+  }
+}
+
+// So the story can always be finished, whatever has grown.
+pub proof fn one_bite_at_the_tail_is_enough(tug: Tug) {
+  require tug.roots.all[tail].is_bitten
+  claim tug.is_free()
+
+  prove every id in 0..tug.roots.all.size { not tug.roots.all[id].is_living } by {
+    roots.dies_with_the_tail(tug.roots, id)
+  }
+}
