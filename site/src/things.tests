@@ -1,0 +1,30 @@
+test "a seed always buries things the same way, and another seed differs" {
+  expect bury(Kind.all, 7) == bury(Kind.all, 7)
+  expect bury(Kind.all, 7) != bury(Kind.all, 8)
+}
+
+test "just what was asked for is buried" (kinds: List<Kind>, seed: u32) {
+  buried = bury(kinds, seed)
+  for kind in Kind.all {
+    expect buried.count(thing => thing.kind == kind) == if kinds.has(kind) { kind.count } else { 0 }
+  }
+}
+
+test "everything fits in the soil at once, and nothing overlaps" (seed: u32) {
+  buried = bury(Kind.all, seed)
+  expect buried.size == Kind.all.sum(kind => kind.count)
+  for thing in buried {
+    for corner in [vec2(-1, -1), vec2(1, -1), vec2(-1, 1), vec2(1, 1)] {
+      at = thing.place(corner)
+      expect plot.within_soil(at) == at
+      expect buried.all(other => other == thing or other.distance(at) > 2)
+    }
+  }
+}
+
+test "distance follows a thing that's turned on its end" {
+  chest = Thing { kind: :chest, at: vec2(10, 20), angle: 1.5708 }
+  expect chest.distance(vec2(10, 27)).is_near(2, 0.01)
+  expect chest.distance(vec2(12, 20)).is_near(-1.8, 0.01)
+  expect chest.outward(vec2(10, 27)).y > 0.99
+}
