@@ -1,0 +1,171 @@
+// Where the roots are, and how they feel their way toward water. Every root is added through the
+// Tug, which has the last word on whether it may grow.
+import shading { Vec2, clamp, direction, mix, noise, sin, smoothstep, vec2 }
+import ./plot
+import ./roots { RootId, ThingId, tail }
+import ./things { Thing }
+import ./tug { Tug }
+
+pub const root_length = 1.1
+pub const spurt_seconds = 1.0 / 12.0
+
+// A root drinks water that's this near, and clasps a thing that's this near.
+const drinking_distance = 1.25
+const clasping_distance = 0.6
+const tendrils_per_thing = 3
+
+// The far end of one root. When the land moves, the joint goes wherever `anchor` does. Near a
+// buried thing that's the thing's middle, so the roots stay wound round it.
+pub data Joint { at: Vec2, heading: Vec2, anchor: Vec2, born: F32 }
+
+// A bead of water in the soil, and the root that's making for it. It dries up if that takes more
+// than `patience` spurts of growth.
+pub data Bead { at: Vec2, root: RootId, heading: Vec2, patience: Int = 170 }
+
+// A root that winds round a thing, whether or not there's water. `turn` is 1 or -1.
+type Tendril { root: RootId, thing: ThingId, turn: F32, length_left: Int }
+
+// `tenants` has the latest root in each small square of soil.
+pub type Plant {
+  pub readonly things: List<Thing>,
+  pub readonly tug: Tug = Tug(),
+  pub readonly joints: List<Joint>,
+  pub readonly beads: List<Bead> = [],
+  tendrils: List<Tendril> = [],
+  tenants: Map<Int, RootId> = Map(),
+}
+
+pub fn Plant.new(take things: List<Thing>) -> Plant {
+  tip = Joint { at: plot.tail_tip, heading: vec2(0, 1), anchor: plot.tail_tip, born: -10 }
+  Plant { things, joints: [tip] }
+}
+
+pub fn Plant.bulb_radius(self) -> F32 {
+  mix(plot.seedling_radius, plot.full_radius, smoothstep(0, 4500, F32(@joints.size)))
+}
+
+// Leaves a bead of water for the nearest living root to find.
+pub fn Plant.water(edit self, near: Vec2) {
+  at = plot.within_soil(near)
+  if @things.any(thing => thing.distance(at) < 0) { return }
+
+  var nearest = tail, least = F32.max_value()
+  for id, joint in @joints {
+    distance = (joint.at - at).length_squared()
+    if distance < least and @tug.roots.is_living(id) { (nearest, least) = (id, distance) }
+  }
+
+  @beads.push(Bead { at, root: nearest, heading: @joints[nearest].heading })
+}
+
+pub fn Plant.bite(edit self, root: RootId) {
+  @tug.bite(root)
+  @tendrils.retain(tendril => @tug.roots.is_living(tendril.root))
+
+  // Water that a dead root was making for is left to the living.
+  for bead in replace(edit @beads, []) {
+    if @tug.roots.is_living(bead.root) { @beads.push(bead) } else { @water(bead.at) }
+  }
+}
+
+// Lengthens each growing strand by one root.
+pub fn Plant.spurt(edit self, time: F32) {
+  first_new = @joints.size
+  var beads = replace(edit @beads, []), busy = Set<RootId>()
+  beads.retain(bead => bead.patience > 0 and @gap(bead.root, bead.at) > drinking_distance)
+  for edit bead in beads {
+    if busy.has(bead.root) { continue }
+    busy.add(bead.root)
+    @reach_for(edit bead, time)
+  }
+
+  for index in 0..@tendrils.size { @wind(index, time) }
+
+  // A strand forks where some of its beads follow the new tip, and others are left behind.
+  for edit bead in beads {
+    for id in first_new..@joints.size {
+      if @gap(id, bead.at) < @gap(bead.root, bead.at) {
+        (bead.root, bead.heading) = (id, @joints[id].heading)
+      }
+    }
+  }
+
+  @beads = beads
+}
+
+pub fn Plant.gap(self, root: RootId, to: Vec2) -> F32 { (@joints[root].at - to).length() }
+
+fn Plant.reach_for(edit self, edit bead: Bead, time: F32) {
+  from = @joints[bead.root].at
+  meander = direction((noise(from * 0.22) - 0.5) * 2.6)
+  wanted = (bead.at - from).normalize_or_zero().rotate(meander)
+  bead.heading = @steer_clear(from, (bead.heading * 0.9 + wanted).normalize_or_zero())
+  bead.patience -= 1
+
+  // Where a living root is already in the way, that one takes up the search. So the roots spread
+  // out as lace, and never pile up.
+  tenant = @tenants.get(square_of(from + bead.heading * root_length))
+  if tenant is some(id) and id != bead.root and @tug.roots.is_living(id) {
+    bead.root = id
+  } else if @sprout(bead.root, bead.heading, time) is some(child) {
+    bead.root = child
+  }
+}
+
+// Turns a root aside, so that it slides along a thing that's in its way.
+fn Plant.steer_clear(self, from: Vec2, heading: Vec2) -> Vec2 {
+  ahead = from + heading * root_length
+  thing = @things.first_where(it => it.distance(ahead) < 0.2) else return heading
+  outward = thing.outward(from)
+  along = outward.perpendicular() * F32(1).copysign(outward.perpendicular().dot(heading))
+  (along + outward * (0.2 - thing.distance(from))).normalize_or_zero()
+}
+
+// A tendril follows its thing's edge, and weaves in and out across it.
+fn Plant.wind(edit self, index: Size, time: F32) {
+  tendril = copy @tendrils[index]
+  if tendril.length_left == 0 { return }
+
+  (thing, joint) = (@things[tendril.thing], @joints[tendril.root])
+  outward = thing.outward(joint.at)
+  weave = sin(F32(tendril.length_left) * 0.65) * 1.3 - 0.5 - thing.distance(joint.at)
+  wanted = outward.perpendicular() * tendril.turn + outward * clamp(weave, -1.5, 1.5)
+  child =
+    @sprout(tendril.root, (joint.heading * 0.8 + wanted).normalize_or_zero(), time) else return
+  @tendrils[index] = Tendril { ..tendril, root: child, length_left: tendril.length_left - 1 }
+}
+
+fn Plant.sprout(edit self, parent: RootId, heading: Vec2, time: F32) -> RootId? {
+  at = plot.within_soil(@joints[parent].at + heading * root_length)
+  clasped = @things.find_where(thing => thing.distance(at) < clasping_distance)
+  if not @tug.grow(parent, clasped) { return none }
+
+  child = @joints.size
+  @joints.push(Joint { at, heading, anchor: @anchor_of(at), born: time })
+  @tenants[square_of(at)] = child
+  if clasped is some(thing) { @start_tendril(child, thing) }
+  child
+}
+
+fn Plant.start_tendril(edit self, root: RootId, thing: ThingId) {
+  others = @tendrils.count(tendril => tendril.thing == thing)
+  is_first_touch = @tug.roots.all[@tug.roots.all[root].parent].clasps != thing
+  if others >= tendrils_per_thing or not is_first_touch { return }
+
+  length_left = (@things[thing].reach() * 3.2).to_int_clamped()
+  @tendrils.push(Tendril { root, thing, turn: if others % 2 == 0 { 1 } else { -1 }, length_left })
+}
+
+fn Plant.anchor_of(self, at: Vec2) -> Vec2 {
+  var anchor = at
+  for thing in @things {
+    anchor += (thing.at - at) * smoothstep(4.5, 1, thing.distance(at))
+  }
+
+  anchor
+}
+
+fn square_of(at: Vec2) -> Int {
+  square = (plot.within_soil(at) / 0.75).map(shading.floor)
+  square.y.to_int_clamped(-99, 99) * 1000 + square.x.to_int_clamped(-499, 499)
+}

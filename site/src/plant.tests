@@ -1,0 +1,76 @@
+import ./dice { Dice }
+import ./things { Kind }
+
+fn grow(edit plant: Plant) {
+  for _ in 0..200 { plant.spurt(0) }
+}
+
+fn reaches(plant: Plant, place: Vec2) -> Bool {
+  for id in 0..plant.joints.size {
+    if plant.tug.roots.is_living(id) and plant.gap(id, place) < 1.5 { return true }
+  }
+
+  false
+}
+
+test "roots grow toward water, and not without it" {
+  var plant = Plant([])
+  grow(edit plant)
+  expect plant.joints.size == 1
+
+  plant.water(vec2(-90, 40))
+  grow(edit plant)
+  expect reaches(plant, vec2(-90, 40)) and plant.beads.is_empty()
+  expect plant.joints.all(joint => joint.at.x < 2)
+}
+
+test "a root goes round a cellar that's in its way, and winds about it" {
+  cellar = Thing { kind: :cellar, at: vec2(-40, 20) }
+  var plant = Plant([Thing { kind: :boot, at: vec2(40, 20) }, cellar])
+  plant.water(vec2(-70, 22))
+  grow(edit plant)
+  expect reaches(plant, vec2(-70, 22))
+  expect plant.tug.roots.holds(1) and not plant.tug.roots.holds(0)
+  expect plant.tug.roots.all.count(root => root.clasps == 1) > 60
+  expect plant.joints.all(joint => cellar.distance(joint.at) > -3)
+}
+
+test "water beyond a bite is reached afresh from the living stump" {
+  var plant = Plant([])
+  for x in [-100, -60, 60, 100] { plant.water(vec2(F32(x), 40)) }
+  grow(edit plant)
+  plant.bite(plant.joints.find_where(joint => joint.at.x > 90) else panic("no root got there"))
+  expect not reaches(plant, vec2(100, 40)) and not plant.tug.is_free()
+
+  plant.water(vec2(100, 40))
+  grow(edit plant)
+  expect reaches(plant, vec2(100, 40))
+}
+
+test "every root is in the soil, beside its parent, and clasps just what it touches" {
+  seed = each(1, 2, 3)
+  var plant = Plant(things.bury(Kind.all, seed)), dice = Dice(seed)
+  for _ in 0..500 {
+    plant.water(dice.in_circle(130))
+    plant.spurt(0)
+  }
+
+  expect plant.joints.size == plant.tug.roots.all.size > 1000
+  for id, root in plant.tug.roots.all {
+    at = plant.joints[id].at
+    expect plot.within_soil(at) == at and plant.gap(root.parent, at) < root_length + 0.1
+    for index, thing in plant.things { expect (root.clasps == index) == (thing.distance(at) < 0.6) }
+  }
+}
+
+test "a patch that's watered for ever fills up, and stops growing" {
+  var plant = Plant([Thing { kind: :teapot, at: vec2(20, 30) }]), dice = Dice(1)
+  var sizes = List<Int>()
+  for _ in 0..4000 {
+    plant.water(vec2(20, 30) + dice.in_circle(10))
+    plant.spurt(0)
+    sizes.push(plant.joints.size)
+  }
+
+  expect sizes[3999] - sizes[2999] < 10 and sizes[3999] < 500
+}
