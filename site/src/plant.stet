@@ -15,8 +15,9 @@ const clasping_distance = 0.6
 const tendrils_per_thing = 3
 
 // The far end of one root. When the land moves, the joint goes wherever `anchor` does. Near a
-// buried thing that's the thing's middle, so the roots stay wound round it.
-pub data Joint { at: Vec2, heading: Vec2, anchor: Vec2, born: F32 }
+// buried thing that's the thing's middle, so the roots stay wound round it. `from_tail` is measured
+// along the strand.
+pub data Joint { at: Vec2, heading: Vec2, anchor: Vec2, born: F32, from_tail: F32 = 0 }
 
 // A bead of water in the soil, and the root that's making for it. It dries up if that takes more
 // than `patience` spurts of growth.
@@ -44,19 +45,24 @@ pub fn Plant.bulb_radius(self) -> F32 {
   mix(plot.seedling_radius, plot.full_radius, smoothstep(0, 4500, F32(@joints.size)))
 }
 
-// Leaves a bead of water for the nearest living root to find.
+// Leaves a bead of water for a living root to find, unless there's one there to drink it already.
 pub fn Plant.water(edit self, near: Vec2) {
   at = plot.within_soil(near)
   if @things.any(thing => thing.distance(at) < 0) { return }
 
-  var nearest = tail, least = F32.max_value()
+  var best = tail, least = F32.max_value()
   for id, joint in @joints {
-    distance = (joint.at - at).length_squared()
-    if distance < least and @tug.roots.is_living(id) { (nearest, least) = (id, distance) }
+    if not @tug.roots.is_living(id) { continue }
+    if @gap(id, at) < drinking_distance { return }
+    if joint.cost_to(at) < least { (best, least) = (id, joint.cost_to(at)) }
   }
 
-  @beads.push(Bead { at, root: nearest, heading: @joints[nearest].heading })
+  @beads.push(Bead { at, root: best, heading: @joints[best].heading })
 }
+
+// If the nearest root always went for the water, there would be one long trunk that wandered after
+// the can. Counting part of the way home as well makes many strands fan out from the turnip.
+fn Joint.cost_to(self, place: Vec2) -> F32 { (@at - place).length() + @from_tail * 0.5 }
 
 pub fn Plant.bite(edit self, root: RootId) {
   @tug.bite(root)
@@ -84,7 +90,7 @@ pub fn Plant.spurt(edit self, time: F32) {
   // A strand forks where some of its beads follow the new tip, and others are left behind.
   for edit bead in beads {
     for id in first_new..@joints.size {
-      if @gap(id, bead.at) < @gap(bead.root, bead.at) {
+      if @joints[id].cost_to(bead.at) < @joints[bead.root].cost_to(bead.at) {
         (bead.root, bead.heading) = (id, @joints[id].heading)
       }
     }
@@ -141,7 +147,8 @@ fn Plant.sprout(edit self, parent: RootId, heading: Vec2, time: F32) -> RootId? 
   if not @tug.grow(parent, clasped) { return none }
 
   child = @joints.size
-  @joints.push(Joint { at, heading, anchor: @anchor_of(at), born: time })
+  from_tail = @joints[parent].from_tail + root_length
+  @joints.push(Joint { at, heading, anchor: @anchor_of(at), born: time, from_tail })
   @tenants[square_of(at)] = child
   if clasped is some(thing) { @start_tendril(child, thing) }
   child

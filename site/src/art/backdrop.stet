@@ -1,0 +1,78 @@
+// The sky, the hills and the cutaway of the soil, which between them cover every pixel.
+import shading { Rgb, Vec2, abs, floor, fract, noise, sin, smoothstep, vec2 }
+import ../plot
+import ./stage { Stage }
+
+pub fn color_at(stage: Stage, at: Vec2) -> Rgb {
+  depth = at.y - plot.ground_at(at.x)
+  if depth > 1 { return soil(stage, at) }
+
+  var color = sky(stage, at)
+  for ridge in 0..3 { color = paint_hills(stage, at, F32(ridge), color) }
+
+  blades = abs(fract(at.x * 1.3 + depth * sin(at.x * 0.7) * 0.5) - 0.5) * noise(vec2(at.x, 0)) * 3.4
+  color.mix(soil(stage, at), stage.coverage(-depth - blades))
+}
+
+// The sky is a watercolor wash, so it's a little uneven.
+fn sky(stage: Stage, at: Vec2) -> Rgb {
+  wash = noise(at * vec2(0.02, 0.09)) * 9 + noise(at * vec2(0.07, 0.4)) * 4
+  height = smoothstep(-2, -27, at.y + wash)
+  color = stage.paint(:horizon)
+    .mix(stage.paint(:low_sky), height)
+    .mix(stage.paint(:sky), smoothstep(-18, -58, at.y + wash))
+  if stage.paints.is_night {
+    color + stage.paint(:sun) * (stars(stage, at) * height)
+  } else {
+    color
+  }
+}
+
+fn stars(stage: Stage, at: Vec2) -> F32 {
+  square = (at / 6).map(floor)
+  (across, down) = (noise(square), noise(square + 71))
+  distance = (at - (square + vec2(across, down) * 0.8 + 0.1) * 6).length()
+  twinkle = 0.6 + 0.4 * sin(stage.time * 2 + across * 60)
+  stage.coverage(distance - fract(across * 37).powi(3) * 0.3) * twinkle
+}
+
+// The top of a line of hills. Ridge 0 is the farthest, and ridge 2 the nearest.
+pub fn crest(x: F32, ridge: F32) -> F32 {
+  rolls = sin(x * (0.04 + ridge * 0.009) + ridge * 2.3 + 4) + sin(x * 0.093 + ridge * 4) * 0.4
+  -16 + ridge * 5.2 - rolls * (4.2 - ridge)
+}
+
+// Hills are a patchwork of fields, each with its furrows.
+fn paint_hills(stage: Stage, at: Vec2, ridge: F32, behind: Rgb) -> Rgb {
+  depth = at.y - crest(at.x, ridge)
+  if depth < -1 { return behind }
+
+  across = (at.x + depth * sin(at.x * 0.03 + ridge * 2) * 2.2) / (15 + ridge * 7)
+  crop = noise(vec2(floor(across), ridge * 9))
+  furrows = smoothstep(0.2, 0.8, sin(if crop > 0.5 { across * 75 } else { depth * 5 }))
+  field = stage.paint(:hill)
+    .mix(stage.paint(:yellow), smoothstep(0.6, 0.9, crop) * 0.7)
+    .mix(stage.paint(:grass), smoothstep(0.45, 0.1, crop) * 0.8 + furrows * 0.2)
+  edged = field.mix(stage.paint(:leaf), smoothstep(0.7, 0, depth) * 0.5)
+  hazy = edged.mix(stage.paint(:far_hill), 0.85 - ridge * 0.38)
+  behind.mix(
+    hazy.mix(stage.paint(:horizon), smoothstep(0, 14, depth) * 0.2),
+    stage.coverage(-depth),
+  )
+}
+
+fn soil(stage: Stage, at: Vec2) -> Rgb {
+  depth = at.y - plot.ground_at(at.x)
+  turf = stage.paint(:grass).mix(stage.paint(:leaf), smoothstep(-0.8, 1.6, depth))
+  earth = stratum(stage, at) * (0.7 + noise(at * 1.3) * 0.25)
+  earth.mix(turf, stage.coverage(depth - 1 - noise(vec2(at.x * 0.9, 3)) * 0.9))
+}
+
+// The color of the layer of earth at a place: loam, then bands of clay, and then bedrock.
+pub fn stratum(stage: Stage, at: Vec2) -> Rgb {
+  level = at.y + sin(at.x * 0.035 + at.y * 0.06) * 3 + noise(at * 0.09) * 4
+  bands = smoothstep(0.35, 0.65, noise(vec2(at.x * 0.004, level * 0.19)))
+  stage.paint(:topsoil)
+    .mix(stage.paint(:clay), smoothstep(6, 40, level) * (0.35 + bands * 0.65))
+    .mix(stage.paint(:bedrock) * (0.8 + bands * 0.5), smoothstep(-0.6, 0.6, level - plot.depth - 3))
+}
