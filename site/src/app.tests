@@ -1,5 +1,7 @@
 // These tests run the shaders, and look at the picture. Places are in the world's units.
 import test_tabs { BrowserTab, TestColor, css, open_blank_tab, open_tab, wait }
+import ./art/paints { Paint }
+import ./things
 
 with test_tabs
 
@@ -25,6 +27,12 @@ fn color(tab: BrowserTab, x: F64, y: F64) -> TestColor {
   tab.color_at(css("canvas"), (x + 108) * 4, (y + 48) * 4)
 }
 
+fn is_near(color: TestColor, paint: Paint) -> Bool {
+  hex = Int(paint.gouache)
+  (color.r - hex / 65536).abs() + (color.g - hex / 256 % 256).abs() + (color.b - hex % 256).abs()
+    < 30
+}
+
 fn is_blue(color: TestColor) -> Bool { color.b > color.r + 40 and color.b > color.g }
 fn is_green(color: TestColor) -> Bool { color.g > color.r + 15 and color.g > color.b + 15 }
 fn is_earth(color: TestColor) -> Bool { 150 > color.r > color.g > color.b }
@@ -42,4 +50,30 @@ test "the first picture has a sky, hills, soil and roots" {
   expect is_green(color(tab, 100, 1.5))
   expect is_earth(color(tab, 104, 20))
   expect is_cream(color(tab, 0, 14.5))
+}
+
+// Looks at a spot in a thing's own drawing, wherever the first seed buries it.
+fn color_on(tab: BrowserTab, kind: Kind, x: F32, y: F32) -> TestColor {
+  thing = things.bury(Kind.all, 1).first_where(it => it.kind == kind) else panic("not buried")
+  at = thing.at + shading.vec2(x, y).rotate(shading.direction(thing.angle)) * thing.scale
+  color(tab, at.x, at.y)
+}
+
+test "the turnip and each buried thing are drawn where they lie" {
+  tab = open_book()
+  look(tab)
+  expect is_near(color(tab, 0, 0), :turnip) and is_green(color(tab, 0.8, -15))
+  expect is_near(color_on(tab, :cellar, -4, 5.8), :yellow)
+  expect is_near(color_on(tab, :tusk, 2, -0.5), :paper)
+  expect is_near(color_on(tab, :submarine, 0.7, -0.1), :water)
+  expect is_near(color_on(tab, :bear, 3, -0.5), :wood)
+  expect is_near(color_on(tab, :piano, -3.1, 0.5), :paper)
+  expect is_near(color_on(tab, :fish, 4, 0.7), :paper)
+  expect is_near(color_on(tab, :chest, -1.8, 1), :wood)
+  expect is_near(color_on(tab, :teapot, -2, -0.3), :paper)
+  expect is_near(color_on(tab, :clock, 0.3, -1.3), :paper)
+  expect is_near(color_on(tab, :boot, -1.7, 0.3), :red)
+  expect is_near(color_on(tab, :crown, 0, -0.2), :yellow)
+  expect is_near(color_on(tab, :spoon, -3.8, -0.1), :metal)
+  expect is_near(color_on(tab, :stone, 0.9, -0.5), :stone)
 }

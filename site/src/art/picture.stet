@@ -7,6 +7,10 @@ import ./backdrop
 import ./paints { Paints }
 import ./stage { Stage }
 import ./strands
+import ./turnip
+import ./curios
+import ./shapes { Shape, placed }
+import ../plot
 
 pub fn draw(world: World, paints: Paints, canvas: HTMLCanvasElement) {
   frame = Frame.new(canvas)
@@ -16,6 +20,24 @@ pub fn draw(world: World, paints: Paints, canvas: HTMLCanvasElement) {
   frame.render_to_screen(paints.of(:paper), (edit pass) => {
     pass.camera = view
     pass.fill(pixel => backdrop.color_at(stage, pixel.position_2d()))
+    strands.draw_hairs(edit pass, stage, roots)
+    shapes.draw(edit pass, stage, buried(world))
     strands.draw(edit pass, stage, roots)
+    shapes.draw(
+      edit pass,
+      stage,
+      placed(turnip.drawing(world.plant.bulb_radius(), world.time), plot.tail_tip),
+    )
   })
+}
+
+fn buried(world: World) -> List<Shape> {
+  world.plant.things.flat_map(
+    thing => placed(
+      curios.drawing(thing.kind, world.time),
+      thing.at,
+      angle: thing.angle,
+      scale: thing.scale,
+    )
+  )
 }

@@ -21,7 +21,6 @@ pub fn of(grown: Plant) -> List<Strand> {
 }
 
 pub fn draw(edit pass: RenderPass, stage: Stage, strands: gpu.Buffer<Strand>) {
-  draw_hairs(edit pass, stage, strands)
   pass.draw_quads(
     strands,
     :alpha,
@@ -52,7 +51,7 @@ fn Strand.color_at(self, stage: Stage, at: Vec2) -> Rgba {
 }
 
 // Hairs have no state. Each is worked out from its root and its number, and curls across a quad.
-fn draw_hairs(edit pass: RenderPass, stage: Stage, strands: gpu.Buffer<Strand>) {
+pub fn draw_hairs(edit pass: RenderPass, stage: Stage, strands: gpu.Buffer<Strand>) {
   view = pass.camera
   pass.draw(
     :triangle_strip,
