@@ -5,8 +5,9 @@ import graphics
 import shading
 import ./art/paints { Paints }
 import ./art/picture
+import ./art/crumbs
 import ./things { Kind }
-import ./world { World, step_seconds }
+import ./world { Hand, World, step_seconds }
 
 var screen: HTMLCanvasElement? = none
 var has_gpu: Bool? = none
@@ -37,6 +38,7 @@ task play {
   run while @has_gpu == true and @screen is some(canvas)
 
   var world = World(Kind.all, 1)
+  soil = crumbs.scatter()
   var last_frame = await Window.next_frame(), unspent = step_seconds / 4.0
   loop {
     now = await Window.next_frame()
@@ -46,18 +48,17 @@ task play {
     last_frame = now
     graphics.resize_to_display(canvas)
     world.camera.aspect = F32(canvas.width) / F32(max(canvas.height, 1))
+    world.point(@pointer.map(seen => Hand {
+      at: world.camera.to_world(seen.at),
+      is_pressed: seen.is_pressed,
+    }))
+
     while unspent >= step_seconds {
-      world.step(
-        if @pointer is some(seen) and seen.is_pressed {
-          world.camera.to_world(seen.at)
-        } else {
-          none
-        }
-      )
+      world.step()
       unspent -= step_seconds
     }
 
-    picture.draw(world, Paints(:gouache), canvas)
+    picture.draw(world, Paints(:gouache), soil, canvas)
   }
 }
 

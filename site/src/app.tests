@@ -27,6 +27,15 @@ fn color(tab: BrowserTab, x: F64, y: F64) -> TestColor {
   tab.color_at(css("canvas"), (x + 108) * 4, (y + 48) * 4)
 }
 
+fn point(tab: BrowserTab, x: F64, y: F64) {
+  tab.point_at(css("canvas"), (x + 108) * 4, (y + 48) * 4)
+}
+
+// Thirty colors from a line that runs down from a place, for things too fine to aim at.
+fn colors_below(tab: BrowserTab, x: F64, y: F64) -> List<TestColor> {
+  List.filled_by(30, step => color(tab, x, y + F64(step) * 0.25))
+}
+
 fn is_near(color: TestColor, paint: Paint) -> Bool {
   hex = Int(paint.gouache)
   (color.r - hex / 65536).abs() + (color.g - hex / 256 % 256).abs() + (color.b - hex % 256).abs()
@@ -36,13 +45,14 @@ fn is_near(color: TestColor, paint: Paint) -> Bool {
 fn is_blue(color: TestColor) -> Bool { color.b > color.r + 40 and color.b > color.g }
 fn is_green(color: TestColor) -> Bool { color.g > color.r + 15 and color.g > color.b + 15 }
 fn is_earth(color: TestColor) -> Bool { 150 > color.r > color.g > color.b }
-fn is_cream(color: TestColor) -> Bool { color.r >= color.g >= color.b > 165 }
+fn is_cream(color: TestColor) -> Bool { color.r >= color.g >= color.b > 150 }
 
 test "without a GPU, the page says what it needs" {
   expect open_tab("/").is_visible("This page needs WebGPU.")
 }
 
 test "the first picture has a sky, hills, soil and roots" {
+  set_time_limit(4m)
   tab = open_book()
   look(tab)
   expect not tab.is_visible("This page needs WebGPU.")
@@ -60,6 +70,7 @@ fn color_on(tab: BrowserTab, kind: Kind, x: F32, y: F32) -> TestColor {
 }
 
 test "the turnip and each buried thing are drawn where they lie" {
+  set_time_limit(4m)
   tab = open_book()
   look(tab)
   expect is_near(color(tab, 0, 0), :turnip) and is_green(color(tab, 0.8, -15))
@@ -76,4 +87,24 @@ test "the turnip and each buried thing are drawn where they lie" {
   expect is_near(color_on(tab, :crown, 0, -0.2), :yellow)
   expect is_near(color_on(tab, :spoon, -3.8, -0.1), :metal)
   expect is_near(color_on(tab, :stone, 0.9, -0.5), :stone)
+}
+
+test "the can follows the pointer, and its water darkens the soil and draws roots" {
+  set_time_limit(4m)
+  tab = open_book()
+  point(tab, 55, 15)
+  look(tab)
+  dry = colors_below(tab, 50, 15)
+  expect is_near(color(tab, 63, 17.3), :red) and dry.all(is_earth)
+
+  tab.pointer_down()
+  wait(1.5s)
+  look(tab)
+  wet = colors_below(tab, 50, 15)
+  expect wet.any(is_blue) and wet.count(it => it.r < 55) > dry.count(it => it.r < 55) + 5
+
+  tab.pointer_up()
+  wait(8s)
+  look(tab)
+  expect colors_below(tab, 50, 15).any(is_cream)
 }

@@ -23,8 +23,8 @@ pub data Joint { at: Vec2, heading: Vec2, anchor: Vec2, born: F32, from_tail: F3
 // than `patience` spurts of growth.
 pub data Bead { at: Vec2, root: RootId, heading: Vec2, patience: Int = 170 }
 
-// A root that winds round a thing, whether or not there's water. `turn` is 1 or -1.
-type Tendril { root: RootId, thing: ThingId, turn: F32, length_left: Int }
+// A root that winds round a thing, whether or not there's water.
+type Tendril { root: RootId, thing: ThingId, length_left: Int }
 
 // `tenants` has the latest root in each small square of soil.
 pub type Plant {
@@ -62,7 +62,7 @@ pub fn Plant.water(edit self, near: Vec2) {
 
 // If the nearest root always went for the water, there would be one long trunk that wandered after
 // the can. Counting part of the way home as well makes many strands fan out from the turnip.
-fn Joint.cost_to(self, place: Vec2) -> F32 { (@at - place).length() + @from_tail * 0.5 }
+fn Joint.cost_to(self, place: Vec2) -> F32 { (@at - place).length() + @from_tail * 0.7 }
 
 pub fn Plant.bite(edit self, root: RootId) {
   @tug.bite(root)
@@ -123,8 +123,12 @@ fn Plant.steer_clear(self, from: Vec2, heading: Vec2) -> Vec2 {
   ahead = from + heading * root_length
   thing = @things.first_where(it => it.distance(ahead) < 0.2) else return heading
   outward = thing.outward(from)
-  along = outward.perpendicular() * F32(1).copysign(outward.perpendicular().dot(heading))
-  (along + outward * (0.2 - thing.distance(from))).normalize_or_zero()
+  (along_edge(outward, heading) + outward * (0.2 - thing.distance(from))).normalize_or_zero()
+}
+
+// Of the two ways along an edge, the one that's nearer to `heading`.
+fn along_edge(outward: Vec2, heading: Vec2) -> Vec2 {
+  outward.perpendicular() * F32(1).copysign(outward.perpendicular().dot(heading))
 }
 
 // A tendril follows its thing's edge, and weaves in and out across it.
@@ -135,7 +139,7 @@ fn Plant.wind(edit self, index: Size, time: F32) {
   (thing, joint) = (@things[tendril.thing], @joints[tendril.root])
   outward = thing.outward(joint.at)
   weave = sin(F32(tendril.length_left) * 0.65) * 1.3 - 0.5 - thing.distance(joint.at)
-  wanted = outward.perpendicular() * tendril.turn + outward * clamp(weave, -1.5, 1.5)
+  wanted = along_edge(outward, joint.heading) + outward * clamp(weave, -1.5, 1.5)
   child =
     @sprout(tendril.root, (joint.heading * 0.8 + wanted).normalize_or_zero(), time) else return
   @tendrils[index] = Tendril { ..tendril, root: child, length_left: tendril.length_left - 1 }
@@ -160,7 +164,7 @@ fn Plant.start_tendril(edit self, root: RootId, thing: ThingId) {
   if others >= tendrils_per_thing or not is_first_touch { return }
 
   length_left = (@things[thing].reach() * 3.2).to_int_clamped()
-  @tendrils.push(Tendril { root, thing, turn: if others % 2 == 0 { 1 } else { -1 }, length_left })
+  @tendrils.push(Tendril { root, thing, length_left })
 }
 
 fn Plant.anchor_of(self, at: Vec2) -> Vec2 {

@@ -1,15 +1,22 @@
 // One telling of the tale. It's all plain values, and knows nothing of the page or the GPU.
-import shading { Vec2, vec2 }
+import shading { Vec2, mix, vec2 }
 import ./camera { Camera }
 import ./dice { Dice }
 import ./plant { Plant }
 import ./plot
+import ./water { Water }
 import ./things { Kind }
 
 pub const step_seconds = 1.0 / 60.0
 const steps_per_spurt = 5
 
+// Where the pointer is, in the world's units.
+pub data Hand { at: Vec2, is_pressed: Bool = false }
+
 pub type World {
+  pub readonly water: Water = Water(),
+  pub readonly hand: Hand? = none,
+  pub readonly can_tilt: F32 = 0,
   pub readonly plant: Plant,
   pub camera: Camera = Camera {},
   pub readonly time: F32 = 0,
@@ -35,9 +42,20 @@ pub fn World.new(buried: [Kind], seed: Int) -> World {
   World { plant: seedling, dice }
 }
 
-pub fn World.step(edit self, watered: Vec2?) {
+pub fn World.point(edit self, hand: Hand?) { @hand = hand }
+
+pub fn World.step(edit self) {
   @steps += 1
   @time = F32(@steps) * step_seconds
-  if watered is some(at) { @plant.water(at + @dice.in_circle(9)) }
+  @water_the_plot()
   if @steps % steps_per_spurt == 0 { @plant.spurt(@time) }
+}
+
+fn World.water_the_plot(edit self) {
+  @can_tilt = mix(@can_tilt, if @hand?.is_pressed == true { 1 } else { 0 }, 0.2)
+  if @hand is some(hand) and hand.is_pressed {
+    for _ in 0..2 { @water.pour(hand.at, edit @dice) }
+  }
+
+  for place in @water.step(@plant.things, step_seconds) { @plant.water(place) }
 }

@@ -72,7 +72,8 @@ fn soil(stage: Stage, at: Vec2) -> Rgb {
 pub fn stratum(stage: Stage, at: Vec2) -> Rgb {
   level = at.y + sin(at.x * 0.035 + at.y * 0.06) * 3 + noise(at * 0.09) * 4
   bands = smoothstep(0.35, 0.65, noise(vec2(at.x * 0.004, level * 0.19)))
-  stage.paint(:topsoil)
+  dry = stage.paint(:topsoil)
     .mix(stage.paint(:clay), smoothstep(6, 40, level) * (0.35 + bands * 0.65))
-    .mix(stage.paint(:bedrock) * (0.8 + bands * 0.5), smoothstep(-0.6, 0.6, level - plot.depth - 3))
+    .mix(stage.paint(:bedrock) * (0.8 + bands * 0.5), smoothstep(2.4, 3.6, level - plot.depth))
+  dry.mix(dry * 0.3 + stage.paint(:water) * 0.012, smoothstep(0, 0.7, stage.wetness.at(at)))
 }

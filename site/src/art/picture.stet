@@ -8,18 +8,32 @@ import ./paints { Paints }
 import ./stage { Stage }
 import ./strands
 import ./turnip
+import ./crumbs
+import ./watering
 import ./curios
 import ./shapes { Shape, placed }
 import ../plot
 
-pub fn draw(world: World, paints: Paints, canvas: HTMLCanvasElement) {
+pub fn draw(
+  world: World,
+  paints: Paints,
+  soil: gpu.Buffer<crumbs.Crumb>,
+  canvas: HTMLCanvasElement,
+) {
   frame = Frame.new(canvas)
   view = world.camera.view()
-  stage = Stage { paints, time: world.time, pixel: view.size.y / F32(frame.height) }
+  stage = Stage {
+    paints,
+    time: world.time,
+    pixel: view.size.y / F32(frame.height),
+    wetness: world.water.wetness,
+  }
+
   roots = gpu.Buffer.of(strands.of(world.plant))
   frame.render_to_screen(paints.of(:paper), (edit pass) => {
     pass.camera = view
     pass.fill(pixel => backdrop.color_at(stage, pixel.position_2d()))
+    crumbs.draw(edit pass, stage, soil)
     strands.draw_hairs(edit pass, stage, roots)
     shapes.draw(edit pass, stage, buried(world))
     strands.draw(edit pass, stage, roots)
@@ -28,6 +42,10 @@ pub fn draw(world: World, paints: Paints, canvas: HTMLCanvasElement) {
       stage,
       placed(turnip.drawing(world.plant.bulb_radius(), world.time), plot.tail_tip),
     )
+    watering.draw_water(edit pass, stage, world)
+    if world.hand is some(hand) {
+      shapes.draw(edit pass, stage, watering.can_at(hand.at, world.can_tilt))
+    }
   })
 }
 

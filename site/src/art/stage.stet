@@ -1,11 +1,19 @@
 // What every part of the picture needs to know about the frame that's being drawn.
-import shading { Rgb, saturate }
+import shading { Rgb, Vec2, saturate, vec2 }
+import ../field { Field }
 import ./paints { Paint, Paints }
 
 // `pixel` is the size of one of the screen's pixels, in the world's units.
-pub data Stage { paints: Paints, time: F32, pixel: F32 }
+pub data Stage { paints: Paints, time: F32, pixel: F32, wetness: Field }
 
 pub fn Stage.paint(self, paint: Paint) -> Rgb { @paints.of(paint) }
 
 // How much of a pixel a shape covers, if the pixel is this far outside its edge.
 pub fn Stage.coverage(self, distance: F32) -> F32 { saturate(0.5 - distance / @pixel) }
+
+// Crumbs and hairs are so many and so small that they're quicker to draw as one long list of
+// triangles than as instances. This gives a vertex's corner of its square, from (0, 0) to (1, 1).
+pub fn corner_of(vertex: Size) -> Vec2 {
+  corner = vertex % 3 + vertex / 3 % 2
+  vec2(F32(corner / 2), F32(corner % 2))
+}

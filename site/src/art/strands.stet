@@ -3,7 +3,7 @@ import gpu
 import graphics { RenderPass }
 import shading { Quad, Rgba, Vec2, abs, direction, random, saturate, sin, smoothstep, vec2 }
 import ../plant { Plant }
-import ./stage { Stage }
+import ./stage { Stage, corner_of }
 
 const hairs_per_root = 8
 
@@ -54,14 +54,15 @@ fn Strand.color_at(self, stage: Stage, at: Vec2) -> Rgba {
 pub fn draw_hairs(edit pass: RenderPass, stage: Stage, strands: gpu.Buffer<Strand>) {
   view = pass.camera
   pass.draw(
-    :triangle_strip,
-    4,
-    strands.size * hairs_per_root,
+    :triangles,
+    strands.size * hairs_per_root * 6,
+    1,
     :alpha,
-    (corner, hair) => {
+    (vertex, _) => {
+      hair = vertex / 6
       strand = try strands.items().get(hair / hairs_per_root)
       span = strand.hair_span(stage, hair)
-      (along, across) = (F32(corner / 2), F32(corner % 2) - 0.5)
+      (along, across) = (corner_of(vertex).x, corner_of(vertex).y - 0.5)
       aside = across * (0.9 + stage.pixel * 2)
       at = strand.from.mix(strand.to, random(hair))
         + span * along
@@ -70,7 +71,7 @@ pub fn draw_hairs(edit pass: RenderPass, stage: Stage, strands: gpu.Buffer<Stran
     },
     (_, place, _) => {
       distance = abs(place.y - place.x * place.x * place.z * 0.8)
-      thinness = min(0.085 / stage.pixel, 0.8) * (1 - place.x * 0.7)
+      thinness = min(0.07 / stage.pixel, 0.8) * (1 - place.x * 0.7)
       stage.paint(:root).with_alpha(saturate(1 - distance / max(stage.pixel, 0.06)) * thinness)
     },
   )
