@@ -1,6 +1,8 @@
 // These tests run the shaders, and look at the picture. Places are in the world's units.
 import test_tabs { BrowserTab, TestColor, css, open_blank_tab, open_tab, wait }
 import ./art/paints { Paint }
+import ./family { Relative }
+import ./plot
 import ./things
 
 with test_tabs
@@ -107,4 +109,24 @@ test "the can follows the pointer, and its water darkens the soil and draws root
   wait(8s)
   look(tab)
   expect colors_below(tab, 50, 15).any(is_cream)
+}
+
+test "seven relatives stand in a row, and lean back to heave" {
+  set_time_limit(4m)
+  tab = open_book()
+  look(tab)
+  for relative in Relative.all { expect is_near(color_of_face(tab, relative), :skin) }
+
+  wait(13s)
+  look(tab)
+  for relative in Relative.all { expect not is_near(color_of_face(tab, relative), :skin) }
+}
+
+// Looks just behind the eyes of a relative who's standing upright.
+fn color_of_face(tab: BrowserTab, relative: Relative) -> TestColor {
+  color(
+    tab,
+    relative.x + 0.5 * relative.size,
+    plot.ground_at(relative.x) - 14.6 * relative.size - 1,
+  )
 }

@@ -4,6 +4,7 @@ import ./camera { Camera }
 import ./dice { Dice }
 import ./plant { Plant }
 import ./plot
+import ./family { Family }
 import ./water { Water }
 import ./things { Kind }
 
@@ -14,6 +15,7 @@ const steps_per_spurt = 5
 pub data Hand { at: Vec2, is_pressed: Bool = false }
 
 pub type World {
+  pub readonly family: Family = Family(),
   pub readonly water: Water = Water(),
   pub readonly hand: Hand? = none,
   pub readonly can_tilt: F32 = 0,
@@ -47,6 +49,7 @@ pub fn World.point(edit self, hand: Hand?) { @hand = hand }
 pub fn World.step(edit self) {
   @steps += 1
   @time = F32(@steps) * step_seconds
+  @family.step(@time, false)
   @water_the_plot()
   if @steps % steps_per_spurt == 0 { @plant.spurt(@time) }
 }

@@ -8,6 +8,7 @@ import ./paints { Paints }
 import ./stage { Stage }
 import ./strands
 import ./turnip
+import ./relatives
 import ./crumbs
 import ./watering
 import ./curios
@@ -37,11 +38,7 @@ pub fn draw(
     strands.draw_hairs(edit pass, stage, roots)
     shapes.draw(edit pass, stage, buried(world))
     strands.draw(edit pass, stage, roots)
-    shapes.draw(
-      edit pass,
-      stage,
-      placed(turnip.drawing(world.plant.bulb_radius(), world.time), plot.tail_tip),
-    )
+    shapes.draw(edit pass, stage, turnip_in(world) + relatives.drawing(world))
     watering.draw_water(edit pass, stage, world)
     if world.hand is some(hand) {
       shapes.draw(edit pass, stage, watering.can_at(hand.at, world.can_tilt))
@@ -58,4 +55,10 @@ fn buried(world: World) -> List<Shape> {
       scale: thing.scale,
     )
   )
+}
+
+fn turnip_in(world: World) -> List<Shape> {
+  tail = plot.tail_tip
+  fist = relatives.fist(world) - tail
+  placed(turnip.drawing(world.plant.bulb_radius(), world.time, fist, world.family.effort), tail)
 }

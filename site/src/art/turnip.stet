@@ -1,5 +1,5 @@
 // The turnip itself. The tip of its tail is at the origin.
-import shading { Vec2, direction, sin, vec2 }
+import shading { Vec2, abs, direction, mix, saturate, sin, vec2 }
 import ../plot
 import ./shapes { Shape, leaf, line, oval, placed, scratch }
 
@@ -19,19 +19,28 @@ const bulb: List<Shape> = [
   oval(:turnip, 0, -8.6, 2.8, 0.9).shaded(0.45),
 ]
 
+// The leaves, from the back of the tuft to the front. 0 is the one in the middle.
+const leaf_places: [F32; 7] = [-3, 3, -2, 2, -1, 1, 0]
+
 // Where the leaves sprout.
-pub fn crown(radius: F32) -> Vec2 {
+fn crown(radius: F32) -> Vec2 {
   plot.bulb_center(radius) - plot.tail_tip - vec2(0, radius * 0.86)
 }
 
-pub fn drawing(radius: F32, time: F32) -> List<Shape> {
+// The leaves on the right are gathered into `fist`, and more of them as `pull` goes from 0 to 1.
+pub fn drawing(radius: F32, time: F32, fist: Vec2?, pull: F32) -> List<Shape> {
   var parts = placed(bulb, plot.bulb_center(radius) - plot.tail_tip, scale: radius / 10)
-  for place in [-3, 3, -2, 2, -1, 1, 0] {
-    lean = F32(place) * 0.33 + sin(time * 1.3 + F32(place)) * 0.04
-    stem = crown(radius) + vec2(F32(place) * 0.4, 0)
-    tip = stem + direction(lean - 1.57) * (radius + 9 - F32(place.abs()))
+  for place in leaf_places {
+    lean = place * 0.33 + sin(time * 1.3 + place) * 0.04 + pull * 0.5
+    stem = crown(radius) + vec2(place * 0.4, 0)
+    var tip = stem + direction(lean - 1.57) * (radius + 9 - abs(place))
+    gathered = if fist is none { 0 } else { saturate(place - 2 + pull * 2.4) }
+    tip = tip.mix((fist else tip) + vec2(1.5, 0.5), gathered)
+    width = (radius * 0.17 + 1.5) * (1 - gathered * pull * 0.45)
     parts.push(
-      leaf(:leaf, stem, tip, radius * 0.17 + 1.5).bowed(-lean * 2).shaded(F32(place.abs()) * 0.1)
+      leaf(:leaf, stem, tip, width)
+        .bowed(mix(-lean * 2, place - 3.6, gathered))
+        .shaded(abs(place) * 0.1)
     )
   }
 

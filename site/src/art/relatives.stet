@@ -1,0 +1,78 @@
+// Poses the seven in a row, each holding the waist of the one in front.
+import shading { Vec2, direction, fract, sin, smoothstep, vec2 }
+import ../family { Relative }
+import ../plot
+import ../world { World }
+import ./costumes { Mood }
+import ./shapes { Shape, dot, oval, placed, stroke }
+
+// `lean` is the angle by which the body tips backward.
+data Pose { relative: Relative, hips: Vec2, feet: Vec2, lean: F32, mood: Mood }
+
+// Where Grandfather has hold of the leaves.
+pub fn fist(world: World) -> Vec2 { pose(world, :grandfather).on_body(vec2(-7, -3.2)) }
+
+pub fn drawing(world: World) -> List<Shape> {
+  var parts = List<Shape>(), handhold = fist(world)
+  for relative in Relative.all {
+    posed = pose(world, relative)
+    parts += posed.drawing(handhold)
+    if posed.mood == :straining { parts += posed.sweat(world.time) }
+    handhold = posed.on_body(vec2(1.7, -1.3))
+  }
+
+  parts
+}
+
+fn pose(world: World, relative: Relative) -> Pose {
+  effort = world.family.lean(relative)
+  feet = vec2(relative.x, plot.ground_at(relative.x))
+  tremble =
+    sin(world.time * 31 + relative.x) * 0.012 * effort + sin(world.time * 1.5 + relative.x) * 0.03
+  Pose {
+    relative,
+    hips: feet + direction(effort * 0.7 - 1.57) * (6.6 * relative.size),
+    feet,
+    lean: effort * 0.68 - 0.08 + tremble,
+    mood: if effort > 0.45 { :straining } else { :calm },
+  }
+}
+
+fn Pose.on_body(self, place: Vec2) -> Vec2 {
+  @hips + place.rotate(direction(@lean)) * @relative.size
+}
+
+fn Pose.drawing(self, hands: Vec2) -> List<Shape> {
+  body = placed(costumes.drawing(@relative, @mood), @hips, angle: @lean, scale: @relative.size)
+  @arm(-1, hands - vec2(0.3, 1) * @relative.size) + @leg(-1) + @leg(1) + body + @arm(0.3, hands)
+}
+
+fn Pose.arm(self, shoulder_x: F32, hand: Vec2) -> List<Shape> {
+  size = @relative.size
+  [
+    stroke(costumes.sleeves(@relative), @on_body(vec2(shoulder_x, -5.2)), hand, 0.95 * size)
+      .tapered(0.35)
+      .bowed(-0.5 * size),
+    oval(:skin, hand.x, hand.y, 0.75 * size, 0.75 * size),
+  ]
+}
+
+fn Pose.leg(self, side: F32) -> List<Shape> {
+  size = @relative.size
+  ankle = @feet + vec2(side * 1.4, -0.5) * size
+  toe = ankle - direction(@lean * 0.8) * (1.6 * size)
+  [
+    stroke(costumes.legs(@relative), @on_body(vec2(side, 0)), ankle, 1.05 * size)
+      .tapered(0.35)
+      .bowed(0.3 * size),
+    stroke(:wood, ankle, toe, 0.75 * size).shaded(0.75),
+  ]
+}
+
+fn Pose.sweat(self, time: F32) -> List<Shape> {
+  List.filled_by(2, drop => {
+    age = fract(time * 0.9 + @relative.x * 0.37 + F32(drop) * 0.5)
+    at = @on_body(vec2(-2, -11)) + vec2(age * (F32(drop) * 2 - 4), age * (age * 7 - 7))
+    dot(:paper, at.x, at.y, 0.32).faded(smoothstep(1, 0.6, age))
+  })
+}
