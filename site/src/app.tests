@@ -47,6 +47,7 @@ fn is_near(color: TestColor, paint: Paint) -> Bool {
 fn is_blue(color: TestColor) -> Bool { color.b > color.r + 40 and color.b > color.g }
 fn is_green(color: TestColor) -> Bool { color.g > color.r + 15 and color.g > color.b + 15 }
 fn is_earth(color: TestColor) -> Bool { 150 > color.r > color.g > color.b }
+fn is_glowing(color: TestColor) -> Bool { color.r > 170 and color.r > color.b + 100 }
 fn is_cream(color: TestColor) -> Bool { color.r >= color.g >= color.b > 150 }
 
 test "without a GPU, the page says what it needs" {
@@ -129,4 +130,17 @@ fn color_of_face(tab: BrowserTab, relative: Relative) -> TestColor {
     relative.x + 0.5 * relative.size,
     plot.ground_at(relative.x) - 14.6 * relative.size - 1,
   )
+}
+
+test "a heave lifts the turnip and the ground, and makes the roots glow" {
+  set_time_limit(4m)
+  tab = open_book()
+  look(tab)
+  expect not is_near(color(tab, -3, -3), :turnip) and is_green(color(tab, -10, 0.5))
+  expect not colors_below(tab, -4, 14).any(is_glowing)
+
+  wait(13s)
+  look(tab)
+  expect is_near(color(tab, -3, -3), :turnip) and is_earth(color(tab, -10, 0.5))
+  expect colors_below(tab, -4, 14).any(is_glowing)
 }

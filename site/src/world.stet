@@ -4,6 +4,7 @@ import ./camera { Camera }
 import ./dice { Dice }
 import ./plant { Plant }
 import ./plot
+import ./land { Land }
 import ./family { Family }
 import ./water { Water }
 import ./things { Kind }
@@ -15,6 +16,7 @@ const steps_per_spurt = 5
 pub data Hand { at: Vec2, is_pressed: Bool = false }
 
 pub type World {
+  pub readonly land: Land = Land(),
   pub readonly family: Family = Family(),
   pub readonly water: Water = Water(),
   pub readonly hand: Hand? = none,
@@ -51,13 +53,18 @@ pub fn World.step(edit self) {
   @time = F32(@steps) * step_seconds
   @family.step(@time, false)
   @water_the_plot()
-  if @steps % steps_per_spurt == 0 { @plant.spurt(@time) }
+  if @steps % steps_per_spurt == 0 {
+    @plant.spurt(@time)
+    @land.thread(@plant)
+  }
+
+  @land.step(@family.effort, step_seconds)
 }
 
 fn World.water_the_plot(edit self) {
   @can_tilt = mix(@can_tilt, if @hand?.is_pressed == true { 1 } else { 0 }, 0.2)
   if @hand is some(hand) and hand.is_pressed {
-    for _ in 0..2 { @water.pour(hand.at, edit @dice) }
+    for _ in 0..2 { @water.pour(@land.rest_of(hand.at), edit @dice) }
   }
 
   for place in @water.step(@plant.things, step_seconds) { @plant.water(place) }

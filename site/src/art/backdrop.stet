@@ -4,14 +4,15 @@ import ../plot
 import ./stage { Stage }
 
 pub fn color_at(stage: Stage, at: Vec2) -> Rgb {
-  depth = at.y - plot.ground_at(at.x)
-  if depth > 1 { return soil(stage, at) }
+  rest = stage.land.rest_of(at)
+  depth = rest.y - plot.ground_at(rest.x)
+  if depth > 1 { return soil(stage, rest) }
 
   var color = sky(stage, at)
   for ridge in 0..3 { color = paint_hills(stage, at, F32(ridge), color) }
 
-  blades = abs(fract(at.x * 1.3 + depth * sin(at.x * 0.7) * 0.5) - 0.5) * noise(vec2(at.x, 0)) * 3.4
-  color.mix(soil(stage, at), stage.coverage(-depth - blades))
+  blade = abs(fract(rest.x * 1.3 + depth * sin(rest.x * 0.7) * 0.5) - 0.5)
+  color.mix(soil(stage, rest), stage.coverage(-depth - blade * noise(vec2(rest.x, 0)) * 3.4))
 }
 
 // The sky is a watercolor wash, so it's a little uneven.

@@ -36,7 +36,7 @@ pub fn draw(edit pass: RenderPass, stage: Stage, crumbs: gpu.Buffer<Crumb>) {
       crumb = try crumbs.items().get(vertex / 6)
       local = corner_of(vertex) * 2.4 - 1.2
       (
-        view.project(crumb.home + local * crumb.radius),
+        view.project(stage.land.moved(crumb.home) + local * crumb.radius),
         Facet { local, color: crumb.color(stage), crumb },
       )
     },

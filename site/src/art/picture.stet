@@ -8,6 +8,7 @@ import ./paints { Paints }
 import ./stage { Stage }
 import ./strands
 import ./turnip
+import ./hairs
 import ./relatives
 import ./crumbs
 import ./watering
@@ -28,6 +29,7 @@ pub fn draw(
     time: world.time,
     pixel: view.size.y / F32(frame.height),
     wetness: world.water.wetness,
+    land: world.land,
   }
 
   roots = gpu.Buffer.of(strands.of(world.plant))
@@ -35,7 +37,7 @@ pub fn draw(
     pass.camera = view
     pass.fill(pixel => backdrop.color_at(stage, pixel.position_2d()))
     crumbs.draw(edit pass, stage, soil)
-    strands.draw_hairs(edit pass, stage, roots)
+    hairs.draw(edit pass, stage, roots)
     shapes.draw(edit pass, stage, buried(world))
     strands.draw(edit pass, stage, roots)
     shapes.draw(edit pass, stage, turnip_in(world) + relatives.drawing(world))
@@ -50,7 +52,7 @@ fn buried(world: World) -> List<Shape> {
   world.plant.things.flat_map(
     thing => placed(
       curios.drawing(thing.kind, world.time),
-      thing.at,
+      world.land.moved(thing.at),
       angle: thing.angle,
       scale: thing.scale,
     )
@@ -58,7 +60,7 @@ fn buried(world: World) -> List<Shape> {
 }
 
 fn turnip_in(world: World) -> List<Shape> {
-  tail = plot.tail_tip
+  tail = world.land.moved(plot.tail_tip)
   fist = relatives.fist(world) - tail
   placed(turnip.drawing(world.plant.bulb_radius(), world.time, fist, world.family.effort), tail)
 }

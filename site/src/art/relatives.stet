@@ -26,7 +26,7 @@ pub fn drawing(world: World) -> List<Shape> {
 
 fn pose(world: World, relative: Relative) -> Pose {
   effort = world.family.lean(relative)
-  feet = vec2(relative.x, plot.ground_at(relative.x))
+  feet = world.land.moved(vec2(relative.x, plot.ground_at(relative.x)))
   tremble =
     sin(world.time * 31 + relative.x) * 0.012 * effort + sin(world.time * 1.5 + relative.x) * 0.03
   Pose {

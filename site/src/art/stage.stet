@@ -1,10 +1,11 @@
 // What every part of the picture needs to know about the frame that's being drawn.
 import shading { Rgb, Vec2, saturate, vec2 }
 import ../field { Field }
+import ../land { Land }
 import ./paints { Paint, Paints }
 
 // `pixel` is the size of one of the screen's pixels, in the world's units.
-pub data Stage { paints: Paints, time: F32, pixel: F32, wetness: Field }
+pub data Stage { paints: Paints, time: F32, pixel: F32, wetness: Field, land: Land }
 
 pub fn Stage.paint(self, paint: Paint) -> Rgb { @paints.of(paint) }
 

@@ -1,86 +1,114 @@
-// Draws the roots, and the hairs on them.
+// Draws the roots.
 import gpu
-import graphics { RenderPass }
-import shading { Quad, Rgba, Vec2, abs, direction, random, saturate, sin, smoothstep, vec2 }
-import ../plant { Plant }
+import graphics { Blend, RenderPass }
+import shading { Rgb, Rgba, Vec2, clamp, mix, saturate, sin, smoothstep, sqrt, vec2 }
+import ../plant { Plant, spurt_seconds }
+import ../strain
 import ./stage { Stage, corner_of }
 
-const hairs_per_root = 8
+// One end of a root, which lies at `slack` until it's pulled to `taut`.
+pub data End { slack: Vec2, taut: Vec2, anchor: Vec2 }
 
 // One root, as the GPU sees it.
-pub data Strand { from: Vec2, to: Vec2, radius: F32, born: F32 }
+pub data Strand { from: End, to: End, radius: F32, born: F32, from_tail: F32, tautness: F32 }
 
 pub fn of(grown: Plant) -> List<Strand> {
   loads = grown.tug.loads()
-  List.filled_by(grown.joints.size, id => Strand {
-    from: grown.joints[grown.tug.roots.all[id].parent].at,
-    to: grown.joints[id].at,
+  taut = strain.straightened(grown, loads)
+  ends = List.filled_by(loads.size, id => End {
+    slack: grown.joints[id].at,
+    taut: taut[id],
+    anchor: grown.joints[id].anchor,
+  })
+
+  List.filled_by(loads.size, id => Strand {
+    from: ends[grown.tug.roots.all[id].parent],
+    to: ends[id],
     radius: 0.045 + F32(loads[id]).pow(0.42) * 0.022,
     born: grown.joints[id].born,
+    from_tail: grown.joints[id].from_tail,
+    tautness: strain.tautness(loads[id], grown.tug.shortfall()),
   })
 }
 
+fn Strand.place_of(self, end: End, stage: Stage) -> Vec2 {
+  stage.land.moved(end.anchor) + end.slack.mix(end.taut, stage.land.pull) - end.anchor
+}
+
+// Where the root starts and ends now. A new one is still creeping out of its parent.
+pub fn Strand.ends(self, stage: Stage) -> (Vec2, Vec2) {
+  from = @place_of(@from, stage)
+  (from, from.mix(@place_of(@to, stage), clamp((stage.time - @born) / spurt_seconds, 0.05, 1)))
+}
+
+// Under a pull, slack roots dim and taut ones burn. Only one whose bite would be enough is white.
+pub fn Strand.color(self, stage: Stage) -> Rgb {
+  strained = stage.paint(:root)
+    .mix(stage.paint(:clay), 0.62)
+    .mix(stage.paint(:glow), smoothstep(0.1, 0.5, sqrt(@tautness)))
+    .mix(stage.paint(:sun), smoothstep(0.3, 1, @tautness))
+    .mix(shading.white, shading.step(1, @tautness))
+  stage.paint(:root).mix(strained, smoothstep(0, 0.6, stage.land.pull))
+}
+
 pub fn draw(edit pass: RenderPass, stage: Stage, strands: gpu.Buffer<Strand>) {
-  pass.draw_quads(
-    strands,
-    :alpha,
-    strand => strand.quad(stage, 0.16),
-    (pixel, strand) => stage.paint(:ink)
-      .with_alpha(stage.coverage(strand.distance(pixel.position_2d()) - 0.16) * 0.5),
-  )
-  pass.draw_quads(
-    strands,
-    :alpha,
-    strand => strand.quad(stage, 0),
-    (pixel, strand) => strand.color_at(stage, pixel.position_2d()),
-  )
+  draw_strokes(edit pass, stage, strands, :alpha, strand => Brush {
+    color: stage.paint(:ink).with_alpha(0.5),
+    radius: strand.radius + 0.14,
+  })
+
+  if stage.land.pull > 0.01 {
+    draw_strokes(edit pass, stage, strands, :add, strand => strand.halo(stage))
+  }
+
+  draw_strokes(edit pass, stage, strands, :alpha, strand => Brush {
+    color: strand.color(stage).opaque(),
+    radius: strand.radius,
+  })
 }
 
-fn Strand.quad(self, stage: Stage, margin: F32) -> Quad {
-  Quad.stroke(@from, @to, @radius + margin + stage.pixel)
+// Pulses of light run along a taut strand, toward the turnip.
+fn Strand.halo(self, stage: Stage) -> Brush {
+  pulse = 0.75 + 0.25 * sin(@from_tail * 0.35 + stage.time * 6)
+  heat = sqrt(@tautness) * stage.land.pull * pulse
+  Brush { color: stage.paint(:glow).with_alpha(heat * 0.2), radius: @radius, blur: heat * 3 }
 }
 
-fn Strand.distance(self, at: Vec2) -> F32 {
-  span = @to - @from
-  along = saturate((at - @from).dot(span) / max(span.length_squared(), 0.0001))
-  (at - @from - span * along).length() - @radius
-}
+data Brush { color: Rgba, radius: F32, blur: F32 = 0 }
 
-fn Strand.color_at(self, stage: Stage, at: Vec2) -> Rgba {
-  stage.paint(:root).with_alpha(stage.coverage(@distance(at)))
-}
+// A place on a stroke, measured along it from its start, and across it from its middle.
+data Bristle { at: Vec2, length: F32, brush: Brush }
 
-// Hairs have no state. Each is worked out from its root and its number, and curls across a quad.
-pub fn draw_hairs(edit pass: RenderPass, stage: Stage, strands: gpu.Buffer<Strand>) {
+fn draw_strokes(
+  edit pass: RenderPass,
+  stage: Stage,
+  strands: gpu.Buffer<Strand>,
+  blend: Blend,
+  brush_for: pure fn(Strand) -> Brush,
+) {
   view = pass.camera
   pass.draw(
     :triangles,
-    strands.size * hairs_per_root * 6,
+    strands.size * 6,
     1,
-    :alpha,
+    blend,
     (vertex, _) => {
-      hair = vertex / 6
-      strand = try strands.items().get(hair / hairs_per_root)
-      span = strand.hair_span(stage, hair)
-      (along, across) = (corner_of(vertex).x, corner_of(vertex).y - 0.5)
-      aside = across * (0.9 + stage.pixel * 2)
-      at = strand.from.mix(strand.to, random(hair))
-        + span * along
-        + span.normalize_or_zero().perpendicular() * aside
-      (view.project(at), shading.vec3(along, aside, random(hair + 1) - 0.5))
+      strand = try strands.items().get(vertex / 6)
+      (from, to) = strand.ends(stage)
+      (brush, corner, length) = (brush_for(strand), corner_of(vertex), (to - from).length())
+      at = (corner * 2 - 1) * (brush.radius + brush.blur + stage.pixel) + vec2(corner.x * length, 0)
+      (
+        view.project(from + at.rotate((to - from).normalize_or_zero())),
+        Bristle { at, length, brush },
+      )
     },
-    (_, place, _) => {
-      distance = abs(place.y - place.x * place.x * place.z * 0.8)
-      thinness = min(0.07 / stage.pixel, 0.8) * (1 - place.x * 0.7)
-      stage.paint(:root).with_alpha(saturate(1 - distance / max(stage.pixel, 0.06)) * thinness)
-    },
+    (_, bristle, _) => bristle.color(stage),
   )
 }
 
-fn Strand.hair_span(self, stage: Stage, hair: Size) -> Vec2 {
-  side = F32(hair % 2) * 2 - 1
-  sway = sin(stage.time * 1.1 + @to.x * 0.2 + random(hair) * 3) * 0.1
-  turn = direction(side * (0.5 + random(hair + 2) * 0.9) + sway)
-  length = (0.6 + random(hair + 3).powi(3) * 2) * smoothstep(0.1, 2.5, stage.time - @born)
-  (@to - @from).normalize_or_zero().rotate(turn) * length
+fn Bristle.color(self, stage: Stage) -> Rgba {
+  distance = (@at - vec2(clamp(@at.x, 0, @length), 0)).length() - @brush.radius
+  glow = saturate(1 - distance / max(@brush.blur, 0.001)).powi(3)
+  @brush.color.rgb()
+    .with_alpha(@brush.color.a * (if @brush.blur > 0 { glow } else { stage.coverage(distance) }))
 }

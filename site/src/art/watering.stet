@@ -22,8 +22,12 @@ pub fn can_at(at: Vec2, tilt: F32) -> List<Shape> { placed(can, at, angle: tilt 
 data Droplet { at: Vec2, tail: Vec2 = Vec2.zero() }
 
 pub fn draw_water(edit pass: RenderPass, stage: Stage, world: World) {
-  droplets = world.plant.beads.map(bead => Droplet { at: bead.at })
-    + world.water.drops.map(drop => Droplet { at: drop.at, tail: drop.velocity * -0.03 })
+  droplets = world.plant.beads.map(bead => Droplet { at: world.land.moved(bead.at) })
+    + world.water.drops.map(drop => Droplet {
+      at: world.land.moved(drop.at),
+      tail: drop.velocity * -0.03,
+    })
+
   pass.draw_quads(
     gpu.Buffer.of(droplets),
     :alpha,
