@@ -60,7 +60,7 @@ test "the first picture has a sky, hills, soil and roots" {
   look(tab)
   expect not tab.is_visible("This page needs WebGPU.")
   expect is_blue(color(tab, -20, -46))
-  expect is_green(color(tab, 100, 1.5))
+  expect is_green(color(tab, 103, 1.5))
   expect is_earth(color(tab, 104, 20))
   expect is_cream(color(tab, 0, 14.5))
 }
@@ -143,4 +143,22 @@ test "a heave lifts the turnip and the ground, and makes the roots glow" {
   look(tab)
   expect is_near(color(tab, -3, -3), :turnip) and is_earth(color(tab, -10, 0.5))
   expect colors_below(tab, -4, 14).any(is_glowing)
+}
+
+test "a heave bunches the hills and sinks the apple tree" {
+  set_time_limit(4m)
+  tab = open_book()
+  look(tab)
+  expect is_near(color(tab, -86, -39.7), :sun)
+  expect is_near(color(tab, -55.6, -6.5), :blue)  // The cottage's door.
+  expect is_near(color(tab, 76, -3.3), :wood)     // A fence post.
+  expect is_near(color(tab, 86.9, -25.3), :leaf)  // The top of the apple tree.
+
+  point(tab, 70, 22)
+  tab.pointer_down()
+  wait(13.5s)
+  look(tab)
+  expect not is_near(color(tab, 86.9, -25.3), :leaf)
+  expect colors_below(tab, 81, -20).any(it => is_near(it, :leaf))
+  expect is_green(color(tab, 86, -23))
 }

@@ -22,6 +22,7 @@ pub type World {
   pub readonly hand: Hand? = none,
   pub readonly can_tilt: F32 = 0,
   pub readonly plant: Plant,
+  pub readonly cottage_x: F32,
   pub camera: Camera = Camera {},
   pub readonly time: F32 = 0,
   steps: Int = 0,
@@ -43,7 +44,7 @@ pub fn World.new(buried: [Kind], seed: Int) -> World {
     seedling.spurt(-10)
   }
 
-  World { plant: seedling, dice }
+  World { plant: seedling, cottage_x: things.cottage_x(seed), dice }
 }
 
 pub fn World.point(edit self, hand: Hand?) { @hand = hand }

@@ -1,22 +1,21 @@
 // The sky, the hills and the cutaway of the soil, which between them cover every pixel.
-import shading { Rgb, Vec2, abs, floor, fract, noise, sin, smoothstep, vec2 }
+import shading { Rgb, Rgba, Vec2, abs, floor, fract, noise, sin, smoothstep, transparent, vec2 }
+import ../land { Land }
 import ../plot
 import ./stage { Stage }
 
-pub fn color_at(stage: Stage, at: Vec2) -> Rgb {
+// The turf and all that's under it.
+pub fn ground(stage: Stage, at: Vec2) -> Rgba {
+  if at.y < -20 { return transparent }
+
   rest = stage.land.rest_of(at)
   depth = rest.y - plot.ground_at(rest.x)
-  if depth > 1 { return soil(stage, rest) }
-
-  var color = sky(stage, at)
-  for ridge in 0..3 { color = paint_hills(stage, at, F32(ridge), color) }
-
   blade = abs(fract(rest.x * 1.3 + depth * sin(rest.x * 0.7) * 0.5) - 0.5)
-  color.mix(soil(stage, rest), stage.coverage(-depth - blade * noise(vec2(rest.x, 0)) * 3.4))
+  soil(stage, rest).with_alpha(stage.coverage(-depth - blade * noise(vec2(rest.x, 0)) * 3.4))
 }
 
 // The sky is a watercolor wash, so it's a little uneven.
-fn sky(stage: Stage, at: Vec2) -> Rgb {
+pub fn sky(stage: Stage, at: Vec2) -> Rgb {
   wash = noise(at * vec2(0.02, 0.09)) * 9 + noise(at * vec2(0.07, 0.4)) * 4
   height = smoothstep(-2, -27, at.y + wash)
   color = stage.paint(:horizon)
@@ -38,17 +37,29 @@ fn stars(stage: Stage, at: Vec2) -> F32 {
 }
 
 // The top of a line of hills. Ridge 0 is the farthest, and ridge 2 the nearest.
-pub fn crest(x: F32, ridge: F32) -> F32 {
+fn crest(x: F32, ridge: F32, gathering: F32) -> F32 {
   rolls = sin(x * (0.04 + ridge * 0.009) + ridge * 2.3 + 4) + sin(x * 0.093 + ridge * 4) * 0.4
-  -16 + ridge * 5.2 - rolls * (4.2 - ridge)
+  bunches = (sin(x * (0.15 + ridge * 0.03) + ridge * 1.2) + 0.7) * gathering * 0.9
+  -16 + ridge * 5.2 - (rolls + bunches) * (4.2 - ridge)
+}
+
+// A full pull draws the hills in by this share of their distance from the turnip.
+const squeeze = 0.1
+
+// Where the place on a crest that rests at `x` is now.
+pub fn on_crest(land: Land, x: F32, ridge: F32) -> Vec2 {
+  moved = x / (1 + land.gathering(x) * squeeze)
+  vec2(moved, crest(x, ridge, land.gathering(moved)))
 }
 
 // Hills are a patchwork of fields, each with its furrows.
-fn paint_hills(stage: Stage, at: Vec2, ridge: F32, behind: Rgb) -> Rgb {
-  depth = at.y - crest(at.x, ridge)
-  if depth < -1 { return behind }
+pub fn hills(stage: Stage, at: Vec2, ridge: F32) -> Rgba {
+  gathering = stage.land.gathering(at.x)
+  x = at.x * (1 + gathering * squeeze)
+  depth = at.y - crest(x, ridge, gathering)
+  if depth < -1 or at.y > 15 { return transparent }
 
-  across = (at.x + depth * sin(at.x * 0.03 + ridge * 2) * 2.2) / (15 + ridge * 7)
+  across = (x + depth * sin(x * 0.03 + ridge * 2) * 2.2) / (15 + ridge * 7)
   crop = noise(vec2(floor(across), ridge * 9))
   furrows = smoothstep(0.2, 0.8, sin(if crop > 0.5 { across * 75 } else { depth * 5 }))
   field = stage.paint(:hill)
@@ -56,10 +67,7 @@ fn paint_hills(stage: Stage, at: Vec2, ridge: F32, behind: Rgb) -> Rgb {
     .mix(stage.paint(:grass), smoothstep(0.45, 0.1, crop) * 0.8 + furrows * 0.2)
   edged = field.mix(stage.paint(:leaf), smoothstep(0.7, 0, depth) * 0.5)
   hazy = edged.mix(stage.paint(:far_hill), 0.85 - ridge * 0.38)
-  behind.mix(
-    hazy.mix(stage.paint(:horizon), smoothstep(0, 14, depth) * 0.2),
-    stage.coverage(-depth),
-  )
+  hazy.mix(stage.paint(:horizon), smoothstep(0, 14, depth) * 0.2).with_alpha(stage.coverage(-depth))
 }
 
 fn soil(stage: Stage, at: Vec2) -> Rgb {

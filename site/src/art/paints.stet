@@ -16,7 +16,7 @@ pub table Paint | gouache: u32 | woodcut: u32 | bedtime: u32 | china: u32 {
   low_sky       | 0x8fd3d6     | 0xe88a42     | 0x2c2f78     | 0xb5cdf2
   horizon       | 0xfcecc4     | 0xf7dc9a     | 0x6b4f96     | 0xf6f8fc
   sun           | 0xffcf4a     | 0xfbe7a8     | 0xfff3c4     | 0xf3cf6b
-  far_hill      | 0x86b7a6     | 0xe09a48     | 0x42478c     | 0xb4c8ee
+  far_hill      | 0x6cad9c     | 0xe09a48     | 0x42478c     | 0xb4c8ee
   hill          | 0xa5c25a     | 0xa8a04a     | 0x356585     | 0xdde7f8
   grass         | 0x6ea43c     | 0x66793a     | 0x2f7a78     | 0x6f97dc
   leaf          | 0x35824a     | 0x2f5a40     | 0x3a9c82     | 0x2f58b4

@@ -1,13 +1,15 @@
 // Draws the world, from back to front.
 import browser
 import gpu
-import graphics { Frame }
+import graphics { Frame, RenderPass }
 import ../world { World }
 import ./backdrop
 import ./paints { Paints }
 import ./stage { Stage }
 import ./strands
 import ./turnip
+import ./scenery
+import ./weather
 import ./hairs
 import ./relatives
 import ./crumbs
@@ -35,10 +37,10 @@ pub fn draw(
   roots = gpu.Buffer.of(strands.of(world.plant))
   frame.render_to_screen(paints.of(:paper), (edit pass) => {
     pass.camera = view
-    pass.fill(pixel => backdrop.color_at(stage, pixel.position_2d()))
+    draw_country(edit pass, stage, world)
     crumbs.draw(edit pass, stage, soil)
     hairs.draw(edit pass, stage, roots)
-    shapes.draw(edit pass, stage, buried(world))
+    shapes.draw(edit pass, stage, scenery.foreground(world) + buried(world))
     strands.draw(edit pass, stage, roots)
     shapes.draw(edit pass, stage, turnip_in(world) + relatives.drawing(world))
     watering.draw_water(edit pass, stage, world)
@@ -46,6 +48,17 @@ pub fn draw(
       shapes.draw(edit pass, stage, watering.can_at(hand.at, world.can_tilt))
     }
   })
+}
+
+fn draw_country(edit pass: RenderPass, stage: Stage, world: World) {
+  pass.fill(pixel => backdrop.sky(stage, pixel.position_2d()))
+  shapes.draw(edit pass, stage, weather.drawing(world.time, world.land.pull, stage.paints.is_night))
+  for ridge in 0..3 {
+    shapes.draw(edit pass, stage, scenery.on_ridge(world, ridge))
+    pass.fill_with_alpha(:alpha, pixel => backdrop.hills(stage, pixel.position_2d(), F32(ridge)))
+  }
+
+  pass.fill_with_alpha(:alpha, pixel => backdrop.ground(stage, pixel.position_2d()))
 }
 
 fn buried(world: World) -> List<Shape> {
