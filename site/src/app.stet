@@ -4,13 +4,14 @@ import gpu
 import graphics
 import shading
 import ./art/paints { Paints }
-import ./art/picture
-import ./art/crumbs
+import ./art/picture { Picture }
+
 import ./things { Kind }
-import ./world { Hand, World, step_seconds }
+import ./world { Hand, Tool, World, step_seconds }
 
 var screen: HTMLCanvasElement? = none
 var has_gpu: Bool? = none
+var tool = Tool.can
 var pointer: Pointer? = none
 
 // `at` runs from (0, 0) to (1, 1) across the window.
@@ -38,16 +39,18 @@ task play {
   run while @has_gpu == true and @screen is some(canvas)
 
   var world = World(Kind.all, 1)
-  soil = crumbs.scatter()
+  var shown = Picture(world)
   var last_frame = await Window.next_frame(), unspent = step_seconds / 4.0
   loop {
     now = await Window.next_frame()
 
     // Steps are all the same length. A hidden tab gets no frames, so the gap is limited.
-    unspent = min(unspent + (now - last_frame) / 1000.0, 4.25 * step_seconds)
+    seconds = min((now - last_frame) / 1000.0, 4.25 * step_seconds)
+    unspent += seconds
     last_frame = now
     graphics.resize_to_display(canvas)
     world.camera.aspect = F32(canvas.width) / F32(max(canvas.height, 1))
+    if world.tool != @tool { world.choose(@tool) }
     world.point(@pointer.map(seen => Hand {
       at: world.camera.to_world(seen.at),
       is_pressed: seen.is_pressed,
@@ -58,7 +61,8 @@ task play {
       unspent -= step_seconds
     }
 
-    picture.draw(world, Paints(:gouache), soil, canvas)
+    shown.update(world, F32(seconds))
+    shown.draw(world, Paints(:gouache), canvas)
   }
 }
 
@@ -73,6 +77,10 @@ view Page() {
       on.pointerup={follow(event, false)}
       on.pointercancel={follow(event, false)}
     ></canvas>
+    <footer>
+      <button aria-pressed={@tool == :can} on.click={@tool = :can}>"Water"</button>
+      <button aria-pressed={@tool == :mouse} on.click={@tool = :mouse}>"Heave and nibble"</button>
+    </footer>
     if @has_gpu == false { <p>"This page needs WebGPU."</p> }
   </main>
 }

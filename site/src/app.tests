@@ -162,3 +162,28 @@ test "a heave bunches the hills and sinks the apple tree" {
   expect colors_below(tab, 81, -20).any(it => is_near(it, :leaf))
   expect is_green(color(tab, 86, -23))
 }
+
+test "the mouse digs a burrow, marks what a bite would lose, and withers it" {
+  set_time_limit(4m)
+  tab = open_book()
+  tab.click("Heave and nibble")
+  point(tab, 52, 8)
+  wait(2s)
+  look(tab)
+  expect colors_below(tab, 44, 4).any(it => it.b > it.r > 130)  // Her gray back.
+  expect color(tab, 20, 7).r < 45 and color(tab, 38, 14).r > 55
+
+  point(tab, -16, 14.5)
+  wait(3s)
+  look(tab)
+  expect colors_below(tab, -18, 12).any(is_blue)
+
+  tab.pointer_down()
+  wait(100ms)
+  tab.pointer_up()
+  wait(100ms)
+  point(tab, 100, 8)
+  wait(3s)
+  look(tab)
+  expect colors_below(tab, -18, 9).all(is_earth)
+}

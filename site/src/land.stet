@@ -30,6 +30,11 @@ pub fn Land.step(edit self, pull: F32, seconds: F32) {
   @sheet.step(seconds, knot => @drawstring[knot] * pull)
 }
 
+// Soil that a bitten root lets go of springs away from the turnip.
+pub fn Land.recoil(edit self, at: Vec2, speed: F32) {
+  @sheet.jolt(at, (at - plot.tail_tip).normalize_or_zero() * speed)
+}
+
 // Where something that rests at this place is now.
 pub fn Land.moved(self, rest: Vec2) -> Vec2 {
   offset = @sheet.offset_at(rest)

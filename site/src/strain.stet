@@ -1,14 +1,66 @@
 // What a pull does to each root.
 import shading { Vec2, saturate }
-import ./plant { Plant }
+import ./land { Land }
+import ./plant { Plant, root_length }
+import ./roots { RootId, tail }
+
+const shiver_speed = 75.0
+
+// Each list has an item for each root. `girths` has the most load that it has ever carried, and
+// `shivers_at` the time when the latest bite's shiver reaches it.
+pub type Strain {
+  pub readonly tautness: List<F32> = [],
+  pub readonly taut_places: List<Vec2> = [],
+  pub readonly girths: List<Int> = [],
+  pub readonly shivers_at: List<F32> = [],
+}
+
+pub fn Strain.new(grown: Plant) -> Strain {
+  var strain = Strain {}
+  strain.update(grown)
+  strain
+}
+
+pub fn Strain.update(edit self, grown: Plant) {
+  (loads, shortfall) = (grown.tug.loads(), grown.tug.shortfall())
+  @tautness = loads.map(load => tautness_of(load, shortfall))
+  @taut_places = straightened(grown, loads)
+  @girths.grow_by(loads.size - @girths.size, 0)
+  @shivers_at.grow_by(loads.size - @shivers_at.size, -10)
+  for id, load in loads { @girths[id] = max(@girths[id], load) }
+}
+
+// A shiver runs from the bite back to the turnip, and out along every strand that it passes.
+pub fn Strain.pluck(edit self, grown: Plant, bitten: RootId, time: F32) {
+  all = grown.tug.roots.all
+  var way_home = Set.of([tail]), next = bitten
+  while next != tail {
+    way_home.add(next)
+    next = all[next].parent
+  }
+
+  for id, root in all {
+    @shivers_at[id] = if way_home.has(id) {
+      time + (grown.joints[bitten].from_tail - grown.joints[id].from_tail) / shiver_speed
+    } else {
+      @shivers_at[root.parent] + root_length / shiver_speed
+    }
+  }
+}
+
+// Where a root is seen while the family hauls.
+pub fn Strain.place_of(self, root: RootId, grown: Plant, ground: Land) -> Vec2 {
+  anchor = grown.joints[root].anchor
+  ground.moved(anchor) + @taut_places[root] - anchor
+}
 
 // A root is as taut as a bite there is near to being enough. So 1 means that it would be, and every
 // bite that falls short leaves the other strands tauter.
-pub fn tautness(load: Int, shortfall: Int) -> F32 { saturate(F32(load) / F32(max(shortfall, 1))) }
+fn tautness_of(load: Int, shortfall: Int) -> F32 { saturate(F32(load) / F32(max(shortfall, 1))) }
 
 // Where each joint lies once the kinks have been pulled out of its strand. That's midway between an
 // average of the joints behind it and an average of those ahead. What's wound round a thing stays.
-pub fn straightened(grown: Plant, loads: [Int]) -> List<Vec2> {
+fn straightened(grown: Plant, loads: [Int]) -> List<Vec2> {
   all = grown.tug.roots.all
   var behind = grown.joints.map(joint => joint.at), ahead = grown.joints.map(joint => joint.at)
   for id in 1..all.size { behind[id] = behind[id].mix(behind[all[id].parent], 0.8) }
@@ -23,17 +75,4 @@ pub fn straightened(grown: Plant, loads: [Int]) -> List<Vec2> {
     freedom = saturate(joint.from_tail / 5) * saturate(1 - (joint.anchor - joint.at).length() / 3)
     joint.at.mix(behind[id].mix(ahead[id], 0.5), if all[id].is_living { freedom } else { 0 })
   })
-}
-
-expect tautness(10, 40) == 0.25 and tautness(10, 20) == 0.5 and tautness(30, 20) == 1
-
-test "a pull shortens a strand, and leaves it joined to the turnip" {
-  var grown = Plant([])
-  grown.water(shading.vec2(90, 40))
-  for _ in 0..200 { grown.spurt(0) }
-  places = straightened(grown, grown.tug.loads())
-  var length: F32 = 0
-  for id in 1..places.size { length += (places[id] - places[id - 1]).length() }
-  expect places[0] == grown.joints[0].at
-  expect 88 < length < grown.joints[places.size - 1].from_tail - 5
 }

@@ -3,11 +3,14 @@ import shading { Vec2, mix, vec2 }
 import ./camera { Camera }
 import ./dice { Dice }
 import ./plant { Plant }
-import ./plot
+import ./aim { Aim }
+import ./mouse { Mouse }
+import ./strain { Strain }
+import ./roots { RootId }
 import ./land { Land }
 import ./family { Family }
 import ./water { Water }
-import ./things { Kind }
+import ./things { Kind, Thing }
 
 pub const step_seconds = 1.0 / 60.0
 const steps_per_spurt = 5
@@ -15,7 +18,16 @@ const steps_per_spurt = 5
 // Where the pointer is, in the world's units.
 pub data Hand { at: Vec2, is_pressed: Bool = false }
 
+// What the pointer is just now.
+pub type Tool = can | mouse
+
+// `revision` changes whenever the roots or the aim do.
 pub type World {
+  pub readonly tool: Tool = :can,
+  pub readonly mouse: Mouse = Mouse(),
+  pub readonly aim: Aim? = none,
+  pub readonly strain: Strain,
+  pub readonly revision: Int = 0,
   pub readonly land: Land = Land(),
   pub readonly family: Family = Family(),
   pub readonly water: Water = Water(),
@@ -30,43 +42,105 @@ pub type World {
 }
 
 pub fn World.new(buried: [Kind], seed: Int) -> World {
-  var dice = Dice(seed), seedling = Plant(things.bury(buried, seed))
+  var dice = Dice(seed)
+  sprouted = seedling(things.bury(buried, seed), edit dice)
+  var world = World {
+    strain: Strain(sprouted),
+    plant: sprouted,
+    cottage_x: things.cottage_x(seed),
+    dice,
+  }
 
-  // It rained last night, so the tale opens with a few roots already grown.
+  world.land.thread(world.plant)
+  world
+}
+
+// It rained last night, so the tale opens with a few roots already grown.
+fn seedling(take buried: List<Thing>, edit dice: Dice) -> Plant {
+  var sprouted = Plant(buried)
   for shower in 0..70 {
     spread = min(F32(shower) * 0.8 + 12, 24)
     if shower < 50 {
       for _ in 0..4 {
-        seedling.water(plot.tail_tip + vec2(0, 14) + dice.in_circle(spread) * vec2(1, 0.65))
+        sprouted.water(vec2(0, 28) + dice.in_circle(spread) * vec2(1, 0.65))
       }
     }
 
-    seedling.spurt(-10)
+    sprouted.spurt(-10)
   }
 
-  World { plant: seedling, cottage_x: things.cottage_x(seed), dice }
+  sprouted
 }
 
-pub fn World.point(edit self, hand: Hand?) { @hand = hand }
+pub fn World.choose(edit self, tool: Tool) {
+  @tool = tool
+  @point(none)
+}
+
+// The mouse is sent as the pointer is let go, so that a finger can try out a root before it bites.
+// She aims only when the pointer moves, or else each heave would slide another root under it.
+pub fn World.point(edit self, hand: Hand?) {
+  before = replace(edit @hand, hand)
+  now = hand else return @aim_at(none)
+  if @tool != :mouse { return }
+
+  if before?.at != now.at {
+    @mouse.call(@land.rest_of(now.at))
+    @aim_at(aim.root_near(now.at, @plant, @strain, @land))
+  }
+
+  if before?.is_pressed == true and not now.is_pressed and @aim?.root is some(root) {
+    @nibble(root)
+  }
+}
+
+pub fn World.aim_at(edit self, root: RootId?) {
+  if root == @aim?.root { return }
+  @aim = root.map(id => Aim(@plant, id))
+  @revision += 1
+}
+
+pub fn World.nibble(edit self, root: RootId) {
+  @mouse.send(root, @land.rest_of(@strain.place_of(root, @plant, @land)))
+}
 
 pub fn World.step(edit self) {
   @steps += 1
   @time = F32(@steps) * step_seconds
-  @family.step(@time, false)
-  @water_the_plot()
-  if @steps % steps_per_spurt == 0 {
-    @plant.spurt(@time)
-    @land.thread(@plant)
-  }
-
+  @family.step(@time, @tool == :mouse or @mouse.is_busy())
   @land.step(@family.effort, step_seconds)
+  @water_the_plot()
+  if @steps % steps_per_spurt == 0 { @grow() }
+  if @mouse.step(step_seconds) is some(root) { @bite(root) }
 }
 
 fn World.water_the_plot(edit self) {
-  @can_tilt = mix(@can_tilt, if @hand?.is_pressed == true { 1 } else { 0 }, 0.2)
-  if @hand is some(hand) and hand.is_pressed {
+  is_pouring = @tool == :can and @hand?.is_pressed == true
+  @can_tilt = mix(@can_tilt, if is_pouring { 1 } else { 0 }, 0.2)
+  if is_pouring and @hand is some(hand) {
     for _ in 0..2 { @water.pour(@land.rest_of(hand.at), edit @dice) }
   }
 
   for place in @water.step(@plant.things, step_seconds) { @plant.water(place) }
+}
+
+fn World.grow(edit self) {
+  before = @plant.joints.size
+  @plant.spurt(@time)
+  if @plant.joints.size > before { @follow_the_roots() }
+}
+
+fn World.bite(edit self, root: RootId) {
+  @land.recoil(@mouse.at, 10 + @strain.tautness[root] * 25)
+  @plant.bite(root)
+  @strain.pluck(@plant, root, @time)
+  @follow_the_roots()
+}
+
+// Brings up to date everything that's worked out from the roots.
+fn World.follow_the_roots(edit self) {
+  @strain.update(@plant)
+  @land.thread(@plant)
+  @revision += 1
+  if @aim.take() is some(last) and @plant.tug.roots.is_living(last.root) { @aim_at(last.root) }
 }

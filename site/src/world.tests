@@ -29,3 +29,42 @@ test "water from the sky soaks deep, and the soil dries again" {
   run(edit world, 25)
   expect world.water.drops.is_empty() and world.water.wetness.at(vec2(-72, 10)) == 0
 }
+
+// The roots reach far to each side, and the family is hauling.
+fn hauling(buried: [Kind]) -> World {
+  var world = World(buried, 1)
+  for x in [-80, -40, 50, 85] { pour(edit world, vec2(F32(x), 28), 2) }
+  run(edit world, 10)
+  world.choose(:mouse)
+  run(edit world, 2)
+  world
+}
+
+fn click(edit world: World, at: Vec2) {
+  world.point(Hand { at, is_pressed: true })
+  world.point(Hand { at })
+}
+
+test "pointing foretells a bite, and a click makes just that bite" {
+  var world = hauling([])
+  root = world.strain.tautness.find_last_where(it => it > 0.1) else panic("nothing is taut")
+  at = world.strain.place_of(root, world.plant, world.land)
+  world.point(Hand { at })
+  foretold = world.aim?.after else panic("nothing was aimed at")
+  run(edit world, 5)
+  expect world.plant.tug.hold == world.plant.tug.grown > foretold.hold
+
+  click(edit world, at)
+  run(edit world, 2)
+  expect world.plant.tug == foretold and world.aim is none
+}
+
+test "a click on bare soil bites nothing, and the mouse pours no water" {
+  var world = hauling([])
+  world.point(Hand { at: vec2(100, 55), is_pressed: true })
+  run(edit world, 1)
+  expect world.water.drops.is_empty()
+  world.point(Hand { at: vec2(100, 55) })
+  run(edit world, 6)
+  expect world.plant.tug.hold == world.plant.tug.grown and world.mouse.at.x > 95
+}

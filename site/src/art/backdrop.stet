@@ -73,7 +73,9 @@ pub fn hills(stage: Stage, at: Vec2, ridge: F32) -> Rgba {
 fn soil(stage: Stage, at: Vec2) -> Rgb {
   depth = at.y - plot.ground_at(at.x)
   turf = stage.paint(:grass).mix(stage.paint(:leaf), smoothstep(-0.8, 1.6, depth))
-  earth = stratum(stage, at) * (0.7 + noise(at * 1.3) * 0.25)
+  lumps = noise(at * 1.3)
+  hollow = smoothstep(0.25, 0.4, stage.burrow.at(at) + lumps * 0.08)
+  earth = stratum(stage, at) * (0.7 + lumps * 0.25) * (1 - hollow * 0.72)
   earth.mix(turf, stage.coverage(depth - 1 - noise(vec2(at.x * 0.9, 3)) * 0.9))
 }
 

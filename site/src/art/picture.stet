@@ -6,24 +6,39 @@ import ../world { World }
 import ./backdrop
 import ./paints { Paints }
 import ./stage { Stage }
-import ./strands
+import ./strands { Strand }
 import ./turnip
 import ./scenery
 import ./weather
 import ./hairs
 import ./relatives
-import ./crumbs
+import ./crumbs { Crumb }
+import ./whiskers
 import ./watering
 import ./curios
 import ./shapes { Shape, placed }
 import ../plot
 
-pub fn draw(
-  world: World,
-  paints: Paints,
-  soil: gpu.Buffer<crumbs.Crumb>,
-  canvas: HTMLCanvasElement,
-) {
+// All that's kept on the GPU. It can be made afresh from a World, so losing the GPU loses nothing.
+// `roots` is as of the world's `revision`.
+pub type Picture { soil: gpu.Buffer<Crumb>, roots: gpu.Buffer<Strand>, revision: Int }
+
+pub fn Picture.new(world: World) -> Picture {
+  Picture {
+    soil: crumbs.scatter(),
+    roots: gpu.Buffer.of(strands.of(world)),
+    revision: world.revision,
+  }
+}
+
+pub fn Picture.update(edit self, world: World, seconds: F32) {
+  crumbs.flow(edit @soil, world.mouse, seconds)
+  if @revision != world.revision {
+    (@roots, @revision) = (gpu.Buffer.of(strands.of(world)), world.revision)
+  }
+}
+
+pub fn Picture.draw(self, world: World, paints: Paints, canvas: HTMLCanvasElement) {
   frame = Frame.new(canvas)
   view = world.camera.view()
   stage = Stage {
@@ -31,28 +46,34 @@ pub fn draw(
     time: world.time,
     pixel: view.size.y / F32(frame.height),
     wetness: world.water.wetness,
+    burrow: world.mouse.burrow,
     land: world.land,
   }
 
-  roots = gpu.Buffer.of(strands.of(world.plant))
   frame.render_to_screen(paints.of(:paper), (edit pass) => {
     pass.camera = view
     draw_country(edit pass, stage, world)
-    crumbs.draw(edit pass, stage, soil)
-    hairs.draw(edit pass, stage, roots)
+    crumbs.draw(edit pass, stage, @soil)
+    hairs.draw(edit pass, stage, @roots)
     shapes.draw(edit pass, stage, scenery.foreground(world) + buried(world))
-    strands.draw(edit pass, stage, roots)
+    strands.draw(edit pass, stage, @roots)
     shapes.draw(edit pass, stage, turnip_in(world) + relatives.drawing(world))
     watering.draw_water(edit pass, stage, world)
-    if world.hand is some(hand) {
-      shapes.draw(edit pass, stage, watering.can_at(hand.at, world.can_tilt))
-    }
+    shapes.draw(
+      edit pass,
+      stage,
+      whiskers.target(world) + whiskers.drawing(world) + watering.can_in_hand(world),
+    )
   })
 }
 
 fn draw_country(edit pass: RenderPass, stage: Stage, world: World) {
   pass.fill(pixel => backdrop.sky(stage, pixel.position_2d()))
-  shapes.draw(edit pass, stage, weather.drawing(world.time, world.land.pull, stage.paints.is_night))
+  shapes.draw(
+    edit pass,
+    stage,
+    weather.drawing(world.time, stage.tightness(), stage.paints.is_night),
+  )
   for ridge in 0..3 {
     shapes.draw(edit pass, stage, scenery.on_ridge(world, ridge))
     pass.fill_with_alpha(:alpha, pixel => backdrop.hills(stage, pixel.position_2d(), F32(ridge)))

@@ -1,38 +1,72 @@
 // Draws the roots.
 import gpu
 import graphics { Blend, RenderPass }
-import shading { Rgb, Rgba, Vec2, clamp, mix, saturate, sin, smoothstep, sqrt, vec2 }
-import ../plant { Plant, spurt_seconds }
-import ../strain
+import shading { Rgb, Rgba, Vec2, clamp, direction, exp, saturate, sin, smoothstep, sqrt, vec2 }
+import ../plant { spurt_seconds }
+import ../roots { RootId }
+import ../world { World }
 import ./stage { Stage, corner_of }
 
 // One end of a root, which lies at `slack` until it's pulled to `taut`.
-pub data End { slack: Vec2, taut: Vec2, anchor: Vec2 }
+pub data End { slack: Vec2, taut: Vec2, anchor: Vec2, shivers_at: F32 }
+
+// A doomed root is one that the bite being aimed would kill.
+pub type Fate = living | doomed | dead
 
 // One root, as the GPU sees it.
-pub data Strand { from: End, to: End, radius: F32, born: F32, from_tail: F32, tautness: F32 }
+pub data Strand {
+  from: End,
+  to: End,
+  radius: F32,
+  born: F32,
+  from_tail: F32,
+  tautness: F32,
+  fate: Fate,
+}
 
-pub fn of(grown: Plant) -> List<Strand> {
-  loads = grown.tug.loads()
-  taut = strain.straightened(grown, loads)
-  ends = List.filled_by(loads.size, id => End {
-    slack: grown.joints[id].at,
-    taut: taut[id],
-    anchor: grown.joints[id].anchor,
-  })
+pub fn of(world: World) -> List<Strand> {
+  var found = List<Strand>()
+  for id, root in world.plant.tug.roots.all {
+    // The mouse has eaten a bitten root, which leaves a gap in its strand.
+    if root.is_bitten { continue }
+    found.push(Strand {
+      from: end_of(world, root.parent),
+      to: end_of(world, id),
+      radius: 0.045 + F32(world.strain.girths[id]).pow(0.42) * 0.022,
+      born: world.plant.joints[id].born,
+      from_tail: world.plant.joints[id].from_tail,
+      tautness: world.strain.tautness[id],
+      fate: fate_of(world, id),
+    })
+  }
 
-  List.filled_by(loads.size, id => Strand {
-    from: ends[grown.tug.roots.all[id].parent],
-    to: ends[id],
-    radius: 0.045 + F32(loads[id]).pow(0.42) * 0.022,
-    born: grown.joints[id].born,
-    from_tail: grown.joints[id].from_tail,
-    tautness: strain.tautness(loads[id], grown.tug.shortfall()),
-  })
+  found
+}
+
+fn end_of(world: World, id: RootId) -> End {
+  joint = world.plant.joints[id]
+  End {
+    slack: joint.at,
+    taut: world.strain.taut_places[id],
+    anchor: joint.anchor,
+    shivers_at: world.strain.shivers_at[id],
+  }
+}
+
+fn fate_of(world: World, id: RootId) -> Fate {
+  if not world.plant.tug.roots.is_living(id) { return :dead }
+  if world.aim is some(aim) and not aim.after.roots.is_living(id) { :doomed } else { :living }
+}
+
+// This leaps to about 1 as a shiver arrives, and then dies away.
+fn End.shiver(self, stage: Stage) -> F32 {
+  since = max(stage.time - @shivers_at, 0)
+  saturate(since * 25) * exp(since * -3.5)
 }
 
 fn Strand.place_of(self, end: End, stage: Stage) -> Vec2 {
-  stage.land.moved(end.anchor) + end.slack.mix(end.taut, stage.land.pull) - end.anchor
+  quiver = direction((stage.time - end.shivers_at) * 48) * (end.shiver(stage) * 0.5)
+  stage.land.moved(end.anchor) + end.slack.mix(end.taut, stage.tightness()) - end.anchor + quiver
 }
 
 // Where the root starts and ends now. A new one is still creeping out of its parent.
@@ -43,12 +77,17 @@ pub fn Strand.ends(self, stage: Stage) -> (Vec2, Vec2) {
 
 // Under a pull, slack roots dim and taut ones burn. Only one whose bite would be enough is white.
 pub fn Strand.color(self, stage: Stage) -> Rgb {
+  if @fate is :dead { return stage.paint(:clay).mix(stage.paint(:stone), 0.2) }
+  if @fate is :doomed { return stage.paint(:water) }
+
   strained = stage.paint(:root)
     .mix(stage.paint(:clay), 0.62)
     .mix(stage.paint(:glow), smoothstep(0.1, 0.5, sqrt(@tautness)))
     .mix(stage.paint(:sun), smoothstep(0.3, 1, @tautness))
     .mix(shading.white, shading.step(1, @tautness))
-  stage.paint(:root).mix(strained, smoothstep(0, 0.6, stage.land.pull))
+  stage.paint(:root)
+    .mix(strained, stage.tightness())
+    .mix(stage.paint(:sun) * 1.5, @to.shiver(stage))
 }
 
 pub fn draw(edit pass: RenderPass, stage: Stage, strands: gpu.Buffer<Strand>) {

@@ -17,7 +17,10 @@ const can: List<Shape> = [
   dot(:yellow, 7.2, 2.3, 0.45),
 ]
 
-pub fn can_at(at: Vec2, tilt: F32) -> List<Shape> { placed(can, at, angle: tilt * -0.85) }
+pub fn can_in_hand(world: World) -> List<Shape> {
+  hand = world.hand else return []
+  if world.tool == :can { placed(can, hand.at, angle: world.can_tilt * -0.85) } else { [] }
+}
 
 data Droplet { at: Vec2, tail: Vec2 = Vec2.zero() }
 
