@@ -33,6 +33,13 @@ fn point(tab: BrowserTab, x: F64, y: F64) {
   tab.point_at(css("canvas"), (x + 108) * 4, (y + 48) * 4)
 }
 
+fn click(tab: BrowserTab) {
+  tab.pointer_down()
+  wait(100ms)
+  tab.pointer_up()
+  wait(100ms)
+}
+
 // Thirty colors from a line that runs down from a place, for things too fine to aim at.
 fn colors_below(tab: BrowserTab, x: F64, y: F64) -> List<TestColor> {
   List.filled_by(30, step => color(tab, x, y + F64(step) * 0.25))
@@ -173,17 +180,43 @@ test "the mouse digs a burrow, marks what a bite would lose, and withers it" {
   expect colors_below(tab, 44, 4).any(it => it.b > it.r > 130)  // Her gray back.
   expect color(tab, 20, 7).r < 45 and color(tab, 38, 14).r > 55
 
-  point(tab, -16, 14.5)
+  point(tab, -11, 18)
   wait(3s)
   look(tab)
-  expect colors_below(tab, -18, 12).any(is_blue)
+  expect colors_below(tab, -17, 18).any(is_blue)
 
-  tab.pointer_down()
-  wait(100ms)
-  tab.pointer_up()
-  wait(100ms)
+  click(tab)
   point(tab, 100, 8)
   wait(3s)
   look(tab)
-  expect colors_below(tab, -18, 9).all(is_earth)
+  expect colors_below(tab, -17, 17).all(is_earth)
+}
+
+// Once the turnip is aloft, the canvas shows 2.7 pixels to a unit, from (-160, -134). What hangs in
+// the sky sways, so this looks all round a place.
+fn colors_near(tab: BrowserTab, x: F64, y: F64) -> List<TestColor> {
+  List.filled_by(
+    49,
+    spot => tab.color_at(
+      css("canvas"),
+      (x + 157 + F64(spot % 7)) * 2.7,
+      (y + 131 + F64(spot / 7)) * 2.7,
+    ),
+  )
+}
+
+test "the turnip flies up with its beard and the submarine, and the spoon stays behind" {
+  set_time_limit(4m)
+  tab = open_book()
+  tab.click("Heave and nibble")
+  wait(1s)
+  point(tab, 6.5, 23)  // The white strand that leads to the chest.
+  click(tab)
+  wait(14s)
+  look(tab)
+  expect colors_near(tab, 0, -97).any(it => is_near(it, :turnip))
+  expect colors_near(tab, 0, -75).any(is_cream)
+  expect colors_near(tab, -28, -51).any(it => is_near(it, :yellow))
+  expect colors_near(tab, 28, 10).any(it => is_near(it, :metal))
+  expect colors_near(tab, 0, 4).all(it => is_near(it, :hollow))
 }

@@ -23,19 +23,17 @@ pub fn Family.new() -> Family { Family { leans: List.filled(Relative.all.size, 0
 
 pub fn Family.lean(self, relative: Relative) -> F32 { @leans[Int(relative)] }
 
-// While the turnip is being watered, they only have a try now and then. Once the mouse is helping,
-// they haul without a rest.
-pub fn Family.step(edit self, time: F32, is_hauling: Bool) {
+// While they wait for the turnip to grow, they can't resist a try now and then.
+pub type Task = wait | haul | let_go
+
+pub fn Family.step(edit self, time: F32, task: Task) {
   is_trying = modulo(time, seconds_between_tries) > seconds_between_tries - seconds_of_a_try
-  wanted: F32 = if is_hauling {
-    mix(0.6, 1, smoothstep(-0.4, 0.6, sin(time * 1.9)))
-  } else if is_trying {
-    1
-  } else {
-    0
+  @effort = match task {
+    :wait => mix(@effort, if is_trying { 1 } else { 0 }, 0.06)
+    :haul => mix(@effort, mix(0.6, 1, smoothstep(-0.4, 0.6, sin(time * 1.9))), 0.06)
+    :let_go => @effort * 0.8
   }
 
-  @effort = mix(@effort, wanted, 0.06)
   var in_front = @effort
   for edit lean in @leans {
     lean = mix(lean, in_front, 0.25)
@@ -46,7 +44,7 @@ pub fn Family.step(edit self, time: F32, is_hauling: Bool) {
 test "left to themselves, they rest, have a try, and rest again" {
   var family = Family(), efforts = List<F32>()
   for step in 0..20 * 60 {
-    family.step(F32(step) / 60, false)
+    family.step(F32(step) / 60, :wait)
     efforts.push(family.lean(:baby))
   }
 
@@ -56,7 +54,7 @@ test "left to themselves, they rest, have a try, and rest again" {
 test "with the mouse to help, they never let go" {
   var family = Family()
   for step in 0..20 * 60 {
-    family.step(F32(step) / 60, true)
+    family.step(F32(step) / 60, :haul)
     expect step < 60 or family.effort > 0.55
   }
 }

@@ -30,6 +30,12 @@ pub fn Mouse.is_busy(self) -> Bool { @errand is not none }
 
 pub fn Mouse.call(edit self, to: Vec2) { @goal = plot.within_soil(to) }
 
+// She comes up to see what she has done.
+pub fn Mouse.climb_out(edit self) {
+  // By surfacing some way off and then running along the grass, she ends up on her feet.
+  @goal = if @at.y > -2.3 { vec2(-32, -3) } else { vec2(-8, -3) }
+}
+
 pub fn Mouse.send(edit self, root: RootId, at: Vec2) {
   (@errand, @goal, @gnawed_for) = (Errand { root, at }, at, 0)
 }

@@ -64,6 +64,12 @@ pub fn Plant.water(edit self, near: Vec2) {
 // the can. Counting part of the way home as well makes many strands fan out from the turnip.
 fn Joint.cost_to(self, place: Vec2) -> F32 { (@at - place).length() + @from_tail * 0.7 }
 
+// The cost knows nothing of what's in the way, so a root that has got much nearer takes over too.
+fn Joint.takes_over(self, other: Joint, place: Vec2) -> Bool {
+  @cost_to(place) < other.cost_to(place)
+    or (@at - place).length() < (other.at - place).length() * 0.45
+}
+
 pub fn Plant.bite(edit self, root: RootId) {
   @tug.bite(root)
   @tendrils.retain(tendril => @tug.roots.is_living(tendril.root))
@@ -90,7 +96,7 @@ pub fn Plant.spurt(edit self, time: F32) {
   // A strand forks where some of its beads follow the new tip, and others are left behind.
   for edit bead in beads {
     for id in first_new..@joints.size {
-      if @joints[id].cost_to(bead.at) < @joints[bead.root].cost_to(bead.at) {
+      if @joints[id].takes_over(@joints[bead.root], bead.at) {
         (bead.root, bead.heading) = (id, @joints[id].heading)
       }
     }
@@ -103,7 +109,9 @@ pub fn Plant.gap(self, root: RootId, to: Vec2) -> F32 { (@joints[root].at - to).
 
 fn Plant.reach_for(edit self, edit bead: Bead, time: F32) {
   from = @joints[bead.root].at
-  meander = direction((noise(from * 0.22) - 0.5) * 2.6)
+
+  // A root stops meandering as it gets near, or it could circle the bead for ever.
+  meander = direction((noise(from * 0.22) - 0.5) * 2.6 * smoothstep(1, 6, @gap(bead.root, bead.at)))
   wanted = (bead.at - from).normalize_or_zero().rotate(meander)
   bead.heading = @steer_clear(from, (bead.heading * 0.9 + wanted).normalize_or_zero())
   bead.patience -= 1

@@ -74,3 +74,10 @@ test "a patch that's watered for ever fills up, and stops growing" {
 
   expect sizes[3999] - sizes[2999] < 10 and sizes[3999] < 500
 }
+
+test "roots find a whole patch of water that's hidden behind the cellar" {
+  var plant = Plant([Thing { kind: :cellar, at: vec2(-60, 15.5) }]), dice = Dice(each(1..=10))
+  for _ in 0..200 { plant.water(vec2(-82, 15) + dice.in_circle(6)) }
+  for _ in 0..140 { plant.spurt(0) }
+  expect plant.beads.size == 0
+}

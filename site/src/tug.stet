@@ -55,6 +55,15 @@ pub fn Tug.bite(edit self, bitten: RootId) {
   @hold = @roots.all.sum(living_grip_of)
 }
 
+// Which of the buried things have come up.
+pub fn Tug.harvest(self, thing_count: Size) -> List<ThingId> {
+  claim every thing in 0..thing_count { result.has(thing) == (@is_free() and @roots.holds(thing)) }
+
+  List
+    .filled_by(thing_count, thing => ThingId(thing))
+    .filter(thing => @is_free() and @roots.holds(thing))
+}
+
 // The grip that each root passes on toward the turnip, which is what a bite there would take away.
 pub fn Tug.loads(self) -> List<Int> {
   var loads = @roots.all.map(living_grip_of)

@@ -1,14 +1,15 @@
 // One telling of the tale. It's all plain values, and knows nothing of the page or the GPU.
-import shading { Vec2, mix, vec2 }
+import shading { Vec2, mix, smoothstep, vec2 }
 import ./camera { Camera }
 import ./dice { Dice }
 import ./plant { Plant }
 import ./aim { Aim }
 import ./mouse { Mouse }
 import ./strain { Strain }
-import ./roots { RootId }
+import ./roots { RootId, ThingId }
+import ./flight { Flight }
 import ./land { Land }
-import ./family { Family }
+import ./family { Family, Task }
 import ./water { Water }
 import ./things { Kind, Thing }
 
@@ -23,6 +24,8 @@ pub type Tool = can | mouse
 
 // `revision` changes whenever the roots or the aim do.
 pub type World {
+  pub readonly harvest: List<ThingId> = [],
+  pub readonly flight: Flight = Flight(),
   pub readonly tool: Tool = :can,
   pub readonly mouse: Mouse = Mouse(),
   pub readonly aim: Aim? = none,
@@ -72,6 +75,8 @@ fn seedling(take buried: List<Thing>, edit dice: Dice) -> Plant {
   sprouted
 }
 
+pub fn World.is_won(self) -> Bool { @plant.tug.is_free() }
+
 pub fn World.choose(edit self, tool: Tool) {
   @tool = tool
   @point(none)
@@ -82,9 +87,13 @@ pub fn World.choose(edit self, tool: Tool) {
 pub fn World.point(edit self, hand: Hand?) {
   before = replace(edit @hand, hand)
   now = hand else return @aim_at(none)
+  if @is_won() {
+    return @flight.comb(now.at, now.at - (before?.at else now.at))
+  }
+
   if @tool != :mouse { return }
 
-  if before?.at != now.at {
+  if before?.at != now.at or (now.is_pressed and @aim is none) {
     @mouse.call(@land.rest_of(now.at))
     @aim_at(aim.root_near(now.at, @plant, @strain, @land))
   }
@@ -107,15 +116,25 @@ pub fn World.nibble(edit self, root: RootId) {
 pub fn World.step(edit self) {
   @steps += 1
   @time = F32(@steps) * step_seconds
-  @family.step(@time, @tool == :mouse or @mouse.is_busy())
+  @family.step(@time, @task())
   @land.step(@family.effort, step_seconds)
   @water_the_plot()
   if @steps % steps_per_spurt == 0 { @grow() }
   if @mouse.step(step_seconds) is some(root) { @bite(root) }
+  if @is_won() {
+    @flight.step(step_seconds)
+    @mouse.climb_out()
+    @camera.skyward = smoothstep(-0.4, 1.9, @flight.age)
+  }
+}
+
+fn World.task(self) -> Task {
+  if @flight.age > 0 { return :let_go }
+  if @tool == :mouse or @mouse.is_busy() or @is_won() { :haul } else { :wait }
 }
 
 fn World.water_the_plot(edit self) {
-  is_pouring = @tool == :can and @hand?.is_pressed == true
+  is_pouring = @tool == :can and @hand?.is_pressed == true and not @is_won()
   @can_tilt = mix(@can_tilt, if is_pouring { 1 } else { 0 }, 0.2)
   if is_pouring and @hand is some(hand) {
     for _ in 0..2 { @water.pour(@land.rest_of(hand.at), edit @dice) }
@@ -133,6 +152,7 @@ fn World.grow(edit self) {
 fn World.bite(edit self, root: RootId) {
   @land.recoil(@mouse.at, 10 + @strain.tautness[root] * 25)
   @plant.bite(root)
+  @harvest = @plant.tug.harvest(@plant.things.size)
   @strain.pluck(@plant, root, @time)
   @follow_the_roots()
 }

@@ -68,3 +68,36 @@ test "a click on bare soil bites nothing, and the mouse pours no water" {
   run(edit world, 6)
   expect world.plant.tug.hold == world.plant.tug.grown and world.mouse.at.x > 95
 }
+
+fn bite_and_wait(edit world: World, root: RootId) {
+  world.nibble(root)
+  run(edit world, 6)
+}
+
+test "the seven can haul for minutes, and nothing comes up" {
+  var world = hauling(Kind.all)
+  run(edit world, 120)
+  expect not world.is_won() and world.flight.age < 0 and world.harvest.is_empty()
+}
+
+test "a bite at the tail frees a bare turnip" {
+  var world = hauling(Kind.all)
+  bite_and_wait(edit world, roots.tail)
+  expect world.is_won() and world.flight.age > 0 and world.harvest.is_empty()
+}
+
+test "careful chewing lands the entire cellar" {
+  var world = hauling([:cellar])
+  for _ in 0..5 {
+    if world.is_won() { break }
+    on_the_right = List
+      .filled_by(world.plant.joints.size, id => id)
+      .filter(id => world.plant.joints[id].at.x > 10)
+    bite_and_wait(
+      edit world,
+      on_the_right.max_by(id => world.strain.tautness[id]) else panic("no roots"),
+    )
+  }
+
+  expect world.harvest == [0]
+}

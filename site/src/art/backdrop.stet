@@ -1,5 +1,7 @@
 // The sky, the hills and the cutaway of the soil, which between them cover every pixel.
-import shading { Rgb, Rgba, Vec2, abs, floor, fract, noise, sin, smoothstep, transparent, vec2 }
+import shading {
+  Rgb, Rgba, Vec2, abs, exp, floor, fract, noise, sin, smoothstep, transparent, vec2,
+}
 import ../land { Land }
 import ../plot
 import ./stage { Stage }
@@ -16,16 +18,21 @@ pub fn ground(stage: Stage, at: Vec2) -> Rgba {
 
 // The sky is a watercolor wash, so it's a little uneven.
 pub fn sky(stage: Stage, at: Vec2) -> Rgb {
-  wash = noise(at * vec2(0.02, 0.09)) * 9 + noise(at * vec2(0.07, 0.4)) * 4
-  height = smoothstep(-2, -27, at.y + wash)
+  level = at.y + noise(at * vec2(0.02, 0.09)) * 9 + noise(at * vec2(0.07, 0.4)) * 4
+  height = smoothstep(-2, -27, level)
   color = stage.paint(:horizon)
     .mix(stage.paint(:low_sky), height)
-    .mix(stage.paint(:sky), smoothstep(-18, -58, at.y + wash))
-  if stage.paints.is_night {
-    color + stage.paint(:sun) * (stars(stage, at) * height)
-  } else {
-    color
-  }
+    .mix(stage.paint(:sky) * (1 - smoothstep(-40, -150, level) * 0.55), smoothstep(-18, -58, level))
+    .mix(stage.paint(:low_sky), glory(stage, at) * height)
+  starlight = if stage.paints.is_night { stars(stage, at) * height } else { 0 }
+  color + stage.paint(:sun) * starlight
+}
+
+// Rays wheel behind the turnip once it's aloft.
+fn glory(stage: Stage, at: Vec2) -> F32 {
+  out = at - vec2(0.01, -98)
+  rays = smoothstep(-0.12, 0.12, sin(out.y.atan2(out.x) * 16 + stage.time * 0.5))
+  (rays * 0.2 + 0.12) * exp(out.length() / -42) * stage.airiness()
 }
 
 fn stars(stage: Stage, at: Vec2) -> F32 {

@@ -39,7 +39,8 @@ fn bearing(strand: Strand, hair: Size, stage: Stage) -> Vec2 {
   sway = sin(stage.time * 1.1 + strand.from_tail * 0.2 + random(hair) * 3) * 0.1
   angle = side * (0.5 + random(hair + 2) * 0.9) * (1 - stage.land.pull * 0.5) + sway
   length = (0.6 + random(hair + 3).powi(3) * 2) * smoothstep(0.1, 2.5, stage.time - strand.born)
-  direction(angle) * length
+  direction(angle)
+    * (if strand.fate is :dead { length * 0.5 } else { length * (1 + stage.airiness() * 0.8) })
 }
 
 // A hair is thinner than a pixel, so it's drawn a pixel wide and that much fainter.

@@ -23,6 +23,7 @@ pub table Paint | gouache: u32 | woodcut: u32 | bedtime: u32 | china: u32 {
   topsoil       | 0x472c24     | 0x2a1b18     | 0x211a3e     | 0x16296e
   clay          | 0x7a452c     | 0x63271c     | 0x43285a     | 0x2a4aa2
   bedrock       | 0x3d3044     | 0x2b2d2b     | 0x14152c     | 0x0e1a4a
+  hollow        | 0x21130f     | 0x120a09     | 0x0b0818     | 0x091238
   root          | 0xf2dab0     | 0xf7e5b8     | 0xbfeee8     | 0xeef4ff
   glow          | 0xff9a1f     | 0xff6a1c     | 0xff6fb0     | 0xffb42e
   turnip        | 0xb23c8e     | 0xe8a521     | 0xb25ad6     | 0x2a50bd

@@ -11,13 +11,14 @@ import ./turnip
 import ./scenery
 import ./weather
 import ./hairs
+import ./haul
 import ./relatives
+import ./clods
 import ./crumbs { Crumb }
 import ./whiskers
 import ./watering
 import ./curios
 import ./shapes { Shape, placed }
-import ../plot
 
 // All that's kept on the GPU. It can be made afresh from a World, so losing the GPU loses nothing.
 // `roots` is as of the world's `revision`.
@@ -48,16 +49,20 @@ pub fn Picture.draw(self, world: World, paints: Paints, canvas: HTMLCanvasElemen
     wetness: world.water.wetness,
     burrow: world.mouse.burrow,
     land: world.land,
+    flight: world.flight,
   }
 
   frame.render_to_screen(paints.of(:paper), (edit pass) => {
     pass.camera = view
     draw_country(edit pass, stage, world)
     crumbs.draw(edit pass, stage, @soil)
+    shapes.draw(edit pass, stage, scenery.foreground(world) + haul.holes(world))
+    strands.draw_channels(edit pass, stage, @roots)
+    clods.draw(edit pass, stage, @roots)
     hairs.draw(edit pass, stage, @roots)
-    shapes.draw(edit pass, stage, scenery.foreground(world) + buried(world))
+    shapes.draw(edit pass, stage, haul.things(world))
     strands.draw(edit pass, stage, @roots)
-    shapes.draw(edit pass, stage, turnip_in(world) + relatives.drawing(world))
+    shapes.draw(edit pass, stage, haul.bulb(world) + relatives.drawing(world))
     watering.draw_water(edit pass, stage, world)
     shapes.draw(
       edit pass,
@@ -69,32 +74,11 @@ pub fn Picture.draw(self, world: World, paints: Paints, canvas: HTMLCanvasElemen
 
 fn draw_country(edit pass: RenderPass, stage: Stage, world: World) {
   pass.fill(pixel => backdrop.sky(stage, pixel.position_2d()))
-  shapes.draw(
-    edit pass,
-    stage,
-    weather.drawing(world.time, stage.tightness(), stage.paints.is_night),
-  )
+  shapes.draw(edit pass, stage, weather.drawing(stage, world.camera.skyward))
   for ridge in 0..3 {
     shapes.draw(edit pass, stage, scenery.on_ridge(world, ridge))
     pass.fill_with_alpha(:alpha, pixel => backdrop.hills(stage, pixel.position_2d(), F32(ridge)))
   }
 
   pass.fill_with_alpha(:alpha, pixel => backdrop.ground(stage, pixel.position_2d()))
-}
-
-fn buried(world: World) -> List<Shape> {
-  world.plant.things.flat_map(
-    thing => placed(
-      curios.drawing(thing.kind, world.time),
-      world.land.moved(thing.at),
-      angle: thing.angle,
-      scale: thing.scale,
-    )
-  )
-}
-
-fn turnip_in(world: World) -> List<Shape> {
-  tail = world.land.moved(plot.tail_tip)
-  fist = relatives.fist(world) - tail
-  placed(turnip.drawing(world.plant.bulb_radius(), world.time, fist, world.family.effort), tail)
 }

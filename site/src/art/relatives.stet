@@ -1,5 +1,5 @@
 // Poses the seven in a row, each holding the waist of the one in front.
-import shading { Vec2, direction, fract, sin, smoothstep, vec2 }
+import shading { Vec2, abs, direction, fract, sin, smoothstep, vec2 }
 import ../family { Relative }
 import ../plot
 import ../world { World }
@@ -16,7 +16,8 @@ pub fn drawing(world: World) -> List<Shape> {
   var parts = List<Shape>(), handhold = fist(world)
   for relative in Relative.all {
     posed = pose(world, relative)
-    parts += posed.drawing(handhold)
+    waving = posed.on_body(vec2(sin(world.time * 7 + relative.x) - 7, -9.5))
+    parts += posed.drawing(if world.flight.age > 0 { waving } else { handhold })
     if posed.mood == :straining { parts += posed.sweat(world.time) }
     handhold = posed.on_body(vec2(1.7, -1.3))
   }
@@ -27,6 +28,10 @@ pub fn drawing(world: World) -> List<Shape> {
 fn pose(world: World, relative: Relative) -> Pose {
   effort = world.family.lean(relative)
   feet = world.land.moved(vec2(relative.x, plot.ground_at(relative.x)))
+  if world.flight.age > 0 {
+    return tumble(relative, feet, world.flight.age - relative.x * 0.005)
+  }
+
   tremble =
     sin(world.time * 31 + relative.x) * 0.012 * effort + sin(world.time * 1.5 + relative.x) * 0.03
   Pose {
@@ -35,6 +40,21 @@ fn pose(world: World, relative: Relative) -> Pose {
     feet,
     lean: effort * 0.68 - 0.08 + tremble,
     mood: if effort > 0.45 { :straining } else { :calm },
+  }
+}
+
+// They all fall on their backs, kick for a while, and get up to jump for joy.
+fn tumble(relative: Relative, ground: Vec2, age: F32) -> Pose {
+  fallen = smoothstep(-0.4, 0.3, age) * smoothstep(5, 4.4, age)
+  hop = vec2(0, -abs(sin(age * 4 + relative.x)) * 3 * smoothstep(5, 5.5, age))
+  hips = ground + hop + vec2(0, -6.6).mix(vec2(7, -2.6), fallen) * relative.size
+  kick = fallen * (2.3 + sin(age * 9 + relative.x) * 0.3)
+  Pose {
+    relative,
+    hips,
+    feet: hips + direction(1.57 + kick) * (6.6 * relative.size),
+    lean: 0.12 + fallen * 1.15,
+    mood: :overjoyed,
   }
 }
 

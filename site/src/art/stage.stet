@@ -1,16 +1,28 @@
 // What every part of the picture needs to know about the frame that's being drawn.
 import shading { Rgb, Vec2, saturate, smoothstep, vec2 }
 import ../field { Field }
+import ../flight { Flight }
 import ../land { Land }
 import ./paints { Paint, Paints }
 
 // `pixel` is the size of one of the screen's pixels, in the world's units.
-pub data Stage { paints: Paints, time: F32, pixel: F32, wetness: Field, burrow: Field, land: Land }
+pub data Stage {
+  paints: Paints,
+  time: F32,
+  pixel: F32,
+  wetness: Field,
+  burrow: Field,
+  land: Land,
+  flight: Flight,
+}
 
 pub fn Stage.paint(self, paint: Paint) -> Rgb { @paints.of(paint) }
 
 // How far the slack has been taken out of the roots, from 0 to 1. Any steady haul takes it all.
 pub fn Stage.tightness(self) -> F32 { smoothstep(0, 0.6, @land.pull) }
+
+// How far the beard has shaken off its earth and fluffed out, from 0 to 1.
+pub fn Stage.airiness(self) -> F32 { smoothstep(0.5, 4, @flight.age) }
 
 // How much of a pixel a shape covers, if the pixel is this far outside its edge.
 pub fn Stage.coverage(self, distance: F32) -> F32 { saturate(0.5 - distance / @pixel) }

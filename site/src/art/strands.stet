@@ -2,6 +2,7 @@
 import gpu
 import graphics { Blend, RenderPass }
 import shading { Rgb, Rgba, Vec2, clamp, direction, exp, saturate, sin, smoothstep, sqrt, vec2 }
+import ../flight { Flight }
 import ../plant { spurt_seconds }
 import ../roots { RootId }
 import ../world { World }
@@ -66,7 +67,9 @@ fn End.shiver(self, stage: Stage) -> F32 {
 
 fn Strand.place_of(self, end: End, stage: Stage) -> Vec2 {
   quiver = direction((stage.time - end.shivers_at) * 48) * (end.shiver(stage) * 0.5)
-  stage.land.moved(end.anchor) + end.slack.mix(end.taut, stage.tightness()) - end.anchor + quiver
+  offset = end.slack.mix(end.taut, stage.tightness()) - end.anchor
+  in_soil = stage.land.moved(end.anchor) + offset + quiver
+  if @fate is :dead { in_soil } else { in_soil + stage.flight.carry(end.anchor, offset: offset) }
 }
 
 // Where the root starts and ends now. A new one is still creeping out of its parent.
@@ -86,13 +89,14 @@ pub fn Strand.color(self, stage: Stage) -> Rgb {
     .mix(stage.paint(:sun), smoothstep(0.3, 1, @tautness))
     .mix(shading.white, shading.step(1, @tautness))
   stage.paint(:root)
+    .mix(stage.paint(:paper), stage.airiness())
     .mix(strained, stage.tightness())
     .mix(stage.paint(:sun) * 1.5, @to.shiver(stage))
 }
 
 pub fn draw(edit pass: RenderPass, stage: Stage, strands: gpu.Buffer<Strand>) {
   draw_strokes(edit pass, stage, strands, :alpha, strand => Brush {
-    color: stage.paint(:ink).with_alpha(0.5),
+    color: stage.paint(:ink).with_alpha(0.5 - stage.airiness() * 0.25),
     radius: strand.radius + 0.14,
   })
 
@@ -103,6 +107,15 @@ pub fn draw(edit pass: RenderPass, stage: Stage, strands: gpu.Buffer<Strand>) {
   draw_strokes(edit pass, stage, strands, :alpha, strand => Brush {
     color: strand.color(stage).opaque(),
     radius: strand.radius,
+  })
+}
+
+// The roots that come up leave their channels in the soil.
+pub fn draw_channels(edit pass: RenderPass, stage: Stage, strands: gpu.Buffer<Strand>) {
+  if stage.flight.age <= 0 { return }
+  draw_strokes(edit pass, Stage { ..stage, flight: Flight() }, strands, :alpha, strand => Brush {
+    color: stage.paint(:hollow).opaque(),
+    radius: strand.radius + 0.08,
   })
 }
 

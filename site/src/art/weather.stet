@@ -2,11 +2,13 @@
 import shading { direction, modulo, random, sin, vec2 }
 import ./paints { Paint }
 import ./shapes { Shape, block, dot, line, oval, placed, scratch, stroke }
+import ./stage { Stage }
 
-// `surprise` runs from 0 to 1.
-pub fn drawing(time: F32, surprise: F32, is_night: Bool) -> List<Shape> {
+// The sun is so far off that it keeps to its corner as the view goes `skyward`.
+pub fn drawing(stage: Stage, skyward: F32) -> List<Shape> {
+  (time, surprise, is_night) = (stage.time, stage.tightness(), stage.paints.is_night)
   disk = if is_night { face(surprise) } else { rays(time) + face(surprise) }
-  placed(disk, vec2(-86, -36))
+  placed(disk, vec2(-86, -36).mix(vec2(-122, -116), skyward), scale: 1 + skyward * 0.3)
     + clouds(time, if is_night { :horizon } else { :paper })
     + birds(time)
 }

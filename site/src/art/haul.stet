@@ -1,0 +1,55 @@
+// Puts the turnip and the buried things where they are now, in the ground or in the sky.
+import shading { sin, smoothstep }
+import ../plot
+import ../world { World }
+import ./curios
+import ./relatives
+import ./shapes { Shape, block, line, oval, placed }
+import ./turnip
+
+pub fn things(world: World) -> List<Shape> {
+  var parts = List<Shape>()
+  for id, thing in world.plant.things {
+    var at = world.land.moved(thing.at), angle = thing.angle
+    if world.harvest.has(id) {
+      at += world.flight.carry(thing.at)
+      angle += world.flight.swing(thing.at)
+    }
+
+    parts += placed(curios.drawing(thing.kind, world.time), at, angle: angle, scale: thing.scale)
+  }
+
+  parts
+}
+
+pub fn bulb(world: World) -> List<Shape> {
+  age = world.flight.age
+  tail = world.land.moved(plot.tail_tip) + world.flight.carry(plot.tail_tip)
+  fist = if age > 0 { none } else { relatives.fist(world) - tail }
+  drawing = turnip.drawing(world.plant.bulb_radius(), world.time, fist, world.family.effort)
+  placed(drawing, tail, angle: sin(age * 1.3) * smoothstep(0, 1, age) * 0.12)
+}
+
+// Whatever has come up leaves a hole of its own shape.
+pub fn holes(world: World) -> List<Shape> {
+  if world.flight.age <= 0 { return [] }
+
+  width = world.plant.bulb_radius()
+  crater = [
+    block(:ink, 0, -11.8, width, 2.4),
+    oval(:ink, 0, -9.4, width, 4.8),
+    line(:ink, 0, -8, 0, 0, 4).tapered(0.8),
+  ]
+  var parts = placed(crater, world.land.moved(plot.tail_tip))
+  for id in world.harvest {
+    thing = world.plant.things[id]
+    parts += placed(
+      curios.drawing(thing.kind, 0),
+      world.land.moved(thing.at),
+      angle: thing.angle,
+      scale: thing.scale,
+    )
+  }
+
+  parts.map(part => Shape { ..part.flat(), paint: :hollow, shade: 0 })
+}
