@@ -1,5 +1,45 @@
-html, body { margin: 0; height: 100%; overflow: hidden; font: 16px/1.5 system-ui, sans-serif; color: white; background: black; }
-canvas { position: fixed; inset: 0; width: 100%; height: 100%; touch-action: none; }
-p { position: fixed; margin: 1rem; }
+@import "stet/look";
 
-footer { position: fixed; top: 0; right: 0; }
+@palette { color: #a8327f; gray: warm }
+
+:root {
+  --paper: #fbf2dc;
+  --ink: #33201e;
+  --font-sans: "Iowan Old Style", Palatino, "Palatino Linotype", Georgia, serif;
+}
+
+html, body { margin: 0; height: 100%; overflow: hidden; }
+
+/* The footer's height is fixed, so that the picture doesn't jump when the words change. */
+main { display: grid; grid-template: minmax(0, 1fr) 96px / minmax(0, 1fr); height: 100dvh; color: var(--ink); background: var(--paper); }
+canvas { width: 100%; height: 100%; touch-action: none; cursor: crosshair; outline-offset: -3px; }
+main > footer { display: flex; align-items: center; gap: 0.25rem 1.5rem; padding: 0 1.5rem; border-top: 3px double var(--ink); }
+
+.words { flex: 1; max-height: 100%; overflow: auto; }
+.words p { margin: 0; }
+.caption { font-size: 1.2rem; line-height: 1.2; }
+.caption::first-letter { font-weight: bold; color: var(--primary); }
+.tally { display: flex; align-items: center; gap: 1rem; font-style: italic; color: #75594a; }
+.tally progress { width: 8rem; height: 0.5rem; background: #dcc89c; }
+
+.buttons { display: flex; flex-wrap: wrap; justify-content: center; align-items: center; gap: 0.4rem; }
+.buttons .segmented, .buttons > button:not(.primary, [aria-pressed="true"]) { background: #eadbb8; }
+.buttons [aria-pressed="true"]:enabled { color: var(--paper); background: var(--ink); }
+
+@media (max-width: 1100px) and (min-height: 500px) {
+  main { grid-template-rows: minmax(0, 1fr) 128px; }
+  main > footer { flex-direction: column; padding: 0.5rem 0.75rem; text-align: center; }
+  .tally { justify-content: center; }
+}
+
+@media (max-width: 1100px) {
+  .caption { font-size: 1rem; }
+}
+
+@media (max-width: 720px) and (min-height: 500px) {
+  main { grid-template-rows: minmax(0, 1fr) 204px; }
+}
+
+@media (max-height: 499px) {
+  .buttons { max-width: 24rem; }
+}

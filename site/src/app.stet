@@ -1,86 +1,84 @@
-// The page: it passes input to the world, steps it 60 times a second, and draws it on each frame.
+// The page: a picture, with the story and a few buttons under it.
 import browser
-import gpu
-import graphics
-import shading
-import ./art/paints { Paints }
-import ./art/picture { Picture }
-
-import ./things { Kind }
-import ./world { Hand, Tool, World, step_seconds }
-
-var screen: HTMLCanvasElement? = none
-var has_gpu: Bool? = none
-var tool = Tool.can
-var pointer: Pointer? = none
-
-// `at` runs from (0, 0) to (1, 1) across the window.
-data Pointer { at: shading.Vec2, is_pressed: Bool }
-
-fn follow(event: PointerEvent, is_pressed: Bool) {
-  at = shading.vec2(F32(event.x / max(event.width, 1.0)), F32(event.y / max(event.height, 1.0)))
-  @pointer = Pointer { at, is_pressed }
-}
-
-// A browser may take its GPU away, as after a long sleep, and then have none for a while.
-task find_gpu {
-  loop {
-    @has_gpu = await gpu.start()
-    if @has_gpu == true {
-      await gpu.lost()
-      @has_gpu = none
-    }
-
-    await sleep(2s)
-  }
-}
-
-task play {
-  run while @has_gpu == true and @screen is some(canvas)
-
-  var world = World(Kind.all, 1)
-  var shown = Picture(world)
-  var last_frame = await Window.next_frame(), unspent = step_seconds / 4.0
-  loop {
-    now = await Window.next_frame()
-
-    // Steps are all the same length. A hidden tab gets no frames, so the gap is limited.
-    seconds = min((now - last_frame) / 1000.0, 4.25 * step_seconds)
-    unspent += seconds
-    last_frame = now
-    graphics.resize_to_display(canvas)
-    world.camera.aspect = F32(canvas.width) / F32(max(canvas.height, 1))
-    if world.tool != @tool { world.choose(@tool) }
-    world.point(@pointer.map(seen => Hand {
-      at: world.camera.to_world(seen.at),
-      is_pressed: seen.is_pressed,
-    }))
-
-    while unspent >= step_seconds {
-      world.step()
-      unspent -= step_seconds
-    }
-
-    shown.update(world, F32(seconds))
-    shown.draw(world, Paints(:gouache), canvas)
-  }
-}
+import icons { Icon }
+import shading { vec2 }
+import ./book { Pointer }
+import ./reader
 
 view Page() {
-  <main>
-    <canvas
-      role="img"
-      aria-label="A turnip's roots, in a cutaway of the countryside."
-      on.mount={@screen = element}
-      on.pointerdown={follow(event, true)}
-      on.pointermove={follow(event, @pointer?.is_pressed == true)}
-      on.pointerup={follow(event, false)}
-      on.pointercancel={follow(event, false)}
-    ></canvas>
+  <main class="light">
+    <Plate/>
     <footer>
-      <button aria-pressed={@tool == :can} on.click={@tool = :can}>"Water"</button>
-      <button aria-pressed={@tool == :mouse} on.click={@tool = :mouse}>"Heave and nibble"</button>
+      <Words/>
+      <Buttons/>
     </footer>
-    if @has_gpu == false { <p>"This page needs WebGPU."</p> }
   </main>
+}
+
+view Plate() {
+  var is_pressed = false
+
+  fn follow(event: PointerEvent, is_down: Bool) {
+    @is_pressed = is_down
+    at = vec2(F32(event.x / max(event.width, 1)), F32(event.y / max(event.height, 1)))
+    reader.ask(:point(Pointer { at, is_pressed: is_down }))
+  }
+
+  fn leave() {
+    @is_pressed = false
+    reader.ask(:point(none))
+  }
+
+  <canvas
+    role="img"
+    aria-label="Seven relatives pull at a turnip, whose roots spread through a cutaway of the countryside."
+    on.mount={reader.show_on(element)}
+    on.pointerdown={if event.button == 0 { follow(event, true) }}
+    on.pointermove={follow(event, @is_pressed)}
+    on.pointerup={follow(event, false)}
+    on.pointercancel={leave()}
+    on.pointerleave={leave()}
+  ></canvas>
+}
+
+view Words() {
+  <div class="words">
+    <p class="caption">
+      if reader.has_gpu == false { "This page needs WebGPU." } else { {reader.report.caption} }
+    </p>
+    <p class="tally">
+      <span>{reader.report.tally}</span>
+      if reader.report.tool == :mouse and not reader.report.is_won {
+        <progress
+          aria-label="How far the turnip is loosened"
+          max="100"
+          value={reader.report.percent_loosened}
+        ></progress>
+      }
+    </p>
+  </div>
+}
+
+view Buttons() {
+  <div class="buttons">
+    <div class="segmented">
+      <button
+        aria-pressed={reader.report.tool == :can}
+        disabled={reader.report.is_won}
+        on.click={reader.ask(:choose(:can))}
+      >
+        <Icon name={icons.droplets}/>"Water"
+      </button>
+      <button
+        aria-pressed={reader.report.tool == :mouse}
+        disabled={reader.report.is_won}
+        on.click={reader.ask(:choose(:mouse))}
+      >
+        <Icon name={icons.rat}/>"Heave and nibble"
+      </button>
+    </div>
+    <button class.primary={reader.report.is_won} on.click={reader.ask(:plant_another)}>
+      <Icon name={icons.sprout}/>"Plant another"
+    </button>
+  </div>
 }

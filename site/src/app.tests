@@ -3,14 +3,14 @@ import test_tabs { BrowserTab, TestColor, css, open_blank_tab, open_tab, wait }
 import ./art/paints { Paint }
 import ./family { Relative }
 import ./plot
-import ./things
+import ./things { Kind }
 
 with test_tabs
 
 fn open_book() -> BrowserTab {
   tab = open_blank_tab()
   tab.add_gpu()
-  tab.resize(864, 432)
+  tab.resize(864, 432 + 128)
   tab.set_frame_rate(15)
   tab.visit("/")
   tab.set_gpu_drawing(false)
@@ -40,6 +40,8 @@ fn click(tab: BrowserTab) {
   wait(100ms)
 }
 
+fn caption(tab: BrowserTab) -> Text { tab.texts(css(".caption")).join("") }
+
 // Thirty colors from a line that runs down from a place, for things too fine to aim at.
 fn colors_below(tab: BrowserTab, x: F64, y: F64) -> List<TestColor> {
   List.filled_by(30, step => color(tab, x, y + F64(step) * 0.25))
@@ -66,6 +68,7 @@ test "the first picture has a sky, hills, soil and roots" {
   tab = open_book()
   look(tab)
   expect not tab.is_visible("This page needs WebGPU.")
+  expect tab.has_text(css(".tally"), " root hairs, holding 2 of 14 treasures")
   expect is_blue(color(tab, -20, -46))
   expect is_green(color(tab, 103, 1.5))
   expect is_earth(color(tab, 104, 20))
@@ -150,6 +153,7 @@ test "a heave lifts the turnip and the ground, and makes the roots glow" {
   look(tab)
   expect is_near(color(tab, -3, -3), :turnip) and is_earth(color(tab, -10, 0.5))
   expect colors_below(tab, -4, 14).any(is_glowing)
+  expect caption(tab) == "They pulled, and they pulled, and they very nearly managed it."
 }
 
 test "a heave bunches the hills and sinks the apple tree" {
@@ -184,6 +188,7 @@ test "the mouse digs a burrow, marks what a bite would lose, and withers it" {
   wait(3s)
   look(tab)
   expect colors_below(tab, -17, 18).any(is_blue)
+  expect caption(tab) == "This bite would help. It lets go of nothing at all."
 
   click(tab)
   point(tab, 100, 8)
@@ -205,18 +210,41 @@ fn colors_near(tab: BrowserTab, x: F64, y: F64) -> List<TestColor> {
   )
 }
 
-test "the turnip flies up with its beard and the submarine, and the spoon stays behind" {
+test "the turnip flies up with its beard and the chest, and leaves the rest behind" {
   set_time_limit(4m)
   tab = open_book()
   tab.click("Heave and nibble")
   wait(1s)
-  point(tab, 6.5, 23)  // The white strand that leads to the chest.
+  point(tab, -6.5, 23)  // The only strand that leads to the submarine.
+  wait(100ms)
+  expect caption(tab) == "This bite will be enough! It lets go of the submarine."
   click(tab)
   wait(14s)
   look(tab)
+  expect caption(tab) == "And up came the turnip, with the treasure chest and a stone!"
   expect colors_near(tab, 0, -97).any(it => is_near(it, :turnip))
   expect colors_near(tab, 0, -75).any(is_cream)
-  expect colors_near(tab, -28, -51).any(it => is_near(it, :yellow))
+  expect colors_near(tab, 13, -61).any(it => is_near(it, :wood))
+  expect not colors_near(tab, -28, -51).any(it => is_near(it, :yellow))
   expect colors_near(tab, 28, 10).any(it => is_near(it, :metal))
   expect colors_near(tab, 0, 4).all(it => is_near(it, :hollow))
+
+  tab.click("Plant another")
+  look(tab)
+  expect is_near(color(tab, 0, 0), :turnip) and is_cream(color(tab, 0, 14.5))
+  expect caption(tab).starts_with("Grandfather planted a turnip.")
+}
+
+test "the roots are still there after the GPU is lost and found" {
+  set_time_limit(4m)
+  tab = open_book()
+  point(tab, 55, 15)
+  tab.pointer_down()
+  wait(2s)
+  tab.pointer_up()
+  wait(8s)
+  tab.lose_gpu()
+  wait(14s)
+  look(tab)
+  expect colors_below(tab, 50, 15).any(is_cream)
 }

@@ -7,6 +7,7 @@ import ./things { Thing }
 import ./tug { Tug }
 
 pub const root_length = 1.1
+pub const hairs_per_root = 8
 pub const spurt_seconds = 1.0 / 12.0
 
 // A root drinks water that's this near, and clasps a thing that's this near.

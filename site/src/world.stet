@@ -58,6 +58,15 @@ pub fn World.new(buried: [Kind], seed: Int) -> World {
   world
 }
 
+// A new telling, for the same window.
+pub fn World.replanted(self, buried: [Kind], seed: Int) -> World {
+  World {
+    ..World(buried, seed),
+    camera: Camera { aspect: @camera.aspect },
+    revision: @revision + 1,
+  }
+}
+
 // It rained last night, so the tale opens with a few roots already grown.
 fn seedling(take buried: List<Thing>, edit dice: Dice) -> Plant {
   var sprouted = Plant(buried)

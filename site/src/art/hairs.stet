@@ -2,10 +2,9 @@
 import gpu
 import graphics { RenderPass }
 import shading { Rgb, Rgba, Vec2, abs, direction, random, saturate, sin, smoothstep }
+import ../plant { hairs_per_root }
 import ./stage { Stage, corner_of }
 import ./strands { Strand }
-
-pub const per_root = 8
 
 // A place on the quad that a hair curls across. `along` runs from 0 to 1.
 data Fiber { along: F32, aside: F32, curl: F32, color: Rgb }
@@ -14,12 +13,12 @@ pub fn draw(edit pass: RenderPass, stage: Stage, roots: gpu.Buffer<Strand>) {
   view = pass.camera
   pass.draw(
     :triangles,
-    roots.size * per_root * 6,
+    roots.size * hairs_per_root * 6,
     1,
     :alpha,
     (vertex, _) => {
       (hair, corner) = (vertex / 6, corner_of(vertex))
-      strand = try roots.items().get(hair / per_root)
+      strand = try roots.items().get(hair / hairs_per_root)
       (from, to) = strand.ends(stage)
       span = (to - from).normalize_or_zero().rotate(bearing(strand, hair, stage))
       aside = (corner.y - 0.5) * (0.9 + stage.pixel * 2)

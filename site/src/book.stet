@@ -1,0 +1,63 @@
+// The book holds one telling after another, and carries out what the reader asks for.
+import shading { Vec2 }
+import ./story
+import ./things { Kind }
+import ./world { Hand, Tool, World, step_seconds }
+
+// `at` runs from (0, 0) to (1, 1) across the picture.
+pub data Pointer { at: Vec2, is_pressed: Bool }
+
+pub type Order = point(Pointer?) | choose(Tool) | plant_another
+
+// What the page shows beside the picture.
+pub data Report {
+  caption: Text = "",
+  tally: Text = "",
+  percent_loosened: Int = 0,
+  tool: Tool = :can,
+  is_won: Bool = false,
+}
+
+// `unspent` is time that has passed, but was too little for another step.
+pub type Book { pub readonly world: World, seed: u32, unspent: F64 = step_seconds / 4 }
+
+pub fn Book.new() -> Book { Book { world: World(Kind.all, 1), seed: 1 } }
+
+pub fn Book.obey(edit self, order: Order) {
+  match order {
+    :point(pointer) => @point(pointer)
+    :choose(tool) => @world.choose(tool)
+    :plant_another => @plant(@seed +% 1)
+  }
+}
+
+fn Book.point(edit self, pointer: Pointer?) {
+  hand = pointer.map(it => Hand { at: @world.camera.to_world(it.at), is_pressed: it.is_pressed })
+  @world.point(hand)
+}
+
+fn Book.plant(edit self, seed: u32) {
+  @seed = seed
+  @world = @world.replanted(Kind.all, seed)
+}
+
+// `aspect` is the picture's width over its height.
+pub fn Book.resize(edit self, aspect: F32) { @world.camera.aspect = aspect }
+
+pub fn Book.pass_time(edit self, seconds: F64) {
+  @unspent += seconds
+  while @unspent >= step_seconds {
+    @world.step()
+    @unspent -= step_seconds
+  }
+}
+
+pub fn Book.report(self) -> Report {
+  Report {
+    caption: story.caption(@world),
+    tally: story.tally(@world),
+    percent_loosened: story.percent_loosened(@world.plant.tug),
+    tool: @world.tool,
+    is_won: @world.is_won(),
+  }
+}

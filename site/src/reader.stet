@@ -1,0 +1,63 @@
+// Runs the book in the browser: it passes on the reader's orders, and draws a picture on each
+// frame.
+import browser
+import gpu
+import graphics
+import ./art/paints { Paints }
+import ./art/picture { Picture }
+import ./book { Book, Order, Report }
+
+// A hidden tab gets no frames, so no more time than this may pass between two.
+const longest_frame_seconds = 0.07
+
+pub var has_gpu: Bool? = none
+pub var report = Report {}
+var was_gpu_lost = false
+var screen: HTMLCanvasElement? = none
+var orders: List<Order> = []
+
+pub fn show_on(canvas: HTMLCanvasElement) { @screen = canvas }
+
+// Orders wait for the next frame, so that even the quickest tap isn't missed.
+pub fn ask(order: Order) {
+  if @has_gpu != false { @orders.push(order) }
+}
+
+// A browser may take its GPU away, as after a long sleep, and then have none for a while.
+task find_gpu {
+  loop {
+    @has_gpu = await gpu.start()
+    if @has_gpu == true {
+      await gpu.lost()
+      (@has_gpu, @was_gpu_lost) = (none, true)
+    }
+
+    await sleep(2s)
+  }
+}
+
+task play {
+  run while @screen is some(canvas)
+
+  var book = Book(), picture: Picture? = none
+  var last_frame = await Window.next_frame()
+  loop {
+    now = await Window.next_frame()
+    seconds = min((now - last_frame) / 1000, longest_frame_seconds)
+    last_frame = now
+    if replace(edit @was_gpu_lost, false) { picture = none }
+    if @has_gpu != true { continue }
+
+    graphics.resize_to_display(canvas)
+    book.resize(F32(canvas.width) / F32(max(canvas.height, 1)))
+    for order in replace(edit @orders, []) { book.obey(order) }
+    book.pass_time(seconds)
+    @report = book.report()
+
+    if picture is none { picture = Picture(book.world) }
+    if edit picture is some(shown) {
+      shown.update(book.world, F32(seconds))
+      shown.draw(book.world, Paints(:gouache), canvas)
+    }
+  }
+}

@@ -1,0 +1,85 @@
+// The words under the picture.
+import ./aim { Aim }
+import ./plant { hairs_per_root }
+import ./things { Kind }
+import ./tug { Tug }
+import ./world { World }
+
+pub fn caption(world: World) -> Text {
+  if world.is_won() { return ending(world) }
+  if world.tool == :can { return growing(world) }
+  if world.aim is some(aim) { return foretelling(world, aim) }
+  "So they called the mouse. Point at a bright strand, and click to nibble it."
+}
+
+fn growing(world: World) -> Text {
+  if world.family.effort > 0.3 {
+    return "They pulled, and they pulled, and they very nearly managed it."
+  }
+
+  "Grandfather planted a turnip. Press anywhere to dribble water, and the roots will come for it."
+}
+
+fn foretelling(world: World, aim: Aim) -> Text {
+  var dropped = List<Kind>()
+  for id, thing in world.plant.things {
+    if world.plant.tug.roots.holds(id) and not aim.after.roots.holds(id) {
+      dropped.push(thing.kind)
+    }
+  }
+
+  outcome = if aim.after.is_free() { "This bite will be enough!" } else { "This bite would help." }
+  "{outcome} It lets go of {listed(dropped)}."
+}
+
+fn ending(world: World) -> Text {
+  "And up came the turnip, with {listed(world.harvest.map(id => world.plant.things[id].kind))}!"
+}
+
+fn listed(kinds: [Kind]) -> Text {
+  var names =
+    Kind.all.filter(kind => kinds.has(kind)).map(kind => named(kind, kinds.count(it => it == kind)))
+  last = names.pop() else return "nothing at all"
+  if names.is_empty() { last } else { "{names.join(", ")} and {last}" }
+}
+
+fn named(kind: Kind, count: Int) -> Text {
+  if kind.count == 1 { return "the {kind.noun}" }
+  if count == 1 { "a {kind.noun}" } else { "{count} {kind.noun}s" }
+}
+
+pub fn tally(world: World) -> Text {
+  roots = world.plant.tug.roots
+  hairs = "{(roots.all.count(root => root.is_living) * hairs_per_root).with_commas()} root hairs"
+  var buried = 0, held = 0
+  for id, thing in world.plant.things {
+    if thing.kind == :stone { continue }
+    buried += 1
+    if roots.holds(id) { held += 1 }
+  }
+
+  if buried == 0 {
+    hairs
+  } else {
+    "{hairs}, holding {held} of {buried.with_noun("treasure", "treasures")}"
+  }
+}
+
+// How much of her share the mouse has done, from 0 to 100.
+pub fn percent_loosened(tug: Tug) -> Int {
+  min((tug.grown - tug.hold) * 100 / (tug.grown - tug.strength()), 100)
+}
+
+expect listed([]) == "nothing at all"
+expect listed([:spoon]) == "a spoon"
+expect listed([:stone, :boot, :stone, :cellar]) == "the cellar, the boot and 2 stones"
+
+test "the mouse's share is an eighth of the grip" {
+  var tug = Tug()
+  for _ in 0..31 { expect tug.grow(0, none) }
+  expect percent_loosened(tug) == 0
+  tug.bite(1)
+  expect percent_loosened(tug) == 25
+  tug.bite(0)
+  expect percent_loosened(tug) == 100
+}
