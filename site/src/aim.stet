@@ -4,17 +4,24 @@ import ./land { Land }
 import ./plant { Plant }
 import ./roots { RootId }
 import ./strain { Strain }
+import ./things { Kind }
 import ./tug { Tug }
 
 const reach = 3.5
 
-// `after` is a copy of the rules' own state, with the bite made.
-pub data Aim { root: RootId, after: Tug }
+// `after` is a copy of the rules' own state, with the bite made. `dropped` is what it no longer
+// holds.
+pub data Aim { root: RootId, after: Tug, dropped: List<Kind> }
 
 pub fn Aim.new(grown: Plant, root: RootId) -> Aim {
   var after = grown.tug
   after.bite(root)
-  Aim { root, after }
+  var dropped = List<Kind>()
+  for id, thing in grown.things {
+    if grown.tug.roots.holds(id) and not after.roots.holds(id) { dropped.push(thing.kind) }
+  }
+
+  Aim { root, after, dropped }
 }
 
 // The living root that's drawn nearest to the pointer. A taut one wins over a slack one beside it.

@@ -77,6 +77,12 @@ view Buttons() {
         <Icon name={icons.rat}/>"Heave and nibble"
       </button>
     </div>
+    <button
+      aria-pressed={reader.report.is_watching}
+      on.click={reader.ask(:watch(not reader.report.is_watching))}
+    >
+      <Icon name={icons.book_open}/>"Just watch"
+    </button>
     <button class.primary={reader.report.is_won} on.click={reader.ask(:plant_another)}>
       <Icon name={icons.sprout}/>"Plant another"
     </button>

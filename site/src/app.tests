@@ -7,13 +7,20 @@ import ./things { Kind }
 
 with test_tabs
 
-fn open_book() -> BrowserTab {
+fn open_and_watch() -> BrowserTab {
   tab = open_blank_tab()
   tab.add_gpu()
   tab.resize(864, 432 + 128)
   tab.set_frame_rate(15)
   tab.visit("/")
   tab.set_gpu_drawing(false)
+  tab
+}
+
+// This stops the storyteller, so that only the test does anything.
+fn open_book() -> BrowserTab {
+  tab = open_and_watch()
+  tab.click("Water")
   tab
 }
 
@@ -247,4 +254,17 @@ test "the roots are still there after the GPU is lost and found" {
   wait(14s)
   look(tab)
   expect colors_below(tab, 50, 15).any(is_cream)
+}
+
+test "the book waters itself until it's asked to stop" {
+  set_time_limit(4m)
+  tab = open_and_watch()
+  wait(2s)
+  at_first = tab.texts(css(".tally"))
+  wait(10s)
+  expect tab.texts(css(".tally")) != at_first
+  expect tab.attribute("Just watch", "aria-pressed") == "true"
+  tab.click("Just watch")
+  wait(100ms)
+  expect tab.attribute("Just watch", "aria-pressed") == "false"
 }

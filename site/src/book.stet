@@ -1,13 +1,14 @@
 // The book holds one telling after another, and carries out what the reader asks for.
 import shading { Vec2 }
 import ./story
+import ./storyteller { Storyteller }
 import ./things { Kind }
 import ./world { Hand, Tool, World, step_seconds }
 
 // `at` runs from (0, 0) to (1, 1) across the picture.
 pub data Pointer { at: Vec2, is_pressed: Bool }
 
-pub type Order = point(Pointer?) | choose(Tool) | plant_another
+pub type Order = point(Pointer?) | choose(Tool) | plant_another | watch(Bool)
 
 // What the page shows beside the picture.
 pub data Report {
@@ -16,22 +17,38 @@ pub data Report {
   percent_loosened: Int = 0,
   tool: Tool = :can,
   is_won: Bool = false,
+  is_watching: Bool = false,
 }
 
 // `unspent` is time that has passed, but was too little for another step.
-pub type Book { pub readonly world: World, seed: u32, unspent: F64 = step_seconds / 4 }
+pub type Book {
+  pub readonly world: World,
+  seed: u32,
+  teller: Storyteller?,
+  unspent: F64 = step_seconds / 4,
+}
 
-pub fn Book.new() -> Book { Book { world: World(Kind.all, 1), seed: 1 } }
+// The book tells itself until the reader takes a hand.
+pub fn Book.new() -> Book {
+  first = World(Kind.all, 1)
+  Book { teller: Storyteller(first, 1), world: first, seed: 1 }
+}
 
 pub fn Book.obey(edit self, order: Order) {
   match order {
     :point(pointer) => @point(pointer)
-    :choose(tool) => @world.choose(tool)
+    :choose(tool) => {
+      @teller = none
+      @world.choose(tool)
+    }
+    :watch(is_on) => @watch(is_on)
     :plant_another => @plant(@seed +% 1)
   }
 }
 
 fn Book.point(edit self, pointer: Pointer?) {
+  if pointer?.is_pressed == true { @teller = none }
+  if @teller is not none { return }
   hand = pointer.map(it => Hand { at: @world.camera.to_world(it.at), is_pressed: it.is_pressed })
   @world.point(hand)
 }
@@ -39,6 +56,12 @@ fn Book.point(edit self, pointer: Pointer?) {
 fn Book.plant(edit self, seed: u32) {
   @seed = seed
   @world = @world.replanted(Kind.all, seed)
+  @watch(@teller is not none)
+}
+
+fn Book.watch(edit self, is_on: Bool) {
+  @teller = if is_on { Storyteller(@world, @seed) } else { none }
+  @world.point(none)
 }
 
 // `aspect` is the picture's width over its height.
@@ -47,9 +70,12 @@ pub fn Book.resize(edit self, aspect: F32) { @world.camera.aspect = aspect }
 pub fn Book.pass_time(edit self, seconds: F64) {
   @unspent += seconds
   while @unspent >= step_seconds {
+    if edit @teller is some(teller) { teller.step(edit @world) }
     @world.step()
     @unspent -= step_seconds
   }
+
+  if @teller is not none and storyteller.has_finished(@world) { @obey(:plant_another) }
 }
 
 pub fn Book.report(self) -> Report {
@@ -59,5 +85,6 @@ pub fn Book.report(self) -> Report {
     percent_loosened: story.percent_loosened(@world.plant.tug),
     tool: @world.tool,
     is_won: @world.is_won(),
+    is_watching: @teller is not none,
   }
 }

@@ -8,7 +8,7 @@ import ./world { World }
 pub fn caption(world: World) -> Text {
   if world.is_won() { return ending(world) }
   if world.tool == :can { return growing(world) }
-  if world.aim is some(aim) { return foretelling(world, aim) }
+  if world.aim is some(aim) { return foretelling(aim) }
   "So they called the mouse. Point at a bright strand, and click to nibble it."
 }
 
@@ -20,16 +20,9 @@ fn growing(world: World) -> Text {
   "Grandfather planted a turnip. Press anywhere to dribble water, and the roots will come for it."
 }
 
-fn foretelling(world: World, aim: Aim) -> Text {
-  var dropped = List<Kind>()
-  for id, thing in world.plant.things {
-    if world.plant.tug.roots.holds(id) and not aim.after.roots.holds(id) {
-      dropped.push(thing.kind)
-    }
-  }
-
+fn foretelling(aim: Aim) -> Text {
   outcome = if aim.after.is_free() { "This bite will be enough!" } else { "This bite would help." }
-  "{outcome} It lets go of {listed(dropped)}."
+  "{outcome} It lets go of {listed(aim.dropped)}."
 }
 
 fn ending(world: World) -> Text {
