@@ -18,13 +18,18 @@ main > footer { display: flex; align-items: center; gap: 0.25rem 1.5rem; padding
 .words { flex: 1; max-height: 100%; overflow: auto; }
 .words p { margin: 0; }
 .caption { font-size: 1.2rem; line-height: 1.2; }
+.caption.long { font-size: 0.95rem; }
 .caption::first-letter { font-weight: bold; color: var(--primary); }
 .tally { display: flex; align-items: center; gap: 1rem; font-style: italic; color: #75594a; }
-.tally progress { width: 8rem; height: 0.5rem; background: #dcc89c; }
+.tally progress { width: 8rem;  background: #dcc89c; }
 
 .buttons { display: flex; flex-wrap: wrap; justify-content: center; align-items: center; gap: 0.4rem; }
 .buttons .segmented, .buttons > button:not(.primary, [aria-pressed="true"]) { background: #eadbb8; }
 .buttons [aria-pressed="true"]:enabled { color: var(--paper); background: var(--ink); }
+
+.floating-panel:has(> .settings) { background: var(--paper); }
+.settings { --popover-width: 22rem; text-align: left; color: var(--ink); background: var(--paper); }
+.settings fieldset { display: grid; grid-template-columns: 1fr 1fr; gap: 0.3rem 0.5rem; margin-bottom: 0.75rem; }
 
 @media (max-width: 1100px) and (min-height: 500px) {
   main { grid-template-rows: minmax(0, 1fr) 128px; }

@@ -4,6 +4,7 @@ import icons { Icon }
 import shading { vec2 }
 import ./book { Pointer }
 import ./reader
+import ./settings { Settings }
 
 view Page() {
   <main class="light">
@@ -43,7 +44,7 @@ view Plate() {
 
 view Words() {
   <div class="words">
-    <p class="caption">
+    <p class="caption" class.long={reader.report.caption.size > 110}>
       if reader.has_gpu == false { "This page needs WebGPU." } else { {reader.report.caption} }
     </p>
     <p class="tally">
@@ -86,5 +87,6 @@ view Buttons() {
     <button class.primary={reader.report.is_won} on.click={reader.ask(:plant_another)}>
       <Icon name={icons.sprout}/>"Plant another"
     </button>
+    <Settings/>
   </div>
 }

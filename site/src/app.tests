@@ -268,3 +268,24 @@ test "the book waters itself until it's asked to stop" {
   wait(100ms)
   expect tab.attribute("Just watch", "aria-pressed") == "false"
 }
+
+test "the reader chooses the colors, what's buried and the seed" {
+  set_time_limit(4m)
+  tab = open_book()
+  wait(100ms)
+  tab.click("Bury and paint")
+  tab.click("cellar")
+  look(tab)
+  expect is_earth(color_on(tab, :cellar, -4, 5.8))
+    and tab.has_text(css(".tally"), "of 13 treasures")
+
+  tab.type("Seed", "2")
+  tab.press("enter")
+  look(tab)
+  expect is_near(color(tab, things.cottage_x(2) + 4, -6), :blue)  // The cottage's door.
+
+  tab.click("Folk woodcut")
+  look(tab)
+  sky = color(tab, -20, -46)
+  expect sky.r > sky.b + 80
+}

@@ -8,7 +8,13 @@ import ./world { Hand, Tool, World, step_seconds }
 // `at` runs from (0, 0) to (1, 1) across the picture.
 pub data Pointer { at: Vec2, is_pressed: Bool }
 
-pub type Order = point(Pointer?) | choose(Tool) | plant_another | watch(Bool)
+pub type Order =
+  | point(Pointer?)
+  | choose(Tool)
+  | plant_another
+  | watch(Bool)
+  | reseed(u32)
+  | bury(Kind, Bool)
 
 // What the page shows beside the picture.
 pub data Report {
@@ -17,6 +23,8 @@ pub data Report {
   percent_loosened: Int = 0,
   tool: Tool = :can,
   is_won: Bool = false,
+  seed: u32 = 1,
+  buried: List<Kind> = [],
   is_watching: Bool = false,
 }
 
@@ -24,6 +32,7 @@ pub data Report {
 pub type Book {
   pub readonly world: World,
   seed: u32,
+  buried: List<Kind>,
   teller: Storyteller?,
   unspent: F64 = step_seconds / 4,
 }
@@ -31,7 +40,7 @@ pub type Book {
 // The book tells itself until the reader takes a hand.
 pub fn Book.new() -> Book {
   first = World(Kind.all, 1)
-  Book { teller: Storyteller(first, 1), world: first, seed: 1 }
+  Book { teller: Storyteller(first, 1), world: first, seed: 1, buried: Kind.all }
 }
 
 pub fn Book.obey(edit self, order: Order) {
@@ -43,6 +52,12 @@ pub fn Book.obey(edit self, order: Order) {
     }
     :watch(is_on) => @watch(is_on)
     :plant_another => @plant(@seed +% 1)
+    :reseed(seed) => @plant(seed)
+    :bury(kind, is_wanted) => {
+      @buried.retain(other => other != kind)
+      if is_wanted { @buried.push(kind) }
+      @plant(@seed)
+    }
   }
 }
 
@@ -55,7 +70,7 @@ fn Book.point(edit self, pointer: Pointer?) {
 
 fn Book.plant(edit self, seed: u32) {
   @seed = seed
-  @world = @world.replanted(Kind.all, seed)
+  @world = @world.replanted(@buried, seed)
   @watch(@teller is not none)
 }
 
@@ -85,6 +100,8 @@ pub fn Book.report(self) -> Report {
     percent_loosened: story.percent_loosened(@world.plant.tug),
     tool: @world.tool,
     is_won: @world.is_won(),
+    seed: @seed,
+    buried: @buried,
     is_watching: @teller is not none,
   }
 }

@@ -3,7 +3,7 @@
 import browser
 import gpu
 import graphics
-import ./art/paints { Paints }
+import ./art/paints { Edition, Paints }
 import ./art/picture { Picture }
 import ./book { Book, Order, Report }
 
@@ -12,11 +12,15 @@ const longest_frame_seconds = 0.07
 
 pub var has_gpu: Bool? = none
 pub var report = Report {}
+pub var edition = Edition.gouache
+live paints = Paints(@edition)
 var was_gpu_lost = false
 var screen: HTMLCanvasElement? = none
 var orders: List<Order> = []
 
 pub fn show_on(canvas: HTMLCanvasElement) { @screen = canvas }
+
+pub fn paint_in(chosen: Edition) { @edition = chosen }
 
 // Orders wait for the next frame, so that even the quickest tap isn't missed.
 pub fn ask(order: Order) {
@@ -57,7 +61,7 @@ task play {
     if picture is none { picture = Picture(book.world) }
     if edit picture is some(shown) {
       shown.update(book.world, F32(seconds))
-      shown.draw(book.world, Paints(:gouache), canvas)
+      shown.draw(book.world, @paints, canvas)
     }
   }
 }

@@ -70,9 +70,10 @@ pub fn hills(stage: Stage, at: Vec2, ridge: F32) -> Rgba {
   crop = noise(vec2(floor(across), ridge * 9))
   furrows = smoothstep(0.2, 0.8, sin(if crop > 0.5 { across * 75 } else { depth * 5 }))
   field = stage.paint(:hill)
-    .mix(stage.paint(:yellow), smoothstep(0.6, 0.9, crop) * 0.7)
+    .mix(stage.paint(:wheat), smoothstep(0.6, 0.9, crop))
     .mix(stage.paint(:grass), smoothstep(0.45, 0.1, crop) * 0.8 + furrows * 0.2)
-  edged = field.mix(stage.paint(:leaf), smoothstep(0.7, 0, depth) * 0.5)
+  hedge = max(smoothstep(0.7, 0, depth), smoothstep(0.485, 0.497, abs(fract(across) - 0.5)))
+  edged = field.mix(stage.paint(:leaf).mix(stage.paint(:grass), 0.6), hedge)
   hazy = edged.mix(stage.paint(:far_hill), 0.85 - ridge * 0.38)
   hazy.mix(stage.paint(:horizon), smoothstep(0, 14, depth) * 0.2).with_alpha(stage.coverage(-depth))
 }

@@ -18,6 +18,7 @@ pub table Paint | gouache: u32 | woodcut: u32 | bedtime: u32 | china: u32 {
   sun           | 0xffcf4a     | 0xfbe7a8     | 0xfff3c4     | 0xf3cf6b
   far_hill      | 0x6cad9c     | 0xe09a48     | 0x42478c     | 0xb4c8ee
   hill          | 0xa5c25a     | 0xa8a04a     | 0x356585     | 0xdde7f8
+  wheat         | 0xe2bf48     | 0xdcab3a     | 0x5a5fa8     | 0xf6edd2
   grass         | 0x6ea43c     | 0x66793a     | 0x2f7a78     | 0x6f97dc
   leaf          | 0x35824a     | 0x2f5a40     | 0x3a9c82     | 0x2f58b4
   topsoil       | 0x472c24     | 0x2a1b18     | 0x211a3e     | 0x16296e

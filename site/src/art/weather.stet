@@ -22,7 +22,8 @@ fn rays(time: F32) -> List<Shape> {
 
 fn face(surprise: F32) -> List<Shape> {
   [
-    dot(:sun, 0, 0, 7.6).faded(0.12),
+    dot(:sun, 0, 0, 9).faded(0.02),
+    dot(:sun, 0, 0, 7).faded(0.04),
     dot(:sun, 0, 0, 5.6),
     dot(:wood, -1.4, -0.7, 0.4 + surprise * 0.15),
     dot(:wood, 2.4, -0.7, 0.4 + surprise * 0.15),
