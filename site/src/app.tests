@@ -84,7 +84,7 @@ test "the first picture has a sky, hills, soil and roots" {
 
 // Looks at a spot in a thing's own drawing, wherever the first seed buries it.
 fn color_on(tab: BrowserTab, kind: Kind, x: F32, y: F32) -> TestColor {
-  thing = things.bury(Kind.all, 1).first_where(it => it.kind == kind) else panic("not buried")
+  thing = things.bury(things.usual, 1).first_where(it => it.kind == kind) else panic("not buried")
   at = thing.at + shading.vec2(x, y).rotate(shading.direction(thing.angle)) * thing.scale
   color(tab, at.x, at.y)
 }
@@ -288,4 +288,18 @@ test "the reader chooses the colors, what's buried and the seed" {
   look(tab)
   sky = color(tab, -20, -46)
   expect sky.r > sky.b + 80
+}
+
+test "whatever the reader writes is buried, on a parcel" {
+  set_time_limit(4m)
+  tab = open_book()
+  tab.click("Bury and paint")
+  tab.type("And a parcel of", "I")
+  tab.press("enter")
+  look(tab)
+  parcel = things.bury(Kind.all, 1).first_where(it => it.kind == :parcel) else panic("not buried")
+  margin = parcel.place(shading.vec2(0.45, 0))
+  expect is_near(color(tab, parcel.at.x, parcel.at.y), :ink)
+  expect is_near(color(tab, margin.x, margin.y), :paper)
+  expect tab.has_text(css(".tally"), "of 15 treasures")
 }

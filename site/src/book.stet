@@ -40,7 +40,7 @@ pub type Book {
 // The book tells itself until the reader takes a hand.
 pub fn Book.new() -> Book {
   first = World(Kind.all, 1)
-  Book { teller: Storyteller(first, 1), world: first, seed: 1, buried: Kind.all }
+  Book { teller: Storyteller(first, 1), world: first, seed: 1, buried: things.usual }
 }
 
 pub fn Book.obey(edit self, order: Order) {

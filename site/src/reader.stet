@@ -13,6 +13,7 @@ const longest_frame_seconds = 0.07
 pub var has_gpu: Bool? = none
 pub var report = Report {}
 pub var edition = Edition.gouache
+pub var parcel_label = ""
 live paints = Paints(@edition)
 var was_gpu_lost = false
 var screen: HTMLCanvasElement? = none
@@ -21,6 +22,12 @@ var orders: List<Order> = []
 pub fn show_on(canvas: HTMLCanvasElement) { @screen = canvas }
 
 pub fn paint_in(chosen: Edition) { @edition = chosen }
+
+// Buries a parcel with this on its label, or none if it's blank.
+pub fn wrap_parcel(words: Str) {
+  if words.is_blank() != @parcel_label.is_empty() { ask(:bury(:parcel, not words.is_blank())) }
+  @parcel_label = words.trim()
+}
 
 // Orders wait for the next frame, so that even the quickest tap isn't missed.
 pub fn ask(order: Order) {
@@ -60,6 +67,7 @@ task play {
 
     if picture is none { picture = Picture(book.world) }
     if edit picture is some(shown) {
+      shown.write_label(@parcel_label)
       shown.update(book.world, F32(seconds))
       shown.draw(book.world, @paints, canvas)
     }

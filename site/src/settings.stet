@@ -3,13 +3,22 @@ import icons { Icon }
 import widgets/menus
 import ./art/paints { Edition }
 import ./reader
-import ./things { Kind }
+import ./things
 
 pub view Settings() {
   <menus.Popover popup_label="Bury and paint" popup_class="settings">
     view label() { <Icon name={icons.shovel}/>"Bury and paint" }
     <Editions/>
     <Hoard/>
+    <label>
+      "And a parcel of"
+      <input
+        maxlength="16"
+        placeholder="a word, or an emoji"
+        value={reader.parcel_label}
+        on.change={reader.wrap_parcel(value)}
+      />
+    </label>
     <label>
       "Seed"
       <input inputmode="numeric" value={reader.report.seed} on.change={reader.ask(:reseed(value))}/>
@@ -38,7 +47,7 @@ view Editions() {
 view Hoard() {
   <fieldset class="hoard">
     <legend>"Buried"</legend>
-    for kind in Kind.all {
+    for kind in things.usual {
       <label>
         <input
           type="checkbox"

@@ -9,6 +9,7 @@ pub table Kind | noun: Str        | count: Size | width: F32 | height: F32 | cor
   cellar       | "cellar"         | 1           | 15.0       | 9.5         | 1.5         | 0.0
   tusk         | "mammoth's tusk" | 1           | 13.0       | 1.9         | 1.9         | 0.035
   submarine    | "submarine"      | 1           | 10.0       | 4.0         | 4.0         | 0.0
+  parcel       | "parcel"         | 1           | 7.5        | 5.6         | 1.0         | 0.0
   bear         | "sleeping bear"  | 1           | 8.0        | 4.8         | 4.5         | 0.0
   piano        | "piano"          | 1           | 6.5        | 5.5         | 1.0         | 0.0
   fish         | "fossil fish"    | 1           | 8.0        | 2.8         | 2.8         | 0.0
@@ -20,6 +21,9 @@ pub table Kind | noun: Str        | count: Size | width: F32 | height: F32 | cor
   spoon        | "spoon"          | 3           | 4.8        | 1.0         | 1.0         | 0.0
   stone        | "stone"          | 12          | 2.8        | 2.0         | 2.0         | 0.0
 }
+
+// There's only a parcel once the reader has said what's in it.
+pub const usual: List<Kind> = Kind.all.filter(kind => kind != :parcel)
 
 pub data Thing { kind: Kind, at: Vec2, angle: F32 = 0, scale: F32 = 1 }
 
@@ -73,13 +77,14 @@ pub fn bury(kinds: [Kind], seed: Int) -> List<Thing> {
   buried
 }
 
+// This looks for a roomy place first, which spreads things evenly, and then settles for a snug one.
 fn find_room(kind: Kind, buried: [Thing], edit dice: Dice) -> Thing? {
-  for _ in 0..2000 {
+  for attempt in 0..6000 {
     at = vec2(dice.between(-96, 96), dice.between(6, plot.depth))
     angle = if kind is :spoon | :stone { dice.between(-3, 3) } else { dice.between(-0.45, 0.45) }
     scale: F32 = if kind == :stone { dice.between(0.6, 1.4) } else { 1 }
     thing = Thing { kind, at, angle, scale }
-    if thing.fits(buried) { return thing }
+    if thing.fits(buried) and (attempt >= 2000 or thing.has_elbow_room(buried)) { return thing }
   }
 
   none
@@ -94,5 +99,9 @@ fn Thing.fits(self, buried: [Thing]) -> Bool {
     and @at.y + reach * 0.7 < plot.depth - 3
     and abs(@at.x) + reach < 98
     and (@at - plot.tail_tip).length() > reach + 15
-    and buried.all(other => (other.at - @at).length() > other.reach() + reach + gap)
+    and buried.all(other => other.distance(@at) > reach + gap)
+}
+
+fn Thing.has_elbow_room(self, buried: [Thing]) -> Bool {
+  buried.all(other => (other.at - @at).length() > other.reach() + @reach() + gap)
 }

@@ -28,3 +28,7 @@ test "distance follows a thing that's turned on its end" {
   expect chest.distance(vec2(12, 20)).is_near(-1.8, 0.01)
   expect chest.outward(vec2(10, 27)).y > 0.99
 }
+
+test "the last stone finds a place in a crowded plot" {
+  expect bury(Kind.all, each(16, 1999)).count(thing => thing.kind == :stone) == 12
+}

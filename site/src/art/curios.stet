@@ -9,6 +9,7 @@ pub fn drawing(kind: Kind, time: F32) -> List<Shape> {
     :cellar => cellar.drawing(time)
     :tusk => tusk
     :submarine => submarine
+    :parcel => parcel
     :bear => bear(time)
     :piano => piano
     :fish => fish
@@ -58,6 +59,15 @@ const submarine: List<Shape> = [
     dot(:water, F32(x) + 0.7, -0.1, 1),
     ring(:metal, F32(x) + 0.7, -0.1, 1.25, 0.2),
   ])
+
+const parcel: List<Shape> = [
+  ring(:red, -1.3, -6.1, 1.2, 0.25),
+  ring(:red, 1.3, -6.1, 1.2, 0.25),
+  block(:blue, 0, 0, 7.5, 5.6).rounded(0.6),
+  block(:red, 0, 0, 0.6, 5.6),
+  block(:red, 0, 0, 7.5, 0.6),
+  block(:paper, 0, 0, 5.6, 3.8).rounded(0.5).flat(),
+]
 
 fn bear(time: F32) -> List<Shape> {
   breath = sin(time * 1.2) * 0.22

@@ -1,6 +1,7 @@
 // Puts the turnip and the buried things where they are now, in the ground or in the sky.
-import shading { sin, smoothstep }
+import shading { Vec2, sin, smoothstep }
 import ../plot
+import ../roots { ThingId }
 import ../world { World }
 import ./curios
 import ./relatives
@@ -10,16 +11,19 @@ import ./turnip
 pub fn things(world: World) -> List<Shape> {
   var parts = List<Shape>()
   for id, thing in world.plant.things {
-    var at = world.land.moved(thing.at), angle = thing.angle
-    if world.harvest.has(id) {
-      at += world.flight.carry(thing.at)
-      angle += world.flight.swing(thing.at)
-    }
-
+    (at, angle) = place_of(world, id)
     parts += placed(curios.drawing(thing.kind, world.time), at, angle: angle, scale: thing.scale)
   }
 
   parts
+}
+
+// Where a thing's middle is, and the angle by which it's turned.
+pub fn place_of(world: World, id: ThingId) -> (Vec2, F32) {
+  thing = world.plant.things[id]
+  in_soil = world.land.moved(thing.at)
+  if not world.harvest.has(id) { return (in_soil, thing.angle) }
+  (in_soil + world.flight.carry(thing.at), thing.angle + world.flight.swing(thing.at))
 }
 
 pub fn bulb(world: World) -> List<Shape> {

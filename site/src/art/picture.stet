@@ -1,7 +1,7 @@
 // Draws the world, from back to front.
 import browser
 import gpu
-import graphics { Frame, RenderPass }
+import graphics { Frame, RenderPass, Texture }
 import ../world { World }
 import ./backdrop
 import ./paints { Paints }
@@ -12,6 +12,7 @@ import ./scenery
 import ./weather
 import ./hairs
 import ./haul
+import ./label
 import ./relatives
 import ./clods
 import ./crumbs { Crumb }
@@ -22,7 +23,13 @@ import ./shapes { Shape, placed }
 
 // All that's kept on the GPU. It can be made afresh from a World, so losing the GPU loses nothing.
 // `roots` is as of the world's `revision`.
-pub type Picture { soil: gpu.Buffer<Crumb>, roots: gpu.Buffer<Strand>, revision: Int }
+pub type Picture {
+  soil: gpu.Buffer<Crumb>,
+  roots: gpu.Buffer<Strand>,
+  revision: Int,
+  label: Text = "",
+  lettering: Texture? = none,
+}
 
 pub fn Picture.new(world: World) -> Picture {
   Picture {
@@ -37,6 +44,10 @@ pub fn Picture.update(edit self, world: World, seconds: F32) {
   if @revision != world.revision {
     (@roots, @revision) = (gpu.Buffer.of(strands.of(world)), world.revision)
   }
+}
+
+pub fn Picture.write_label(edit self, words: Str) {
+  if words != @label { (@label, @lettering) = (words, label.lettered(words)) }
 }
 
 pub fn Picture.draw(self, world: World, paints: Paints, canvas: HTMLCanvasElement) {
@@ -61,6 +72,7 @@ pub fn Picture.draw(self, world: World, paints: Paints, canvas: HTMLCanvasElemen
     clods.draw(edit pass, stage, @roots)
     hairs.draw(edit pass, stage, @roots)
     shapes.draw(edit pass, stage, haul.things(world))
+    if @lettering is some(lettering) { label.draw(edit pass, world, lettering) }
     strands.draw(edit pass, stage, @roots)
     shapes.draw(edit pass, stage, haul.bulb(world) + relatives.drawing(world))
     watering.draw_water(edit pass, stage, world)
