@@ -1,8 +1,6 @@
 // The page: a picture, with the story and a few buttons under it.
-import browser
 import icons { Icon }
-import shading { vec2 }
-import ./book { Pointer }
+import ./plate { Plate }
 import ./reader
 import ./settings { Settings }
 
@@ -14,32 +12,6 @@ view Page() {
       <Buttons/>
     </footer>
   </main>
-}
-
-view Plate() {
-  var is_pressed = false
-
-  fn follow(event: PointerEvent, is_down: Bool) {
-    @is_pressed = is_down
-    at = vec2(F32(event.x / max(event.width, 1)), F32(event.y / max(event.height, 1)))
-    reader.ask(:point(Pointer { at, is_pressed: is_down }))
-  }
-
-  fn leave() {
-    @is_pressed = false
-    reader.ask(:point(none))
-  }
-
-  <canvas
-    role="img"
-    aria-label="Seven relatives pull at a turnip, whose roots spread through a cutaway of the countryside."
-    on.mount={reader.show_on(element)}
-    on.pointerdown={if event.button == 0 { follow(event, true) }}
-    on.pointermove={follow(event, @is_pressed)}
-    on.pointerup={follow(event, false)}
-    on.pointercancel={leave()}
-    on.pointerleave={leave()}
-  ></canvas>
 }
 
 view Words() {

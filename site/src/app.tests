@@ -1,4 +1,5 @@
 // These tests run the shaders, and look at the picture. Places are in the world's units.
+import shading
 import test_tabs { BrowserTab, TestColor, css, open_blank_tab, open_tab, wait }
 import ./art/paints { Paint }
 import ./family { Relative }
@@ -302,4 +303,26 @@ test "whatever the reader writes is buried, on a parcel" {
   expect is_near(color(tab, parcel.at.x, parcel.at.y), :ink)
   expect is_near(color(tab, margin.x, margin.y), :paper)
   expect tab.has_text(css(".tally"), "of 15 treasures")
+}
+
+test "a pinch zooms in and bites nothing, and the keyboard can bite" {
+  set_time_limit(4m)
+  tab = open_book()
+  tab.click("Heave and nibble")
+  tab.finger_down(css("canvas"), 406, 284)
+  tab.finger_down(css("canvas"), 458, 284, finger: 2)
+  tab.finger_move(css("canvas"), 354, 284)
+  tab.finger_move(css("canvas"), 510, 284, finger: 2)
+  tab.finger_up(finger: 2)
+  tab.finger_up()
+  wait(3s)
+  look(tab)
+  expect is_near(color(tab, 0, -47), :turnip)
+  expect tab.attribute(css("progress"), "value") == "0"
+
+  tab.focus(css("canvas"))
+  for _ in 0..6 { tab.press("left") }
+  tab.press("space")
+  wait(3s)
+  expect tab.has_text(css(".tally"), "holding 1 of 14")
 }

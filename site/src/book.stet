@@ -1,5 +1,6 @@
 // The book holds one telling after another, and carries out what the reader asks for.
 import shading { Vec2 }
+import ./camera { Pinch }
 import ./story
 import ./storyteller { Storyteller }
 import ./things { Kind }
@@ -12,6 +13,7 @@ pub type Order =
   | point(Pointer?)
   | choose(Tool)
   | plant_another
+  | zoom(Pinch)
   | watch(Bool)
   | reseed(u32)
   | bury(Kind, Bool)
@@ -39,7 +41,7 @@ pub type Book {
 
 // The book tells itself until the reader takes a hand.
 pub fn Book.new() -> Book {
-  first = World(Kind.all, 1)
+  first = World(things.usual, 1)
   Book { teller: Storyteller(first, 1), world: first, seed: 1, buried: things.usual }
 }
 
@@ -50,6 +52,7 @@ pub fn Book.obey(edit self, order: Order) {
       @teller = none
       @world.choose(tool)
     }
+    :zoom(pinch) => @world.camera.follow(pinch)
     :watch(is_on) => @watch(is_on)
     :plant_another => @plant(@seed +% 1)
     :reseed(seed) => @plant(seed)

@@ -133,7 +133,7 @@ pub fn World.step(edit self) {
   if @is_won() {
     @flight.step(step_seconds)
     @mouse.climb_out()
-    @camera.skyward = smoothstep(-0.4, 1.9, @flight.age)
+    @camera.rise_to(smoothstep(-0.4, 1.9, @flight.age))
   }
 }
 

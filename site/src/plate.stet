@@ -1,0 +1,81 @@
+// The picture's canvas. One pointer waters or nibbles, and two fingers or a wheel zoom.
+import browser
+import shading { Vec2, saturate, vec2 }
+import extra/gestures { Motion }
+import ./book { Pointer }
+import ./camera { Pinch }
+import ./reader
+
+var pointers = gestures.Pointers()
+var pointer = Pointer { at: vec2(0.5, 0.75), is_pressed: false }
+
+pub view Plate() {
+  <canvas
+    role="img"
+    aria-label="Seven relatives pull at a turnip, whose roots spread through a cutaway of the countryside. The arrow keys move the can or the mouse, and Space pours or bites."
+    tabindex="0"
+    on.mount={reader.show_on(element)}
+    on.pointerdown={if event.button == 0 { press(event) }}
+    on.pointermove={move(event)}
+    on.pointerup={lift(event)}
+    on.pointercancel={
+      @pointers.cancel(event)
+      withdraw()
+    }
+    on.pointerleave={withdraw()}
+    on.blur={withdraw()}
+    on.wheel.prevent={zoom(gestures.wheel(event, always_zooms: true), event)}
+    on.keydown.left.prevent={nudge(vec2(-0.01, 0))}
+    on.keydown.right.prevent={nudge(vec2(0.01, 0))}
+    on.keydown.up.prevent={nudge(vec2(0, -0.02))}
+    on.keydown.down.prevent={nudge(vec2(0, 0.02))}
+    on.keydown.space.prevent={point(@pointer.at, true)}
+    on.keyup={if event.key == " " { point(@pointer.at, false) }}
+  ></canvas>
+}
+
+fn point(at: Vec2, is_pressed: Bool) {
+  @pointer = Pointer { at, is_pressed }
+  reader.ask(:point(@pointer))
+}
+
+// Takes the pointer away without letting go of it, so that nothing is bitten.
+fn withdraw() {
+  @pointer.is_pressed = false
+  reader.ask(:point(none))
+}
+
+fn press(event: PointerEvent) {
+  @pointers.press(event)
+  if @pointers.count() == 1 { point(share(event.x, event.y, event), true) } else { withdraw() }
+}
+
+fn move(event: PointerEvent) {
+  motion = @pointers.move(event)
+  if @pointers.count() <= 1 {
+    return point(share(event.x, event.y, event), @pointer.is_pressed)
+  }
+
+  if motion is some(pinch) { zoom(pinch, event) }
+}
+
+fn lift(event: PointerEvent) {
+  @pointers.lift(event)
+  if @pointer.is_pressed { point(@pointer.at, false) }
+}
+
+fn nudge(by: Vec2) { point((@pointer.at + by).map(saturate), @pointer.is_pressed) }
+
+fn zoom(motion: Motion, event: PointerEvent) {
+  to = share(motion.x, motion.y, event)
+  reader.ask(:zoom(Pinch {
+    from: to - share(motion.dx, motion.dy, event),
+    to,
+    scale: F32(motion.scale),
+  }))
+}
+
+// Converts pixels to a share of the canvas's size.
+fn share(x: F64, y: F64, event: PointerEvent) -> Vec2 {
+  vec2(F32(x / max(event.width, 1)), F32(y / max(event.height, 1)))
+}
