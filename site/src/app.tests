@@ -238,6 +238,10 @@ test "the turnip flies up with its beard and the chest, and leaves the rest behi
   expect colors_near(tab, 0, 4).all(it => is_near(it, :hollow))
 
   tab.click("Plant another")
+  wait(100ms)
+  look(tab)
+  expect is_near(color(tab, 100, 30), :paper)
+  wait(1s)
   look(tab)
   expect is_near(color(tab, 0, 0), :turnip) and is_cream(color(tab, 0, 14.5))
   expect caption(tab).starts_with("Grandfather planted a turnip.")

@@ -30,12 +30,14 @@ pub data Report {
   is_watching: Bool = false,
 }
 
-// `unspent` is time that has passed, but was too little for another step.
+// `unspent` is time that has passed, but was too little for another step. `blankness` fades from 1
+// to 0 as a new page is turned.
 pub type Book {
   pub readonly world: World,
   seed: u32,
   buried: List<Kind>,
   teller: Storyteller?,
+  pub readonly blankness: F32 = 0,
   unspent: F64 = step_seconds / 4,
 }
 
@@ -73,6 +75,7 @@ fn Book.point(edit self, pointer: Pointer?) {
 
 fn Book.plant(edit self, seed: u32) {
   @seed = seed
+  if @world.is_won() { @blankness = 1 }
   @world = @world.replanted(@buried, seed)
   @watch(@teller is not none)
 }
@@ -87,6 +90,7 @@ pub fn Book.resize(edit self, aspect: F32) { @world.camera.aspect = aspect }
 
 pub fn Book.pass_time(edit self, seconds: F64) {
   @unspent += seconds
+  @blankness = max(@blankness - F32(seconds), 0)
   while @unspent >= step_seconds {
     if edit @teller is some(teller) { teller.step(edit @world) }
     @world.step()

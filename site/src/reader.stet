@@ -69,7 +69,7 @@ task play {
     if edit picture is some(shown) {
       shown.write_label(@parcel_label)
       shown.update(book.world, F32(seconds))
-      shown.draw(book.world, @paints, canvas)
+      shown.draw(book.world, @paints, book.blankness, canvas)
     }
   }
 }

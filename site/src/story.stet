@@ -7,17 +7,25 @@ import ./world { World }
 
 pub fn caption(world: World) -> Text {
   if world.is_won() { return ending(world) }
-  if world.tool == :can { return growing(world) }
-  if world.aim is some(aim) { return foretelling(aim) }
-  "So they called the mouse. Point at a bright strand, and click to nibble it."
-}
-
-fn growing(world: World) -> Text {
-  if world.family.effort > 0.3 {
-    return "They pulled, and they pulled, and they very nearly managed it."
+  if world.tool == :can {
+    return growing(world.family.effort > 0.3, world.plant.joints.size)
   }
 
-  "Grandfather planted a turnip. Press anywhere to dribble water, and the roots will come for it."
+  if world.aim is some(aim) { return foretelling(aim) }
+  hauling(percent_loosened(world.plant.tug))
+}
+
+table growing(is_heaving: Bool, root_count: Size) -> Str {
+  true | _           => "They pulled, and they pulled, and they very nearly managed it."
+  _    | 0..=1800    => "Grandfather planted a turnip. Press anywhere to water, and the roots will come."
+  _    | 1801..=3600 => "It grew and it grew, and took hold of everything that it met."
+  _    | _           => "It grew quite enormous. Perhaps it's time to heave, and to wake the mouse."
+}
+
+table hauling(percent: Int) -> Str {
+  0      => "So they called the mouse. Point at a bright strand, and click to nibble it."
+  1..=69 => "The strain shivered into the other strands. A white one would be enough."
+  else   => "Everything creaked. Just one more little bite..."
 }
 
 fn foretelling(aim: Aim) -> Text {

@@ -171,5 +171,7 @@ fn World.follow_the_roots(edit self) {
   @strain.update(@plant)
   @land.thread(@plant)
   @revision += 1
-  if @aim.take() is some(last) and @plant.tug.roots.is_living(last.root) { @aim_at(last.root) }
+  if @aim.take() is some(last) and not @is_won() and @plant.tug.roots.is_living(last.root) {
+    @aim_at(last.root)
+  }
 }

@@ -101,3 +101,12 @@ test "careful chewing lands the entire cellar" {
 
   expect world.harvest == [0]
 }
+
+test "nothing is still aimed at once the turnip is out" {
+  var world = hauling([])
+  loads = world.plant.tug.loads()
+  is_enough = loads.map(load => world.plant.tug.shortfall() <= load)
+  world.aim_at(loads.find(1))
+  bite_and_wait(edit world, is_enough.find_last_where(it => it) else panic("no bite is enough"))
+  expect world.is_won() and world.aim is none
+}

@@ -2,6 +2,7 @@
 import browser
 import gpu
 import graphics { Frame, RenderPass, Texture }
+import shading { gray, noise, smoothstep, vec2 }
 import ../world { World }
 import ./backdrop
 import ./paints { Paints }
@@ -50,7 +51,7 @@ pub fn Picture.write_label(edit self, words: Str) {
   if words != @label { (@label, @lettering) = (words, label.lettered(words)) }
 }
 
-pub fn Picture.draw(self, world: World, paints: Paints, canvas: HTMLCanvasElement) {
+pub fn Picture.draw(self, world: World, paints: Paints, blankness: F32, canvas: HTMLCanvasElement) {
   frame = Frame.new(canvas)
   view = world.camera.view()
   stage = Stage {
@@ -81,6 +82,7 @@ pub fn Picture.draw(self, world: World, paints: Paints, canvas: HTMLCanvasElemen
       stage,
       whiskers.target(world) + whiskers.drawing(world) + watering.can_in_hand(world),
     )
+    draw_paper(edit pass, stage, blankness)
   })
 }
 
@@ -93,4 +95,17 @@ fn draw_country(edit pass: RenderPass, stage: Stage, world: World) {
   }
 
   pass.fill_with_alpha(:alpha, pixel => backdrop.ground(stage, pixel.position_2d()))
+}
+
+// The paper's grain shows through the paint, and a new page is washed in from the left.
+fn draw_paper(edit pass: RenderPass, stage: Stage, blankness: F32) {
+  pass.fill_with_alpha(:alpha, pixel => {
+    edge = pixel.uv.x + noise(pixel.uv * vec2(3, 22)) * 0.15 + blankness * 1.25
+    stage.paint(:paper).with_alpha(smoothstep(1.15, 1.25, edge))
+  })
+
+  pass.fill_with_alpha(
+    :multiply,
+    pixel => gray(1 - noise(vec2(pixel.x, pixel.y) * 0.6).powi(2) * 0.07).opaque(),
+  )
 }
