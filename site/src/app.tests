@@ -303,7 +303,7 @@ test "whatever the reader writes is buried, on a parcel" {
   tab.press("enter")
   look(tab)
   parcel = things.bury(Kind.all, 1).first_where(it => it.kind == :parcel) else panic("not buried")
-  margin = parcel.place(shading.vec2(0.45, 0))
+  margin = parcel.at + shading.direction(parcel.angle) * 3.4
   expect is_near(color(tab, parcel.at.x, parcel.at.y), :ink)
   expect is_near(color(tab, margin.x, margin.y), :paper)
   expect tab.has_text(css(".tally"), "of 15 treasures")

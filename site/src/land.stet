@@ -45,6 +45,8 @@ pub fn Land.moved(self, rest: Vec2) -> Vec2 {
   rest + offset + vec2(0, folds - mound)
 }
 
+pub fn Land.on_ground(self, x: F32) -> Vec2 { @moved(vec2(x, plot.ground_at(x))) }
+
 // The reverse of `moved`.
 pub fn Land.rest_of(self, place: Vec2) -> Vec2 {
   var rest = place

@@ -3,8 +3,8 @@ import shading { Vec2, vec2 }
 import ./aim { Aim }
 import ./dice { Dice }
 import ./plant
-import ./things
 import ./roots { RootId, tail }
+import ./things
 import ./world { Hand, World, step_seconds }
 
 const can_speed = 17.0

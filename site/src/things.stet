@@ -41,14 +41,6 @@ pub fn Thing.outward(self, at: Vec2) -> Vec2 {
   vec2(@distance(at + vec2(0.1, 0)) - here, @distance(at + vec2(0, 0.1)) - here).normalize_or_zero()
 }
 
-// A place on the thing's face, where each coordinate runs from -1 to 1.
-pub fn Thing.place(self, share: Vec2) -> Vec2 {
-  x = share.x * @kind.width
-  into_corner = max(abs(x) - @kind.width + @kind.corner, 0)
-  height = @kind.height - into_corner * into_corner / @kind.corner * 0.6
-  @at + vec2(x, share.y * height - @kind.bend * x * x).rotate(direction(@angle)) * @scale
-}
-
 // No part of the thing is farther than this from its middle.
 pub fn Thing.reach(self) -> F32 {
   vec2(@kind.width, @kind.height + @kind.bend * @kind.width * @kind.width).length() * @scale

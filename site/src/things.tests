@@ -1,3 +1,13 @@
+// A place on the thing's face, where each coordinate runs from -1 to 1.
+fn place_on(thing: Thing, share: Vec2) -> Vec2 {
+  x = share.x * thing.kind.width
+  into_corner = max(abs(x) - thing.kind.width + thing.kind.corner, 0)
+  height = thing.kind.height - into_corner * into_corner / thing.kind.corner * 0.6
+  thing.at
+    + vec2(x, share.y * height - thing.kind.bend * x * x).rotate(direction(thing.angle))
+      * thing.scale
+}
+
 test "a seed always buries things the same way, and another seed differs" {
   expect bury(Kind.all, 7) == bury(Kind.all, 7)
   expect bury(Kind.all, 7) != bury(Kind.all, 8)
@@ -15,7 +25,7 @@ test "everything fits in the soil at once, and nothing overlaps" (seed: u32) {
   expect buried.size == Kind.all.sum(kind => kind.count)
   for thing in buried {
     for corner in [vec2(-1, -1), vec2(1, -1), vec2(-1, 1), vec2(1, 1)] {
-      at = thing.place(corner)
+      at = place_on(thing, corner)
       expect plot.within_soil(at) == at
       expect buried.all(other => other == thing or other.distance(at) > 2)
     }

@@ -1,17 +1,17 @@
 // One telling of the tale. It's all plain values, and knows nothing of the page or the GPU.
 import shading { Vec2, mix, smoothstep, vec2 }
+import ./aim { Aim }
 import ./camera { Camera }
 import ./dice { Dice }
-import ./plant { Plant }
-import ./aim { Aim }
-import ./mouse { Mouse }
-import ./strain { Strain }
-import ./roots { RootId, ThingId }
+import ./family { Family, Task }
 import ./flight { Flight }
 import ./land { Land }
-import ./family { Family, Task }
-import ./water { Water }
+import ./mouse { Mouse }
+import ./plant { Plant }
+import ./roots { RootId, ThingId }
+import ./strain { Strain }
 import ./things { Kind, Thing }
+import ./water { Water }
 
 pub const step_seconds = 1.0 / 60.0
 const steps_per_spurt = 5

@@ -5,22 +5,22 @@ import graphics { Frame, RenderPass, Texture }
 import shading { gray, noise, smoothstep, vec2 }
 import ../world { World }
 import ./backdrop
-import ./paints { Paints }
-import ./stage { Stage }
-import ./strands { Strand }
-import ./turnip
-import ./scenery
-import ./weather
+import ./clods
+import ./crumbs { Crumb }
+import ./curios
 import ./hairs
 import ./haul
 import ./label
+import ./paints { Paints }
 import ./relatives
-import ./clods
-import ./crumbs { Crumb }
-import ./whiskers
-import ./watering
-import ./curios
+import ./scenery
 import ./shapes { Shape, placed }
+import ./stage { Stage }
+import ./strands { Strand }
+import ./turnip
+import ./watering
+import ./weather
+import ./whiskers
 
 // All that's kept on the GPU. It can be made afresh from a World, so losing the GPU loses nothing.
 // `roots` is as of the world's `revision`.

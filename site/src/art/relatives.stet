@@ -1,7 +1,6 @@
 // Poses the seven in a row, each holding the waist of the one in front.
 import shading { Vec2, abs, direction, fract, sin, smoothstep, vec2 }
 import ../family { Relative }
-import ../plot
 import ../world { World }
 import ./costumes { Mood }
 import ./shapes { Shape, dot, oval, placed, stroke }
@@ -13,11 +12,12 @@ data Pose { relative: Relative, hips: Vec2, feet: Vec2, lean: F32, mood: Mood }
 pub fn fist(world: World) -> Vec2 { pose(world, :grandfather).on_body(vec2(-7, -3.2)) }
 
 pub fn drawing(world: World) -> List<Shape> {
+  if world.flight.age > 0 { return rejoicing(world) }
+
   var parts = List<Shape>(), handhold = fist(world)
   for relative in Relative.all {
     posed = pose(world, relative)
-    waving = posed.on_body(vec2(sin(world.time * 7 + relative.x) - 7, -9.5))
-    parts += posed.drawing(if world.flight.age > 0 { waving } else { handhold })
+    parts += posed.drawing(handhold)
     if posed.mood == :straining { parts += posed.sweat(world.time) }
     handhold = posed.on_body(vec2(1.7, -1.3))
   }
@@ -25,13 +25,18 @@ pub fn drawing(world: World) -> List<Shape> {
   parts
 }
 
+// They're drawn from the back of the row, since each one falls into the lap of the next.
+fn rejoicing(world: World) -> List<Shape> {
+  Relative.all.reversed().flat_map(relative => {
+    posed =
+      tumble(relative, world.land.on_ground(relative.x), world.flight.age - relative.x * 0.005)
+    posed.drawing(posed.on_body(vec2(sin(world.time * 7 + relative.x) - 6, -9.5)))
+  })
+}
+
 fn pose(world: World, relative: Relative) -> Pose {
   effort = world.family.lean(relative)
-  feet = world.land.moved(vec2(relative.x, plot.ground_at(relative.x)))
-  if world.flight.age > 0 {
-    return tumble(relative, feet, world.flight.age - relative.x * 0.005)
-  }
-
+  feet = world.land.on_ground(relative.x)
   tremble =
     sin(world.time * 31 + relative.x) * 0.012 * effort + sin(world.time * 1.5 + relative.x) * 0.03
   Pose {

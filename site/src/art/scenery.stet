@@ -1,7 +1,6 @@
 // What stands in the countryside, and suffers when it's pulled.
 import shading { Vec2, abs, fract, random, saturate, sin, vec2 }
 import ../land { Land }
-import ../plot
 import ../world { World }
 import ./backdrop
 import ./shapes { Shape, block, dot, line, oval, placed, scratch, stroke }
@@ -85,15 +84,13 @@ pub fn foreground(world: World) -> List<Shape> {
     + cottage(world)
 }
 
-fn on_ground(land: Land, x: F32) -> Vec2 { land.moved(vec2(x, plot.ground_at(x))) }
-
 // The rails keep their length, so they bow as the posts are drawn together.
 fn fence(land: Land, from: F32, to: F32) -> List<Shape> {
   var rails = List<Shape>(), posts = List<Shape>(), last: (Vec2, Vec2)? = none
   for index in 0..=((to - from) / 6).to_int_clamped() {
     x = from + F32(index) * 6
-    foot = on_ground(land, x)
-    along = (on_ground(land, x + 2) - on_ground(land, x - 2)).normalize_or_zero()
+    foot = land.on_ground(x)
+    along = (land.on_ground(x + 2) - land.on_ground(x - 2)).normalize_or_zero()
     top = foot + vec2(along.y + random(index) * 0.1, -along.x) * 5.2
     posts.push(stroke(:wood, foot, top, 0.45))
     if last is some((last_foot, last_top)) {
@@ -133,6 +130,6 @@ fn cottage(world: World) -> List<Shape> {
   })
 
   (left, right) =
-    (on_ground(world.land, world.cottage_x - 7), on_ground(world.land, world.cottage_x + 7))
+    (world.land.on_ground(world.cottage_x - 7), world.land.on_ground(world.cottage_x + 7))
   placed(smoke + house, left.mix(right, 0.5), angle: (right.y - left.y) / 14)
 }
