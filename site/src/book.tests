@@ -1,3 +1,6 @@
+import ./dice { Dice }
+import ./roots { Root }
+
 test "left alone, the book tells one tale and starts another" {
   var book = Book()
   for _ in 0..110 {  // A telling takes about 80 seconds.
@@ -19,4 +22,45 @@ test "a press takes the tale over, and it can be handed back" {
   book.obey(:watch(true))
   for _ in 0..60 { book.pass_time(1) }
   expect book.seed == 2
+}
+
+fn random_order(edit dice: Dice) -> Order {
+  // A pointer that's held down is still followed outside the picture.
+  at = shading.vec2(dice.between(-0.1, 1.1), dice.between(-0.1, 1.1))
+  if dice.chance(0.06) {
+    return :choose(if dice.chance(0.5) { :can } else { :mouse })
+  }
+
+  if dice.chance(0.03) { return :watch(true) }
+  if dice.chance(0.03) { return :point(none) }
+  if dice.chance(0.03) {
+    return :zoom(Pinch { from: at, to: at, scale: dice.between(0.3, 1.5) })
+  }
+
+  :point(Pointer { at, is_pressed: dice.chance(0.5) })
+}
+
+fn is_joined(all: [Root], id: Size) -> Bool {
+  not all[id].is_bitten and (id == 0 or is_joined(all, all[id].parent))
+}
+
+test "whatever a reader does, just the things that an unbroken strand touches come up" {
+  set_time_limit(4m)
+  seed = each(1..=12)
+  var book = Book(), dice = Dice(seed)
+  book.obey(:reseed(u32(seed)))
+  while not book.report().is_won and book.world.time < 1200 {
+    expect book.world.harvest.is_empty()
+    book.obey(random_order(edit dice))
+    book.pass_time(dice.between(0, 2))
+  }
+
+  expect book.report().is_won
+  grown = book.world.plant
+  for index, thing in grown.things {
+    touching = List
+      .filled_by(grown.joints.size, id => id)
+      .filter(id => thing.distance(grown.joints[id].at) < 0.6)
+    expect book.world.harvest.has(index) == touching.any(id => is_joined(grown.tug.roots.all, id))
+  }
 }

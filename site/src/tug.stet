@@ -15,7 +15,11 @@ pub type Tug { pub readonly roots: Roots, pub readonly grown: Int, pub readonly 
   claim @grown == @roots.all.sum(grip_of) and @grown > 0
   claim @hold == @roots.all.sum(living_grip_of)
 
-pub fn Tug.new() -> Tug { Tug { roots: Roots(), grown: 1, hold: 1 } }
+pub fn Tug.new() -> Tug {
+  claim not result.is_free() and every root in result.roots.all { not root.is_bitten }
+
+  Tug { roots: Roots(), grown: 1, hold: 1 }
+}
 
 // The seven rise to the occasion, and pull seven eighths of whatever has grown. The last eighth is
 // left for the mouse.
@@ -46,6 +50,8 @@ pub fn Tug.grow(edit self, parent: RootId, clasps: ThingId?) -> Bool {
 pub fn Tug.bite(edit self, bitten: RootId) {
   require bitten < @roots.all.size
   claim if old @is_free() { identical(self, old self) } else { @roots.all[bitten].is_bitten }
+  claim @roots.all.size == old @roots.all.size
+  claim every id, root in old @roots.all { id == bitten or @roots.all[id].is_bitten == root.is_bitten }
 
   // The mouse never makes it harder for the seven.
   claim @shortfall() <= old @shortfall()

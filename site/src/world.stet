@@ -22,23 +22,23 @@ pub data Hand { at: Vec2, is_pressed: Bool = false }
 // What the pointer is just now.
 pub type Tool = can | mouse
 
-// `revision` changes whenever the roots or the aim do.
+// `harvest` is what has come up, and `revision` changes whenever the roots or the aim do.
 pub type World {
+  pub readonly plant: Plant,
+  pub readonly strain: Strain,
   pub readonly harvest: List<ThingId> = [],
+  pub readonly land: Land = Land(),
+  pub readonly cottage_x: F32,
+  pub readonly water: Water = Water(),
+  pub readonly family: Family = Family(),
+  pub readonly mouse: Mouse = Mouse(),
   pub readonly flight: Flight = Flight(),
   pub readonly tool: Tool = :can,
-  pub readonly mouse: Mouse = Mouse(),
-  pub readonly aim: Aim? = none,
-  pub readonly strain: Strain,
-  pub readonly revision: Int = 0,
-  pub readonly land: Land = Land(),
-  pub readonly family: Family = Family(),
-  pub readonly water: Water = Water(),
   pub readonly hand: Hand? = none,
   pub readonly can_tilt: F32 = 0,
-  pub readonly plant: Plant,
-  pub readonly cottage_x: F32,
+  pub readonly aim: Aim? = none,
   pub camera: Camera = Camera {},
+  pub readonly revision: Int = 0,
   pub readonly time: F32 = 0,
   steps: Int = 0,
   dice: Dice,

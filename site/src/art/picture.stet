@@ -7,17 +7,15 @@ import ../world { World }
 import ./backdrop
 import ./clods
 import ./crumbs { Crumb }
-import ./curios
 import ./hairs
 import ./haul
 import ./label
 import ./paints { Paints }
 import ./relatives
 import ./scenery
-import ./shapes { Shape, placed }
+import ./shapes
 import ./stage { Stage }
 import ./strands { Strand }
-import ./turnip
 import ./watering
 import ./weather
 import ./whiskers
