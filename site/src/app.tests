@@ -71,7 +71,7 @@ test "without a GPU, the page says what it needs" {
   expect open_tab("/").is_visible("This page needs WebGPU.")
 }
 
-test "the first picture has a sky, hills, soil and roots" {
+test "the first picture has a sky, turf, crumbly soil and hairy roots" {
   set_time_limit(4m)
   tab = open_book()
   look(tab)
@@ -81,6 +81,14 @@ test "the first picture has a sky, hills, soil and roots" {
   expect is_green(color(tab, 103, 1.5))
   expect is_earth(color(tab, 104, 20))
   expect is_cream(color(tab, 0, 14.5))
+
+  // Bare roots would lighten only about 20 of these 120 spots, so the rest are hairs.
+  among_roots = [-12, -4, 3, 14].flat_map(x => colors_below(tab, F64(x), 22))
+  expect among_roots.count(it => it.g > 85) > 55
+
+  // Without its crumbs, the soil would vary by only about 20.
+  reds = colors_below(tab, 104, 30).map(it => it.r).sorted()
+  expect reds[29] - reds[0] > 35
 }
 
 // Looks at a spot in a thing's own drawing, wherever the first seed buries it.
@@ -227,7 +235,11 @@ test "the turnip flies up with its beard and the chest, and leaves the rest behi
   wait(100ms)
   expect caption(tab) == "This bite will be enough! It lets go of the submarine."
   click(tab)
-  wait(14s)
+  wait(5s)
+  look(tab)
+  expect [-9, -2, 5].any(x => colors_near(tab, F64(x), -36).any(is_earth))  // Clods are falling.
+
+  wait(9s)
   look(tab)
   expect caption(tab) == "And up came the turnip, with the treasure chest and a stone!"
   expect colors_near(tab, 0, -97).any(it => is_near(it, :turnip))

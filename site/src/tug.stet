@@ -51,7 +51,9 @@ pub fn Tug.bite(edit self, bitten: RootId) {
   require bitten < @roots.all.size
   claim if old @is_free() { identical(self, old self) } else { @roots.all[bitten].is_bitten }
   claim @roots.all.size == old @roots.all.size
-  claim every id, root in old @roots.all { id == bitten or @roots.all[id].is_bitten == root.is_bitten }
+  claim every id, root in old @roots.all {
+    id == bitten or @roots.all[id].is_bitten == root.is_bitten
+  }
 
   // The mouse never makes it harder for the seven.
   claim @shortfall() <= old @shortfall()
