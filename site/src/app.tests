@@ -245,7 +245,9 @@ test "the turnip flies up with its beard and the chest, and leaves the rest behi
   expect colors_near(tab, 0, -97).any(it => is_near(it, :turnip))
   expect colors_near(tab, 0, -75).any(is_cream)
   expect colors_near(tab, 13, -61).any(it => is_near(it, :wood))
-  expect not colors_near(tab, -28, -51).any(it => is_near(it, :yellow))
+
+  // No submarine, or dead root.
+  expect colors_near(tab, -30, -49).all(it => is_blue(it) and it.b > 160)
   expect colors_near(tab, 28, 10).any(it => is_near(it, :metal))
   expect colors_near(tab, 0, 4).all(it => is_near(it, :hollow))
 

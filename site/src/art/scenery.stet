@@ -94,7 +94,7 @@ fn fence(land: Land, from: F32, to: F32) -> List<Shape> {
     top = foot + vec2(along.y + random(index) * 0.1, -along.x) * 5.2
     posts.push(stroke(:wood, foot, top, 0.45))
     if last is some((last_foot, last_top)) {
-      bow = abs(foot.x - x) * -0.2 - land.pull * 0.3
+      bow = abs(foot.x - x) * -0.2 - land.pull * 0.55
       rails.push(stroke(:wood, last_foot.mix(last_top, 0.8), foot.mix(top, 0.8), 0.32).bowed(bow))
       rails.push(
         stroke(:wood, last_foot.mix(last_top, 0.4), foot.mix(top, 0.4), 0.32).bowed(bow * 0.7)
