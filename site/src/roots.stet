@@ -85,22 +85,7 @@ pub proof fn comes_up_exactly_when_joined(roots: Roots, thing: ThingId) {
     == any id in 0..roots.all.size { roots.all[id].clasps == thing and is_unbroken(roots.all, id) }
 
   prove every id in 0..roots.all.size { roots.all[id].is_living == is_unbroken(roots.all, id) } by {
+    // The code only looks at a flag, which says the same as a walk along the strand would.
     lives_exactly_when_joined(roots, id)
   }
-}
-
-pub proof fn lives_unless_bitten(roots: Roots, id: RootId) {
-  decreases id
-  require id < roots.all.size and every root in roots.all { not root.is_bitten }
-  claim roots.is_living(id)
-
-  if id > tail { lives_unless_bitten(roots, roots.all[id].parent) }
-}
-
-pub proof fn dies_with_the_tail(roots: Roots, id: RootId) {
-  decreases id
-  require id < roots.all.size and roots.all[tail].is_bitten
-  claim not roots.is_living(id)
-
-  if id > tail { dies_with_the_tail(roots, roots.all[id].parent) }
 }

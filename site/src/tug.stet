@@ -84,9 +84,7 @@ pub proof fn the_seven_alone_are_just_short(tug: Tug) {
   claim not tug.is_free()
   claim 0 < tug.hold - tug.strength() <= tug.hold / 8 + 1
 
-  prove every id in 0..tug.roots.all.size { tug.roots.all[id].is_living } by {
-    roots.lives_unless_bitten(tug.roots, id)
-  }
+  prove every id in 0..tug.roots.all.size { tug.roots.all[id].is_living }
 }
 
 // So the story can always be finished, whatever has grown.
@@ -94,7 +92,5 @@ pub proof fn one_bite_at_the_tail_is_enough(tug: Tug) {
   require tug.roots.all[tail].is_bitten
   claim tug.is_free()
 
-  prove every id in 0..tug.roots.all.size { not tug.roots.all[id].is_living } by {
-    roots.dies_with_the_tail(tug.roots, id)
-  }
+  prove every id in 0..tug.roots.all.size { not tug.roots.all[id].is_living }
 }
