@@ -27,7 +27,7 @@ main > footer { display: flex; align-items: center; gap: 0.25rem 1.5rem; padding
 .buttons .segmented, .buttons > button:not(.primary, [aria-pressed="true"]) { background: #eadbb8; }
 .buttons [aria-pressed="true"]:enabled { color: var(--paper); background: var(--ink); }
 
-.settings > label { margin-bottom: 0.5rem; }
+.settings fieldset ~ label { margin-bottom: 0.5rem; }
 .settings { --popover-width: 22rem; --popover: var(--paper); text-align: left; color: var(--ink); background: var(--paper); }
 .settings fieldset { display: grid; grid-template-columns: 1fr 1fr; gap: 0.3rem 0.5rem; margin-bottom: 0.75rem; }
 
