@@ -57,6 +57,7 @@ pub fn Tug.bite(edit self, bitten: RootId) {
 
   // The mouse never makes it harder for the seven.
   claim @shortfall() <= old @shortfall()
+  claim every id, root in old @roots.all { root.is_living or not @roots.is_living(id) }
 
   if @is_free() { return }
   @roots.bite(bitten)
