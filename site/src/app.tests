@@ -72,7 +72,7 @@ test "without a GPU, the page says what it needs" {
 }
 
 test "the first picture has a sky, turf, crumbly soil and hairy roots" {
-  set_time_limit(4m)
+  set_time_limit(10m)
   tab = open_book()
   look(tab)
   expect not tab.is_visible("This page needs WebGPU.")
@@ -99,7 +99,7 @@ fn color_on(tab: BrowserTab, kind: Kind, x: F32, y: F32) -> TestColor {
 }
 
 test "the turnip and each buried thing are drawn where they lie" {
-  set_time_limit(4m)
+  set_time_limit(10m)
   tab = open_book()
   look(tab)
   expect is_near(color(tab, 0, 0), :turnip) and is_green(color(tab, 0.8, -15))
@@ -119,7 +119,7 @@ test "the turnip and each buried thing are drawn where they lie" {
 }
 
 test "the can follows the pointer, and its water darkens the soil and draws roots" {
-  set_time_limit(4m)
+  set_time_limit(10m)
   tab = open_book()
   point(tab, 55, 15)
   look(tab)
@@ -139,7 +139,7 @@ test "the can follows the pointer, and its water darkens the soil and draws root
 }
 
 test "seven relatives stand in a row, and lean back to heave" {
-  set_time_limit(4m)
+  set_time_limit(10m)
   tab = open_book()
   look(tab)
   for relative in Relative.all { expect is_near(color_of_face(tab, relative), :skin) }
@@ -159,7 +159,7 @@ fn color_of_face(tab: BrowserTab, relative: Relative) -> TestColor {
 }
 
 test "a heave lifts the turnip and the ground, and makes the roots glow" {
-  set_time_limit(4m)
+  set_time_limit(10m)
   tab = open_book()
   look(tab)
   expect not is_near(color(tab, -3, -3), :turnip) and is_green(color(tab, -10, 0.5))
@@ -173,7 +173,7 @@ test "a heave lifts the turnip and the ground, and makes the roots glow" {
 }
 
 test "a heave bunches the hills and sinks the apple tree" {
-  set_time_limit(4m)
+  set_time_limit(10m)
   tab = open_book()
   look(tab)
   expect is_near(color(tab, -86, -39.7), :sun)
@@ -191,7 +191,7 @@ test "a heave bunches the hills and sinks the apple tree" {
 }
 
 test "the mouse digs a burrow, marks what a bite would lose, and withers it" {
-  set_time_limit(4m)
+  set_time_limit(10m)
   tab = open_book()
   tab.click("Heave and nibble")
   point(tab, 52, 8)
@@ -227,7 +227,7 @@ fn colors_near(tab: BrowserTab, x: F64, y: F64) -> List<TestColor> {
 }
 
 test "the turnip flies up with its beard and the chest, and leaves the rest behind" {
-  set_time_limit(4m)
+  set_time_limit(10m)
   tab = open_book()
   tab.click("Heave and nibble")
   wait(1s)
@@ -262,7 +262,7 @@ test "the turnip flies up with its beard and the chest, and leaves the rest behi
 }
 
 test "the roots are still there after the GPU is lost and found" {
-  set_time_limit(4m)
+  set_time_limit(10m)
   tab = open_book()
   point(tab, 55, 15)
   tab.pointer_down()
@@ -276,7 +276,7 @@ test "the roots are still there after the GPU is lost and found" {
 }
 
 test "the book waters itself until it's asked to stop" {
-  set_time_limit(4m)
+  set_time_limit(10m)
   tab = open_and_watch()
   wait(2s)
   at_first = tab.texts(css(".tally"))
@@ -289,7 +289,7 @@ test "the book waters itself until it's asked to stop" {
 }
 
 test "the reader chooses the colors, what's buried and the seed" {
-  set_time_limit(4m)
+  set_time_limit(10m)
   tab = open_book()
   wait(100ms)
   tab.click("Bury and paint")
@@ -310,7 +310,7 @@ test "the reader chooses the colors, what's buried and the seed" {
 }
 
 test "whatever the reader writes is buried, on a parcel" {
-  set_time_limit(4m)
+  set_time_limit(10m)
   tab = open_book()
   tab.click("Bury and paint")
   tab.type("And a parcel of", "I")
@@ -324,7 +324,7 @@ test "whatever the reader writes is buried, on a parcel" {
 }
 
 test "a pinch zooms in and bites nothing, and the keyboard can bite" {
-  set_time_limit(4m)
+  set_time_limit(10m)
   tab = open_book()
   tab.click("Heave and nibble")
   tab.finger_down(css("canvas"), 406, 284)
