@@ -152,7 +152,11 @@ fn World.water_the_plot(edit self) {
   for place in @water.step(@plant.things, step_seconds) { @plant.water(place) }
 }
 
+// The roots hold still while the mouse is on her way to a bite. Otherwise they could take a fresh
+// grip, and the bite wouldn't do what the reader was told.
 fn World.grow(edit self) {
+  if @mouse.is_busy() { return }
+
   before = @plant.joints.size
   @plant.spurt(@time)
   if @plant.joints.size > before { @follow_the_roots() }

@@ -1,3 +1,5 @@
+import ./story
+
 fn run(edit world: World, seconds: Int) {
   for _ in 0..seconds * 60 { world.step() }
 }
@@ -109,4 +111,46 @@ test "nothing is still aimed at once the turnip is out" {
   world.aim_at(loads.find(1))
   bite_and_wait(edit world, is_enough.find_last_where(it => it) else panic("no bite is enough"))
   expect world.is_won() and world.aim is none
+}
+
+// The family is hauling, and the roots are still on their way to the water.
+fn still_growing(seed: Int) -> World {
+  var world = World(things.usual, seed)
+  pour(edit world, vec2(-70, 35), 3)
+  pour(edit world, vec2(70, -20), 4)
+  world.choose(:mouse)
+  run(edit world, 2)
+  world
+}
+
+fn click_on(edit world: World, root: RootId) {
+  click(edit world, world.strain.place_of(root, world.plant, world.land))
+}
+
+fn wait_for_the_bite(edit world: World) {
+  deadline = world.time + 6
+  while world.mouse.is_busy() and world.time < deadline { world.step() }
+  expect not world.mouse.is_busy()
+}
+
+test "a white strand is enough, even if it's clicked while the roots are growing" {
+  var world = still_growing(each(7, 9, 10, 20))
+  white = world.strain.tautness.find_last_where(it => it == 1) else panic("nothing is white")
+  click_on(edit world, white)
+  expect story.caption(world).starts_with("This bite will be enough!")
+  wait_for_the_bite(edit world)
+  expect world.is_won()
+}
+
+test "growing roots wait for a bite, which does what was foretold, and then they grow on" {
+  var world = still_growing(each(7, 9))
+  root = world.strain.tautness.find_where(it => 0.1 < it < 0.2) else panic("nothing is taut")
+  world.aim_at(root)
+  foretold = world.aim?.after else panic("nothing was aimed at")
+  world.nibble(root)
+  wait_for_the_bite(edit world)
+  expect world.plant.tug == foretold and not world.is_won()
+
+  run(edit world, 3)
+  expect world.plant.joints.size > foretold.roots.all.size + 100
 }
