@@ -102,13 +102,11 @@ pub fn World.point(edit self, hand: Hand?) {
 
   if @tool != :mouse { return }
 
-  if before?.at != now.at or (now.is_pressed and @aim is none) {
+  if before?.is_pressed == true and not now.is_pressed {
+    if @aim?.root is some(root) { @nibble(root) }
+  } else if before?.at != now.at or (now.is_pressed and @aim is none) {
     @mouse.call(@land.rest_of(now.at))
     @aim_at(aim.root_near(now.at, @plant, @strain, @land))
-  }
-
-  if before?.is_pressed == true and not now.is_pressed and @aim?.root is some(root) {
-    @nibble(root)
   }
 }
 
