@@ -52,7 +52,9 @@ pub fn Tug.bite(edit self, bitten: RootId) {
   claim if old @is_free() { identical(self, old self) } else { @roots.all[bitten].is_bitten }
   claim @roots.all.size == old @roots.all.size
   claim every id, root in old @roots.all {
-    id == bitten or @roots.all[id].is_bitten == root.is_bitten
+    @roots.all[id].parent == root.parent
+      and @roots.all[id].clasps == root.clasps
+      and (id == bitten or @roots.all[id].is_bitten == root.is_bitten)
   }
 
   // The mouse never makes it harder for the seven.
@@ -64,9 +66,13 @@ pub fn Tug.bite(edit self, bitten: RootId) {
   @hold = @roots.all.sum(living_grip_of)
 }
 
-// Which of the buried things have come up.
+// Which of the buried things have come up, each once and in the order that they were buried.
 pub fn Tug.harvest(self, thing_count: Size) -> List<ThingId> {
   claim every thing in 0..thing_count { result.has(thing) == (@is_free() and @roots.holds(thing)) }
+  claim every thing in result { thing < thing_count }
+  claim every later, thing in result {
+    every earlier in 0..later { result[earlier] < thing }
+  }
 
   List
     .filled_by(thing_count, thing => ThingId(thing))

@@ -42,3 +42,11 @@ test "a root's load is just what a bite there takes away" (moves: List<Move>) {
     expect load == tug.hold - bitten.all.sum(living_grip_of)
   }
 }
+
+test "a thing comes up once however many roots hold it, and only if it was buried" {
+  var tug = tuft(1)
+  for thing in [2, 0, 2, 3] { expect tug.grow(tail, thing) }
+  expect tug.grow(1, 1) and tug.harvest(3) == []
+  tug.bite(1)
+  expect tug.harvest(3) == [0, 2]
+}
