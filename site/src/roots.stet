@@ -48,6 +48,10 @@ pub fn Roots.bite(edit self, bitten: RootId) {
       and @all[id].is_bitten == (root.is_bitten or id == bitten)
   }
 
+  claim every id, root in old @all {
+    @all[id].is_living == (root.is_living and not hangs_from(old @all, id, bitten))
+  }
+
   // No bite brings a dead root back to life.
   claim every id, root in old @all { root.is_living or not @all[id].is_living }
 
@@ -63,6 +67,16 @@ pub fn Roots.bite(edit self, bitten: RootId) {
 // Whether the thing would come up with the turnip.
 pub fn Roots.holds(self, thing: ThingId) -> Bool {
   @all.any(root => root.is_living and root.clasps == thing)
+}
+
+// Whether the strand from this root back to the turnip takes in `above`, which may be the root
+// itself.
+pub spec fn hangs_from(all: [Root], id: Int, above: Int) -> Bool {
+  decreases id
+  claim if result { above <= id }
+
+  id == above
+    or (tail < id < all.size and all[id].parent < id and hangs_from(all, all[id].parent, above))
 }
 
 // Follows a strand from this root back to the turnip, and says whether it's unbitten all the way.

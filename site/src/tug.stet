@@ -1,5 +1,7 @@
 // The tug of war between the seven and the soil, in whole units of grip.
-import ./roots { Root, RootId, Roots, ThingId, tail }
+import ./roots { Root, RootId, Roots, ThingId, hangs_from, tail }
+
+part proofs/tug
 
 // A root that's wound round something grips twice as hard as one in bare soil.
 pub fn grip_of(root: Root) -> Int {
@@ -30,6 +32,21 @@ pub fn Tug.shortfall(self) -> Int { @hold - @strength() }
 
 pub fn Tug.is_free(self) -> Bool { @shortfall() <= 0 }
 
+// The living grip of a root and of all that hangs from it.
+pub spec fn load_on(all: [Root], root: Int) -> Int {
+  range_list(0, all.size)
+    .sum(id => if hangs_from(all, id, root) { living_grip_at(all, id) } else { 0 })
+}
+
+spec fn living_grip_at(all: [Root], id: Int) -> Int {
+  if 0 <= id < all.size { living_grip_of(all[id]) } else { 0 }
+}
+
+// Whether the turnip would be free after a bite at this root, as `bite` claims.
+pub spec fn Tug.is_enough(self, root: Int) -> Bool {
+  @hold - load_on(@roots.all, root) <= @grown * 7 / 8
+}
+
 // Adds a root, unless its parent is dead or the turnip is already out.
 pub fn Tug.grow(edit self, parent: RootId, clasps: ThingId?) -> Bool {
   claim result == (old @roots.is_living(parent) and not old @is_free())
@@ -57,6 +74,17 @@ pub fn Tug.bite(edit self, bitten: RootId) {
       and (id == bitten or @roots.all[id].is_bitten == root.is_bitten)
   }
 
+  // It kills just what hangs from the bitten root, and takes away just that root's load.
+  claim if not old @is_free() {
+    every id, root in old @roots.all {
+      @roots.all[id].is_living == (root.is_living and not hangs_from(old @roots.all, id, bitten))
+    }
+  }
+
+  claim @grown == old @grown
+  claim if not old @is_free() { @hold == old @hold - load_on(old @roots.all, bitten) }
+  claim @is_free() == old @is_enough(bitten)
+
   // The mouse never makes it harder for the seven.
   claim @shortfall() <= old @shortfall()
   claim every id, root in old @roots.all { root.is_living or not @roots.is_living(id) }
@@ -64,6 +92,7 @@ pub fn Tug.bite(edit self, bitten: RootId) {
   if @is_free() { return }
   @roots.bite(bitten)
   @hold = @roots.all.sum(living_grip_of)
+  proof a_bite_takes_its_load(old @roots.all, @roots.all, bitten, @roots.all.size)
 }
 
 // Which of the buried things have come up, each once and in the order that they were buried.
@@ -81,8 +110,29 @@ pub fn Tug.harvest(self, thing_count: Size) -> List<ThingId> {
 
 // The grip that each root passes on toward the turnip, which is what a bite there would take away.
 pub fn Tug.loads(self) -> List<Int> {
+  claim result.size == @roots.all.size
+  claim every id, load in result { load == load_on(@roots.all, id) }
+
   var loads = @roots.all.map(living_grip_of)
-  for id in reverse 1..loads.size { loads[@roots.all[id].parent] += loads[id] }
+  spec count = @roots.all.size
+  prove every root, load in loads { load == gathered(@roots, root, count, count) } by {
+    each_root_starts_with_its_own_grip(@roots, root, count)
+  }
+
+  for id in reverse 1..loads.size {
+    invariant loads.size == @roots.all.size
+    invariant every root, load in loads { load == gathered(@roots, root, id, count) }
+
+    loads[@roots.all[id].parent] += loads[id]
+    prove every root, load in loads { load == gathered(@roots, root, id, count) } by {
+      a_turn_adds_to_the_parent(@roots, root, id, count)
+    }
+  }
+
+  prove every root, load in loads { load == load_on(@roots.all, root) } by {
+    each_root_ends_with_its_load(@roots, root, count)
+  }
+
   loads
 }
 
