@@ -14,8 +14,7 @@ const reach = 3.5
 pub data Aim { root: RootId, after: Tug, dropped: List<Kind> }
 
 pub fn Aim.new(grown: Plant, root: RootId) -> Aim {
-  var after = grown.tug
-  after.bite(root)
+  after = grown.tug.after_bite(root)
   var dropped = List<Kind>()
   for id, thing in grown.things {
     if grown.tug.roots.holds(id) and not after.roots.holds(id) { dropped.push(thing.kind) }

@@ -36,8 +36,23 @@ pub type Plant {
   tendrils: List<Tendril> = [],
   tenants: Map<Int, RootId> = Map(),
 }
+  claim @joints.size == @tug.roots.all.size
+  // Each root that has grown clasps what its joint touches, and nothing that wasn't buried.
+  claim @tug.roots.all[tail].clasps is none
+  claim every id in 1..@joints.size {
+    @tug.roots.all[id].clasps == touched(@things, @joints[id].at)
+  }
+  // Nothing is dug up or moved, and only a bite cuts a root or frees the turnip.
+  claim every method { identical(@things, old @things) }
+  claim every method {
+    @joints.size >= old @joints.size
+      and every id, joint in old @joints { identical(@joints[id], joint) }
+  }
+  claim every method except [bite] { @tug.has_only_grown(old @tug) }
 
 pub fn Plant.new(take things: List<Thing>) -> Plant {
+  claim identical(result.things, old things) and result.tug == Tug()
+
   tip = Joint { at: plot.tail_tip, heading: vec2(0, 1), anchor: plot.tail_tip, born: -10 }
   Plant { things, joints: [tip] }
 }
@@ -48,6 +63,8 @@ pub fn Plant.bulb_radius(self) -> F32 {
 
 // Leaves a bead of water for a living root to find, unless there's one there to drink it already.
 pub fn Plant.water(edit self, near: Vec2) {
+  claim identical(self, Plant { ..old self, beads: @beads })
+
   at = plot.within_soil(near)
   if @things.any(thing => thing.distance(at) < 0) { return }
 
@@ -72,6 +89,8 @@ fn Joint.takes_over(self, other: Joint, place: Vec2) -> Bool {
 }
 
 pub fn Plant.bite(edit self, root: RootId) {
+  claim @tug == old @tug.after_bite(root)
+
   @tug.bite(root)
   @tendrils.retain(tendril => @tug.roots.is_living(tendril.root))
 
@@ -156,15 +175,25 @@ fn Plant.wind(edit self, index: Size, time: F32) {
 
 fn Plant.sprout(edit self, parent: RootId, heading: Vec2, time: F32) -> RootId? {
   at = plot.within_soil(@joints[parent].at + heading * root_length)
-  clasped = @things.find_where(thing => thing.distance(at) < clasping_distance)
+  (clasped, anchor) = (touched(@things, at), @anchor_of(at))
   if not @tug.grow(parent, clasped) { return none }
 
   child = @joints.size
   from_tail = @joints[parent].from_tail + root_length
-  @joints.push(Joint { at, heading, anchor: @anchor_of(at), born: time, from_tail })
+  @joints.push(Joint { at, heading, anchor, born: time, from_tail })
   @tenants[square_of(at)] = child
   if clasped is some(thing) { @start_tendril(child, thing) }
   child
+}
+
+// Things are buried too far apart for a place to touch two.
+fn touched(buried: [Thing], at: Vec2) -> ThingId? {
+  claim match result {
+    some(id) => id < buried.size and buried[id].distance(at) < clasping_distance
+    none => every thing in buried { not (thing.distance(at) < clasping_distance) }
+  }
+
+  buried.find_where(thing => thing.distance(at) < clasping_distance)
 }
 
 fn Plant.start_tendril(edit self, root: RootId, thing: ThingId) {

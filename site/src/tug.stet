@@ -63,6 +63,19 @@ pub fn Tug.grow(edit self, parent: RootId, clasps: ThingId?) -> Bool {
   true
 }
 
+// Whether the roots are as they were `before`, but for new ones at the ends of living ones.
+pub spec fn Tug.has_only_grown(self, before: Tug) -> Bool {
+  @is_free() == before.is_free()
+    and @roots.all.size >= before.roots.all.size
+    and every id, root in @roots.all {
+      if id < before.roots.all.size {
+        root == before.roots.all[id]
+      } else {
+        root.is_living and not @is_free()
+      }
+    }
+}
+
 // Once the turnip is out, what it holds is settled, and a bite changes nothing.
 pub fn Tug.bite(edit self, bitten: RootId) {
   require bitten < @roots.all.size
@@ -93,6 +106,12 @@ pub fn Tug.bite(edit self, bitten: RootId) {
   @roots.bite(bitten)
   @hold = @roots.all.sum(living_grip_of)
   proof a_bite_takes_its_load(old @roots.all, @roots.all, bitten, @roots.all.size)
+}
+
+pub fn Tug.after_bite(self, bitten: RootId) -> Tug {
+  var after = self
+  after.bite(bitten)
+  after
 }
 
 // Which of the buried things have come up, each once and in the order that they were buried.
