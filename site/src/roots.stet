@@ -80,7 +80,7 @@ pub spec fn hangs_from(all: [Root], id: Int, above: Int) -> Bool {
 }
 
 // Follows a strand from this root back to the turnip, and says whether it's unbitten all the way.
-spec fn is_unbroken(all: [Root], id: Int) -> Bool {
+pub spec fn is_unbroken(all: [Root], id: Int) -> Bool {
   decreases id
 
   if id < 0 or id >= all.size or all[id].is_bitten { return false }

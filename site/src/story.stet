@@ -34,7 +34,15 @@ fn foretelling(aim: Aim) -> Text {
 }
 
 fn ending(world: World) -> Text {
-  "And up came the turnip, with {listed(world.harvest.map(id => world.plant.things[id].kind))}!"
+  "And up came the turnip, with {listed(kinds_landed(world))}!"
+}
+
+fn kinds_landed(world: World) -> List<Kind> {
+  spec landed = world.plant.tug.landed(world.plant.things.size)
+  claim result.size == landed.size
+  claim every place, id in landed { result[place] == world.plant.things[id].kind }
+
+  world.harvest.map(id => world.plant.things[id].kind)
 }
 
 fn listed(kinds: [Kind]) -> Text {

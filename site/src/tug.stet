@@ -1,5 +1,5 @@
 // The tug of war between the seven and the soil, in whole units of grip.
-import ./roots { Root, RootId, Roots, ThingId, hangs_from, tail }
+import ./roots { Root, RootId, Roots, ThingId, hangs_from, is_unbroken, tail }
 
 part proofs/tug
 
@@ -114,12 +114,34 @@ pub fn Tug.after_bite(self, bitten: RootId) -> Tug {
   after
 }
 
+// The brief's rule: the turnip is out, and an unbroken strand joins the thing to it.
+pub spec fn Tug.has_landed(self, thing: Int) -> Bool {
+  @is_free() and any id in 0..@roots.all.size {
+    @roots.all[id].clasps == thing and is_unbroken(@roots.all, id)
+  }
+}
+
+pub spec fn Tug.landed(self, thing_count: Size) -> [Int] {
+  if @is_free() {
+    range_list(0, thing_count).filter(thing => @has_landed(thing))
+  } else {
+    []
+  }
+}
+
 // Which of the buried things have come up, each once and in the order that they were buried.
 pub fn Tug.harvest(self, thing_count: Size) -> List<ThingId> {
+  claim result == @landed(thing_count)
   claim every thing in 0..thing_count { result.has(thing) == (@is_free() and @roots.holds(thing)) }
   claim every thing in result { thing < thing_count }
   claim every later, thing in result {
     every earlier in 0..later { result[earlier] < thing }
+  }
+
+  prove every thing in 0..thing_count {
+    @has_landed(thing) == (@is_free() and @roots.holds(thing))
+  } by {
+    roots.comes_up_exactly_when_joined(@roots, thing)
   }
 
   List
@@ -169,4 +191,8 @@ pub proof fn one_bite_at_the_tail_is_enough(tug: Tug) {
   claim tug.is_free()
 
   prove every id in 0..tug.roots.all.size { not tug.roots.all[id].is_living }
+}
+
+pub proof fn landed_has_just_what_has_landed(tug: Tug, thing_count: Size, thing: ThingId) {
+  claim tug.landed(thing_count).has(thing) == (thing < thing_count and tug.has_landed(thing))
 }

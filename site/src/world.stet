@@ -43,6 +43,7 @@ pub type World {
   steps: Int = 0,
   dice: Dice,
 }
+  claim @harvest == @plant.tug.landed(@plant.things.size)
 
 pub fn World.new(buried: [Kind], seed: Int) -> World {
   var dice = Dice(seed)
@@ -69,6 +70,8 @@ pub fn World.replanted(self, buried: [Kind], seed: Int) -> World {
 
 // It rained last night, so the tale opens with a few roots already grown.
 fn seedling(take buried: List<Thing>, edit dice: Dice) -> Plant {
+  claim not result.tug.is_free() and every root in result.tug.roots.all { root.is_living }
+
   var sprouted = Plant(buried)
   for shower in 0..70 {
     spread = min(F32(shower) * 0.8 + 12, 24)

@@ -2,6 +2,7 @@
 import shading { Vec2, sin, smoothstep }
 import ../plot
 import ../roots { ThingId }
+import ../tug { landed_has_just_what_has_landed }
 import ../world { World }
 import ./curios
 import ./relatives
@@ -20,6 +21,18 @@ pub fn things(world: World) -> List<Shape> {
 
 // Where a thing's middle is, and the angle by which it's turned.
 pub fn place_of(world: World, id: ThingId) -> (Vec2, F32) {
+  require id < world.plant.things.size
+
+  // The flight carries just the things that an unbroken strand joins to the turnip.
+  spec buried_at = world.plant.things[id].at
+  claim if world.plant.tug.has_landed(id) {
+    identical(result.0, world.land.moved(buried_at) + world.flight.carry(buried_at))
+  } else {
+    identical(result.0, world.land.moved(buried_at))
+  }
+
+  proof landed_has_just_what_has_landed(world.plant.tug, world.plant.things.size, id)
+  prove world.harvest.has(id) == world.plant.tug.has_landed(id)
   thing = world.plant.things[id]
   in_soil = world.land.moved(thing.at)
   if not world.harvest.has(id) { return (in_soil, thing.angle) }
