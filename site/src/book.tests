@@ -1,5 +1,6 @@
 import ./dice { Dice }
 import ./roots { Root }
+import ./tug { Tug }
 
 test "left alone, the book tells one tale and starts another" {
   var book = Book()
@@ -76,4 +77,37 @@ test "whatever a reader does, just the things that an unbroken strand touches co
       .filter(id => thing.distance(grown.joints[id].at) < 0.6)
     expect book.world.harvest.has(index) == touching.any(id => is_joined(grown.tug.roots.all, id))
   }
+}
+
+test "whatever a reader does, each bite comes soon and leaves the roots as its preview showed" {
+  set_time_limit(4m)
+  seed = each(13..=18)
+  var book = Book(), dice = Dice(seed), promised: Tug? = none, deadline: F32 = 0, bites = 0
+  book.obey(:reseed(u32(seed)))
+  while not book.world.is_won() and book.world.time < 1200 {
+    (shown, target) = (copy book.world.aim, book.world.mouse.target())
+    if dice.chance(0.03) {
+      book.obey(random_order(edit dice))
+      if book.world.mouse.target() != target {
+        (promised, deadline) = (shown?.after, book.world.time + 8)
+      }
+
+      continue
+    }
+
+    book.pass_time(step_seconds)
+    match (target, book.world.mouse.target()) {
+      // The storyteller aims and sends her in the same step.
+      (none, some(_)) => (promised, deadline) = (book.world.aim?.after, book.world.time + 8)
+      (some(_), some(_)) => expect book.world.time < deadline
+      (some(_), none) => {
+        expect promised == book.world.plant.tug
+        bites += 1
+      }
+      (none, none) => {}
+    }
+  }
+
+  expect book.world.is_won()
+    and bites == book.world.plant.tug.roots.all.count(root => root.is_bitten)
 }

@@ -28,6 +28,9 @@ pub fn Mouse.new() -> Mouse {
 
 pub fn Mouse.is_busy(self) -> Bool { @errand is not none }
 
+// The root that she has been sent to bite.
+pub fn Mouse.target(self) -> RootId? { @errand?.root }
+
 pub fn Mouse.call(edit self, to: Vec2) { @goal = plot.within_soil(to) }
 
 // She comes up to see what she has done.
@@ -42,6 +45,12 @@ pub fn Mouse.send(edit self, root: RootId, at: Vec2) {
 
 // Returns the root that she has just bitten through, if any.
 pub fn Mouse.step(edit self, seconds: F32) -> RootId? {
+  claim if result is none {
+    @target() == old @target()
+  } else {
+    result == old @target() and @target() is none
+  }
+
   @run_toward(@errand?.at else @goal, seconds)
 
   // The earth flows back into her burrow behind her.

@@ -6,6 +6,14 @@ import ./tug { Tug }
 import ./world { World }
 
 pub fn caption(world: World) -> Text {
+  claim if world.tool == :mouse and world.aim is some(aim) {
+    if world.plant.tug.is_enough(aim.root) {
+      result.starts_with("This bite will be enough!")
+    } else {
+      result.starts_with("This bite would help.")
+    }
+  }
+
   if world.is_won() { return ending(world) }
   if world.tool == :can {
     return growing(world.family.effort > 0.3, world.plant.joints.size)
@@ -76,6 +84,8 @@ pub fn tally(world: World) -> Text {
 
 // How much of her share the mouse has done, from 0 to 100.
 pub fn percent_loosened(tug: Tug) -> Int {
+  claim 0 <= result <= 100 and (result == 100) == tug.is_free()
+
   min((tug.grown - tug.hold) * 100 / (tug.grown - tug.strength()), 100)
 }
 

@@ -32,6 +32,9 @@ pub fn Tug.shortfall(self) -> Int { @hold - @strength() }
 
 pub fn Tug.is_free(self) -> Bool { @shortfall() <= 0 }
 
+// Whether a bite at this root would do any good.
+pub fn Tug.can_bite(self, root: RootId) -> Bool { @roots.is_living(root) and not @is_free() }
+
 // The living grip of a root and of all that hangs from it.
 pub spec fn load_on(all: [Root], root: Int) -> Int {
   range_list(0, all.size)
@@ -100,6 +103,7 @@ pub fn Tug.bite(edit self, bitten: RootId) {
 
   // The mouse never makes it harder for the seven.
   claim @shortfall() <= old @shortfall()
+  claim if old @can_bite(bitten) { @shortfall() < old @shortfall() }
   claim every id, root in old @roots.all { root.is_living or not @roots.is_living(id) }
 
   if @is_free() { return }

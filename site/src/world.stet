@@ -44,6 +44,21 @@ pub type World {
   dice: Dice,
 }
   claim @harvest == @plant.tug.landed(@plant.things.size)
+  // The preview is never out of date.
+  claim if @aim is some(shown) { shown.is_true_of(@plant.tug, @plant.things) }
+  claim if @aim is some(shown) { @plant.tug.can_bite(shown.root) }
+  // Once the mouse has been sent, nothing changes the roots but her bite. Until then they only
+  // grow.
+  claim every pub method {
+    match old @mouse.target() {
+      some(root) => @plant.tug
+        == if @mouse.is_busy() { old @plant.tug } else { old @plant.tug.after_bite(root) }
+      none => @plant.tug.has_only_grown(old @plant.tug)
+    }
+  }
+  claim every pub method except [point, nibble] {
+    @mouse.target() is none or @mouse.target() == old @mouse.target()
+  }
 
 pub fn World.new(buried: [Kind], seed: Int) -> World {
   var dice = Dice(seed)
@@ -97,6 +112,12 @@ pub fn World.choose(edit self, tool: Tool) {
 // The mouse is sent as the pointer is let go, so that a finger can try out a root before it bites.
 // She aims only when the pointer moves, or else each heave would slide another root under it.
 pub fn World.point(edit self, hand: Hand?) {
+  spec is_click =
+    (old @tool) == :mouse and old @hand?.is_pressed == true and hand?.is_pressed == false
+  claim @mouse.target()
+    == if is_click and old @aim is some(shown) { some(shown.root) } else { old @mouse.target() }
+  claim identical(@plant, old @plant)
+
   before = replace(edit @hand, hand)
   now = hand else return @aim_at(none)
   if @is_won() {
@@ -115,7 +136,7 @@ pub fn World.point(edit self, hand: Hand?) {
 
 pub fn World.aim_at(edit self, root: RootId?) {
   if root == @aim?.root { return }
-  @aim = root.map(id => Aim(@plant, id))
+  @aim = aim.foretell(@plant, root)
   @revision += 1
 }
 
@@ -160,23 +181,25 @@ fn World.grow(edit self) {
 
   before = @plant.joints.size
   @plant.spurt(@time)
-  if @plant.joints.size > before { @follow_the_roots() }
+  if @plant.joints.size == before { return }
+
+  @aim = aim.foretell(@plant, @aim?.root)
+  @strain.update(@plant)
+  @follow_the_roots()
 }
 
 fn World.bite(edit self, root: RootId) {
   @land.recoil(@mouse.at, 10 + @strain.tautness[root] * 25)
   @plant.bite(root)
   @harvest = @plant.tug.harvest(@plant.things.size)
+  @aim = aim.foretell(@plant, @aim?.root)
+  @strain.update(@plant)
   @strain.pluck(@plant, root, @time)
   @follow_the_roots()
 }
 
-// Brings up to date everything that's worked out from the roots.
+// Has the land and the picture follow a change in the roots.
 fn World.follow_the_roots(edit self) {
-  @strain.update(@plant)
   @land.thread(@plant)
   @revision += 1
-  if @aim.take() is some(last) and not @is_won() and @plant.tug.roots.is_living(last.root) {
-    @aim_at(last.root)
-  }
 }
