@@ -66,6 +66,7 @@ fn is_green(color: TestColor) -> Bool { color.g > color.r + 15 and color.g > col
 fn is_earth(color: TestColor) -> Bool { 150 > color.r > color.g > color.b }
 fn is_glowing(color: TestColor) -> Bool { color.r > 170 and color.r > color.b + 100 }
 fn is_cream(color: TestColor) -> Bool { color.r >= color.g >= color.b > 150 }
+fn is_white(color: TestColor) -> Bool { color.b > 235 and (color.r - color.b).abs() < 8 }
 
 test "without a GPU, the page says what it needs" {
   expect open_tab("/").is_visible("This page needs WebGPU.")
@@ -164,11 +165,16 @@ test "a heave lifts the turnip and the ground, and makes the roots glow" {
   look(tab)
   expect not is_near(color(tab, -3, -3), :turnip) and is_green(color(tab, -10, 0.5))
   expect not colors_below(tab, -4, 14).any(is_glowing)
+  expect not colors_below(tab, 0, 10).any(is_white)
 
   wait(13s)
   look(tab)
   expect is_near(color(tab, -3, -3), :turnip) and is_earth(color(tab, -10, 0.5))
   expect colors_below(tab, -4, 14).any(is_glowing)
+
+  // The tail and the submarine's strand would each be enough, but the stone's strand wouldn't.
+  expect colors_below(tab, 0, 10).any(is_white) and colors_below(tab, -16, 28).any(is_white)
+  expect colors_below(tab, 7, 11).any(is_glowing) and not colors_below(tab, 7, 11).any(is_white)
   expect caption(tab) == "They pulled, and they pulled, and they very nearly managed it."
 }
 

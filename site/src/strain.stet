@@ -3,6 +3,7 @@ import shading { Vec2, saturate }
 import ./land { Land }
 import ./plant { Plant, root_length }
 import ./roots { RootId, tail }
+import ./tug { Tug }
 
 const shiver_speed = 75.0
 
@@ -15,6 +16,13 @@ pub type Strain {
   pub readonly shivers_at: List<F32> = [],
 }
 
+// A strand is drawn white once its tautness is 1. While the turnip is in, that has to mean that a
+// bite there would free it.
+pub spec fn Strain.is_true_of(self, tug: Tug) -> Bool {
+  @tautness.size == tug.roots.all.size
+    and (tug.is_free() or every id, tautness in @tautness { (tautness >= 1) == tug.is_enough(id) })
+}
+
 pub fn Strain.new(grown: Plant) -> Strain {
   var strain = Strain {}
   strain.update(grown)
@@ -22,6 +30,8 @@ pub fn Strain.new(grown: Plant) -> Strain {
 }
 
 pub fn Strain.update(edit self, grown: Plant) {
+  claim @is_true_of(grown.tug)
+
   (loads, shortfall) = (grown.tug.loads(), grown.tug.shortfall())
   @tautness = loads.map(load => tautness_of(load, shortfall))
   @taut_places = straightened(grown, loads)
@@ -55,8 +65,13 @@ pub fn Strain.place_of(self, root: RootId, grown: Plant, ground: Land) -> Vec2 {
 }
 
 // A root is as taut as a bite there is near to being enough. So 1 means that it would be, and every
-// bite that falls short leaves the other strands tauter.
-fn tautness_of(load: Int, shortfall: Int) -> F32 { saturate(F32(load) / F32(max(shortfall, 1))) }
+// bite that falls short leaves the other strands tauter. Rounding never takes it up to 1.
+fn tautness_of(load: Int, shortfall: Int) -> F32 {
+  claim (result >= 1) == (load > 0 and load >= shortfall)
+
+  needed = max(shortfall, 1)
+  if load >= needed { 1 } else { min(F32(load) / F32(needed), 0.99999) }
+}
 
 // Where each joint lies once the kinks have been pulled out of its strand. That's midway between an
 // average of the joints behind it and an average of those ahead. What's wound round a thing stays.

@@ -1,4 +1,9 @@
 expect tautness_of(10, 40) == 0.25 and tautness_of(10, 20) == 0.5 and tautness_of(30, 20) == 1
+expect tautness_of(20, 20) == 1 and tautness_of(19, 20) < 1
+expect tautness_of(99_999_999, 100_000_000) < 1
+
+// Once the turnip is free, every living root blazes.
+expect tautness_of(1, -5) == 1 and tautness_of(0, -5) == 0
 
 test "a pull shortens a strand, and leaves it joined to the turnip" {
   var grown = Plant([])

@@ -44,6 +44,7 @@ pub type World {
   dice: Dice,
 }
   claim @harvest == @plant.tug.landed(@plant.things.size)
+  claim @strain.is_true_of(@plant.tug)
   // The preview is never out of date.
   claim if @aim is some(shown) { shown.is_true_of(@plant.tug, @plant.things) }
   claim if @aim is some(shown) { @plant.tug.can_bite(shown.root) }
@@ -58,6 +59,14 @@ pub type World {
   }
   claim every pub method except [point, nibble] {
     @mouse.target() is none or @mouse.target() == old @mouse.target()
+  }
+  // The picture keeps its strands until the revision changes.
+  claim every pub method {
+    @revision > old @revision
+      or (@revision == old @revision
+        and @plant.tug == old @plant.tug
+        and @aim == old @aim
+        and identical(@strain, old @strain))
   }
 
 pub fn World.new(buried: [Kind], seed: Int) -> World {
@@ -76,6 +85,8 @@ pub fn World.new(buried: [Kind], seed: Int) -> World {
 
 // A new telling, for the same window.
 pub fn World.replanted(self, buried: [Kind], seed: Int) -> World {
+  claim result.revision > @revision
+
   World {
     ..World(buried, seed),
     camera: Camera { aspect: @camera.aspect },

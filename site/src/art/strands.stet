@@ -25,7 +25,24 @@ pub data Strand {
   fate: Fate,
 }
 
+spec fn Strand.shows(self, world: World, id: Int) -> Bool {
+  tug = world.plant.tug
+  0 <= id < tug.roots.all.size
+    and identical(@to.slack, world.plant.joints[id].at)
+    and (tug.is_free() or (@tautness >= 1) == tug.is_enough(id))
+    and (@fate == :dead) == (not tug.roots.all[id].is_living)
+    and (@fate == :doomed)
+      == (tug.roots.all[id].is_living
+        and world.aim is some(aim)
+        and not aim.after.roots.is_living(id))
+}
+
 pub fn of(world: World) -> List<Strand> {
+  spec all = world.plant.tug.roots.all
+  spec unbitten = range_list(0, all.size).filter(id => not all[id].is_bitten)
+  claim result.size == unbitten.size
+  claim every place, id in unbitten { result[place].shows(world, id) }
+
   var found = List<Strand>()
   for id, root in world.plant.tug.roots.all {
     // The mouse has eaten a bitten root, which leaves a gap in its strand.
