@@ -8,7 +8,7 @@ pub fn grip_of(root: Root) -> Int {
   if root.clasps is none { 1 } else { 2 }
 }
 
-fn living_grip_of(root: Root) -> Int {
+pub fn living_grip_of(root: Root) -> Int {
   if root.is_living { grip_of(root) } else { 0 }
 }
 
