@@ -70,6 +70,9 @@ pub type World {
   }
 
 pub fn World.new(buried: [Kind], seed: Int) -> World {
+  claim not result.is_won() and not result.mouse.is_busy()
+  claim every root in result.plant.tug.roots.all { not root.is_bitten }
+
   var dice = Dice(seed)
   sprouted = seedling(things.bury(buried, seed), edit dice)
   var world = World {
@@ -152,6 +155,8 @@ pub fn World.aim_at(edit self, root: RootId?) {
 }
 
 pub fn World.nibble(edit self, root: RootId) {
+  claim @mouse.target() == root
+
   @mouse.send(root, @land.rest_of(@strain.place_of(root, @plant, @land)))
 }
 
