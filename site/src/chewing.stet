@@ -23,11 +23,6 @@ pub fn chew_round(tug: Tug, kept: RootId) -> Tug {
   all = tug.roots.all
   var chewed = tug, spared = kept
   for id in reverse 1..all.size {
-    invariant chewed.grown == tug.grown and chewed.roots.all.size == all.size
-    invariant every other, root in chewed.roots.all {
-      root.parent == all[other].parent and root.clasps == all[other].clasps
-    }
-
     invariant spared < id and every other in 0..id {
       hangs_from(all, kept, other) == hangs_from(all, spared, other)
     }

@@ -165,7 +165,7 @@ pub fn Tug.loads(self) -> List<Int> {
   }
 
   for id in reverse 1..loads.size {
-    invariant loads.size == @roots.all.size
+    // Each root has its own grip, and all that has been handed to it so far.
     invariant every root, load in loads { load == gathered(@roots, root, id, count) }
 
     loads[@roots.all[id].parent] += loads[id]

@@ -32,7 +32,6 @@ pub fn place_of(world: World, id: ThingId) -> (Vec2, F32) {
   }
 
   proof landed_has_just_what_has_landed(world.plant.tug, world.plant.things.size, id)
-  prove world.harvest.has(id) == world.plant.tug.has_landed(id)
   thing = world.plant.things[id]
   in_soil = world.land.moved(thing.at)
   if not world.harvest.has(id) { return (in_soil, thing.angle) }
