@@ -32,9 +32,10 @@ test "in every set of colors, a hauled strand is white just where a bite frees t
   }
 }
 
-test "just the strands that the aimed bite would kill are blue" {
+test "just the strands that the aimed bite would kill are blue, even if they were white" {
   var world = hauling(1)
-  root = world.strain.tautness.find_where(it => 0.2 < it < 0.5) else panic("nothing is taut")
+  least: F32 = each(0.2, 1)
+  root = world.strain.tautness.find_last_where(it => it >= least) else panic("nothing is taut")
   world.aim_at(root)
   paints = Paints(:gouache)
   expect colors(world, paints).map(it => it == paints.of(:water))
