@@ -154,3 +154,13 @@ test "growing roots wait for a bite, which does what was foretold, and then they
   run(edit world, 3)
   expect world.plant.joints.size > foretold.roots.all.size + 100
 }
+
+test "a second click calls off the first, even if it's on bare soil" {
+  var world = hauling([])
+  click_on(edit world, roots.tail)
+  while world.mouse.gnawed_for == 0 { world.step() }
+  click(edit world, vec2(100, 55))
+  run(edit world, 6)
+  expect world.plant.tug.hold == world.plant.tug.grown
+  expect world.mouse.at.x > 95 and world.mouse.gnawed_for == 0
+}
