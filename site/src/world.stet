@@ -128,8 +128,9 @@ pub fn World.choose(edit self, tool: Tool) {
 pub fn World.point(edit self, hand: Hand?) {
   spec is_click =
     (old @tool) == :mouse and old @hand?.is_pressed == true and hand?.is_pressed == false
-  claim @mouse.target()
-    == if is_click and old @aim is some(shown) { some(shown.root) } else { old @mouse.target() }
+
+  // After a click she's going to bite what was previewed, or nothing if nothing was.
+  claim @mouse.target() == if is_click { old @aim?.root } else { old @mouse.target() }
   claim identical(@plant, old @plant)
 
   before = replace(edit @hand, hand)
