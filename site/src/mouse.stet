@@ -43,6 +43,8 @@ pub fn Mouse.send(edit self, root: RootId, at: Vec2) {
   (@errand, @goal, @gnawed_for) = (Errand { root, at }, at, 0)
 }
 
+pub fn Mouse.call_off(edit self) { (@errand, @gnawed_for) = (none, 0) }
+
 // Returns the root that she has just bitten through, if any.
 pub fn Mouse.step(edit self, seconds: F32) -> RootId? {
   claim if result is none {

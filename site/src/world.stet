@@ -49,8 +49,8 @@ pub type World {
   claim if @aim is some(shown) { shown.is_true_of(@plant.tug, @plant.things) }
   claim if @aim is some(shown) { @plant.tug.can_bite(shown.root) }
   // Once the mouse has been sent, nothing changes the roots but her bite. Until then they only
-  // grow.
-  claim every pub method {
+  // grow. Only `point` can call her off, and it never changes the roots.
+  claim every pub method except [point] {
     match old @mouse.target() {
       some(root) => @plant.tug
         == if @mouse.is_busy() { old @plant.tug } else { old @plant.tug.after_bite(root) }
@@ -135,15 +135,11 @@ pub fn World.point(edit self, hand: Hand?) {
 
   before = replace(edit @hand, hand)
   now = hand else return @aim_at(none)
-  if @is_won() {
-    return @flight.comb(now.at, now.at - (before?.at else now.at))
-  }
-
-  if @tool != :mouse { return }
-
-  if before?.is_pressed == true and not now.is_pressed {
-    if @aim?.root is some(root) { @nibble(root) }
-  } else if before?.at != now.at or (now.is_pressed and @aim is none) {
+  if @tool == :mouse and before?.is_pressed == true and not now.is_pressed {
+    if @aim?.root is some(root) { @nibble(root) } else { @mouse.call_off() }
+  } else if @is_won() {
+    @flight.comb(now.at, now.at - (before?.at else now.at))
+  } else if @tool == :mouse and (before?.at != now.at or (now.is_pressed and @aim is none)) {
     @mouse.call(@land.rest_of(now.at))
     @aim_at(aim.root_near(now.at, @plant, @strain, @land))
   }
