@@ -38,6 +38,20 @@ test "letting go bites the root that was previewed, even if the view has changed
   expect book.world.plant.tug.roots.all.find_where(root => root.is_bitten) == previewed
 }
 
+test "a reader who zooms in on a preview, and then clicks, bites the root that was previewed" {
+  var book = Book()
+  at = shading.vec2(0.45, 0.62)
+  book.obey(:choose(:mouse))
+  book.obey(:point(Pointer { at, is_pressed: false }))
+  previewed = book.world.aim?.root else panic("nothing was aimed at")
+  book.pass_time(1)
+  for _ in 0..3 { book.obey(:zoom(Pinch { from: at, to: at, scale: 1.3 })) }
+  book.obey(:point(Pointer { at, is_pressed: true }))
+  book.obey(:point(Pointer { at, is_pressed: false }))
+  book.pass_time(4)
+  expect book.world.plant.tug.roots.all.find_where(root => root.is_bitten) == previewed
+}
+
 fn random_order(edit dice: Dice) -> Order {
   // A pointer that's held down is still followed outside the picture.
   at = shading.vec2(dice.between(-0.1, 1.1), dice.between(-0.1, 1.1))
