@@ -52,6 +52,35 @@ test "a reader who zooms in on a preview, and then clicks, bites the root that w
   expect book.world.plant.tug.roots.all.find_where(root => root.is_bitten) == previewed
 }
 
+// What can happen while the pointer stays where it is on the screen.
+type Meanwhile = heave(u8) | zoom(u8) | resize(u8) | press
+
+test "until the pointer moves, a click sends the mouse to the root that was first previewed" (
+  seed: u32,
+  events: List<Meanwhile>,
+) {
+  set_time_limit(2m)
+  var book = Book(), dice = Dice(seed), at = Vec2.zero()
+  book.obey(:choose(:mouse))
+  while book.world.aim is none {
+    at = shading.vec2(0.5, 0.7) + dice.in_circle(0.15)
+    book.obey(:point(Pointer { at, is_pressed: false }))
+  }
+
+  previewed = book.world.aim?.root
+  for event in events + [:press] {
+    match event {
+      :heave(length) => book.pass_time(F64(length) / 255)
+      :zoom(turn) => book.obey(:zoom(Pinch { from: at, to: at, scale: 0.5 + F32(turn) / 128 }))
+      :resize(width) => book.resize(0.5 + F32(width) / 100)
+      :press => book.obey(:point(Pointer { at, is_pressed: true }))
+    }
+  }
+
+  book.obey(:point(Pointer { at, is_pressed: false }))
+  expect book.world.mouse.target() == previewed
+}
+
 fn random_order(edit dice: Dice) -> Order {
   // A pointer that's held down is still followed outside the picture.
   at = shading.vec2(dice.between(-0.1, 1.1), dice.between(-0.1, 1.1))

@@ -133,6 +133,11 @@ pub fn World.point(edit self, hand: Hand?) {
   claim @mouse.target() == if is_click { old @aim?.root } else { old @mouse.target() }
   claim identical(@plant, old @plant)
 
+  // A hand that stays where it is keeps its preview, through a press and a release.
+  claim if hand is some(held) and held.at == old @hand?.at and old @aim is not none {
+    @aim == old @aim
+  }
+
   before = replace(edit @hand, hand)
   now = hand else return @aim_at(none)
   if @tool == :mouse and before?.is_pressed == true and not now.is_pressed {
