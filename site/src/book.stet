@@ -31,12 +31,13 @@ pub data Report {
 }
 
 // `unspent` is time that has passed, but was too little for another step. `blankness` fades from 1
-// to 0 as a new page is turned.
+// to 0 as a new page is turned. `pointed_at` is where the reader's pointer last was in the picture.
 pub type Book {
   pub readonly world: World,
   seed: u32,
   buried: List<Kind>,
   teller: Storyteller?,
+  pointed_at: Vec2? = none,
   pub readonly blankness: F32 = 0,
   unspent: F64 = step_seconds / 4,
 }
@@ -69,8 +70,16 @@ pub fn Book.obey(edit self, order: Order) {
 fn Book.point(edit self, pointer: Pointer?) {
   if pointer?.is_pressed == true { @teller = none }
   if @teller is not none { return }
-  hand = pointer.map(it => Hand { at: @world.camera.to_world(it.at), is_pressed: it.is_pressed })
+  hand = pointer.map(it => Hand { at: @place_under(it.at), is_pressed: it.is_pressed })
+  @pointed_at = pointer?.at
   @world.point(hand)
+}
+
+// A pointer that's resting on a preview keeps its place in the world when the view changes, or else
+// its click would take a new aim.
+fn Book.place_under(self, at: Vec2) -> Vec2 {
+  if at == @pointed_at and @world.aim is not none and @world.hand is some(hand) { return hand.at }
+  @world.camera.to_world(at)
 }
 
 fn Book.plant(edit self, seed: u32) {
