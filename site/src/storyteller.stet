@@ -2,7 +2,7 @@
 import shading { Vec2, vec2 }
 import ./aim { Aim }
 import ./dice { Dice }
-import ./plant
+import ./plant { Plant }
 import ./roots { RootId, tail }
 import ./things
 import ./world { Hand, World, step_seconds }
@@ -69,9 +69,22 @@ fn Storyteller.water(edit self, edit world: World) {
   }
 }
 
+// Whether a bite at this root would help, and let go of nothing but stones.
+spec fn is_harmless(grown: Plant, root: RootId) -> Bool {
+  grown.tug.roots.is_living(root) and every id, thing in grown.things {
+    thing.kind == :stone
+      or not grown.tug.roots.holds(id)
+      or grown.tug.after_bite(root).roots.holds(id)
+  }
+}
+
 // The tautest branch, up to `most`, that no treasure depends on. If the tautest few all have one,
 // she gives up being careful.
 fn careful_bite(world: World, most: F32 = 1) -> RootId {
+  // She lets go of a treasure only if every bite would.
+  claim is_harmless(world.plant, result)
+    or every id in 0..world.plant.joints.size { not is_harmless(world.plant, id) }
+
   (tautness, loads) = (world.strain.tautness, world.plant.tug.loads())
   var branches = List<RootId>()
   for id, root in world.plant.tug.roots.all {

@@ -32,3 +32,21 @@ test "handed a tale that's all but finished, the storyteller lands the cellar" {
   hand_over(edit world)
   expect world.harvest.any(id => world.plant.things[id].kind == :cellar)
 }
+
+test "however far the reader has got, the storyteller lands every treasure that's still held" (
+  seed: u32,
+  bites: List<u8>,
+) {
+  set_time_limit(4m)
+  var world = hauling(seed)
+  for size in bites {
+    most = F32(size) / 256
+    bite(edit world, world.strain.tautness.find_where(it => most / 2 < it <= most) else continue)
+  }
+
+  before = copy world.plant.tug.roots
+  hand_over(edit world)
+  for id, thing in world.plant.things {
+    expect thing.kind == :stone or not before.holds(id) or world.harvest.has(id)
+  }
+}
