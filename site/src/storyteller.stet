@@ -78,8 +78,8 @@ spec fn is_harmless(grown: Plant, root: RootId) -> Bool {
   }
 }
 
-// The tautest branch, up to `most`, that no treasure depends on. If the tautest few all have one,
-// she gives up being careful.
+// The tautest branch, up to `most`, that no treasure depends on. Near the end every branch is
+// tauter than that, and she settles for the newest root that she can spare.
 fn careful_bite(world: World, most: F32 = 1) -> RootId {
   // She lets go of a treasure only if every bite would.
   claim is_harmless(world.plant, result)
@@ -93,9 +93,19 @@ fn careful_bite(world: World, most: F32 = 1) -> RootId {
   }
 
   branches.sort_by(id => (-tautness[id], loads[id]))
-  branches.truncate(80)
-  harmless = branches.first_where(id => Aim(world.plant, id).dropped.all(kind => kind == :stone))
-  harmless else (branches.first() else tail)
+  if branches.first_where(id => can_spare(world.plant, id)) is some(branch) { return branch }
+
+  for id in reverse 0..world.plant.joints.size {
+    if can_spare(world.plant, id) { return id }
+  }
+
+  tail
+}
+
+fn can_spare(grown: Plant, root: RootId) -> Bool {
+  claim result == is_harmless(grown, root)
+
+  grown.tug.roots.is_living(root) and Aim(grown, root).dropped.all(kind => kind == :stone)
 }
 
 test "the storyteller grows tens of thousands of hairs, and lands the cellar in several bites" {
