@@ -8,7 +8,7 @@ fn hauling(seed: Int) -> World {
   world
 }
 
-// Nothing has been bitten in these tests, so there's a color for each root.
+// There's a color for each root that hasn't been bitten.
 fn colors(world: World, paints: Paints) -> List<Rgb> {
   stage = Stage {
     paints,
@@ -40,4 +40,16 @@ test "just the strands that the aimed bite would kill are blue, even if they wer
   paints = Paints(:gouache)
   expect colors(world, paints).map(it => it == paints.of(:water))
     == world.plant.tug.after_bite(root).roots.all.map(it => not it.is_living)
+}
+
+// A thin line of cream passes for white on dark soil, so this asks for a wide margin on the screen.
+fn is_plainly_not_white(color: Rgb) -> Bool {
+  shown = color.map(saturate).to_srgb()
+  shown.r + shown.g + shown.b < 2.4
+}
+
+test "at bedtime, a strand that's nearly enough can't be taken for white" {
+  world = hauling(1)
+  root = world.strain.tautness.find_where(it => 0.95 < it < 1) else panic("nothing is that taut")
+  expect is_plainly_not_white(colors(world, Paints(:bedtime))[root])
 }
