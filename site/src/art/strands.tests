@@ -53,3 +53,20 @@ test "at bedtime, a strand that's nearly enough can't be taken for white" {
   root = world.strain.tautness.find_where(it => 0.95 < it < 1) else panic("nothing is that taut")
   expect is_plainly_not_white(colors(world, Paints(:bedtime))[root])
 }
+
+test "in every set of colors, no strand that falls short looks white, even as it shivers" (
+  seed: u32,
+  steps_after_bite: u8,
+) {
+  set_time_limit(2m)
+  var world = hauling(seed)
+  world.nibble(world.plant.joints.size - 1)
+  while world.mouse.is_busy() { world.step() }
+  for _ in 0..steps_after_bite { world.step() }
+  strands = of(world)
+  for edition in Edition.all {
+    for place, color in colors(world, Paints(edition)) {
+      expect strands[place].tautness >= 1 or is_plainly_not_white(color)
+    }
+  }
+}
