@@ -27,6 +27,7 @@ pub table Paint | gouache: u32 | woodcut: u32 | bedtime: u32 | china: u32 {
   hollow        | 0x21130f     | 0x120a09     | 0x0b0818     | 0x091238
   root          | 0xf2dab0     | 0xf7e5b8     | 0xbfeee8     | 0xeef4ff
   glow          | 0xff9a1f     | 0xff6a1c     | 0xff6fb0     | 0xffb42e
+  blaze         | 0xffcf4a     | 0xffc650     | 0xffcb58     | 0xf3cf50
   turnip        | 0xb23c8e     | 0xe8a521     | 0xb25ad6     | 0x2a50bd
   skin          | 0xf7c59c     | 0xf5d3a0     | 0xe6bcb4     | 0xfdf6ee
   red           | 0xdb4433     | 0xcf2f1f     | 0xd0507a     | 0x2243a8

@@ -103,12 +103,12 @@ pub fn Strand.color(self, stage: Stage) -> Rgb {
   strained = stage.paint(:root)
     .mix(stage.paint(:clay), 0.62)
     .mix(stage.paint(:glow), smoothstep(0.1, 0.5, sqrt(@tautness)))
-    .mix(stage.paint(:sun), smoothstep(0.3, 1, @tautness))
+    .mix(stage.paint(:blaze), smoothstep(0.3, 1, @tautness))
     .mix(shading.white, shading.step(1, @tautness))
   stage.paint(:root)
     .mix(stage.paint(:paper), stage.airiness())
     .mix(strained, stage.tightness())
-    .mix(stage.paint(:sun) * 1.5, @to.shiver(stage))
+    .mix(stage.paint(:blaze) * 1.25, @to.shiver(stage))
 }
 
 pub fn draw(edit pass: RenderPass, stage: Stage, strands: gpu.Buffer<Strand>) {
