@@ -164,3 +164,12 @@ test "a second click calls off the first, even if it's on bare soil" {
   expect world.plant.tug.hold == world.plant.tug.grown
   expect world.mouse.at.x > 95 and world.mouse.gnawed_for == 0
 }
+
+test "water that no root had reached dries up once the turnip is out" {
+  var world = World([], 1)
+  pour(edit world, vec2(90, 15), 3)
+  bite_and_wait(edit world, roots.tail)
+  expect world.is_won() and world.plant.beads.size > 100
+  run(edit world, 15)
+  expect world.plant.beads.size == 0
+}
