@@ -173,3 +173,23 @@ test "water that no root had reached dries up once the turnip is out" {
   run(edit world, 15)
   expect world.plant.beads.size == 0
 }
+
+type Deed = pour(x: i8, y: i8) | bite(back: u16)
+
+test "whatever is poured and bitten, the water is all gone 40 seconds later" (
+  seed: u32,
+  deeds: [Deed; 4],
+) {
+  set_time_limit(4m)
+  var world = World(things.usual, seed)
+  for deed in deeds {
+    newest = world.plant.joints.size - 1
+    match deed {
+      :pour(x, y) => pour(edit world, vec2(F32(x), F32(y) / 2), 1)
+      :bite(back) => bite_and_wait(edit world, max(newest - Int(back), 0))
+    }
+  }
+
+  run(edit world, 40)
+  expect world.water.drops.size == 0 and world.plant.beads.size == 0
+}
