@@ -106,7 +106,8 @@ pub fn Plant.spurt(edit self, time: F32) {
   var beads = replace(edit @beads, []), busy = Set<RootId>()
   beads.retain(bead => bead.patience > 0 and @gap(bead.root, bead.at) > drinking_distance)
   for edit bead in beads {
-    if busy.has(bead.root) { continue }
+    // Beads take turns at a root. Once no root can come, they all dry up together.
+    if busy.has(bead.root) and not @tug.is_free() { continue }
     busy.add(bead.root)
     @reach_for(edit bead, time)
   }
