@@ -1,3 +1,4 @@
+import ./plot
 import ./story
 
 fn run(edit world: World, seconds: Int) {
@@ -192,4 +193,16 @@ test "whatever is poured and bitten, the water is all gone 40 seconds later" (
 
   run(edit world, 40)
   expect world.water.drops.size == 0 and world.plant.beads.size == 0
+}
+
+test "roots get past a tusk, a submarine or a fish that lies across their way" {
+  (seed, at) = each(
+    (4854, vec2(-43.163242, 48.88254)),
+    (1195, vec2(-3.7729645, 63.652256)),
+    (1220, vec2(-10.1106415, 59.369617)),
+  )
+  var world = World(if seed == 1195 { things.usual } else { Kind.all }, seed)
+  pour(edit world, at, 1)
+  run(edit world, 20)
+  expect world.plant.joints.any(joint => (joint.at - plot.within_soil(at)).length() < 3)
 }
