@@ -81,3 +81,18 @@ test "roots find a whole patch of water that's hidden behind the cellar" {
   for _ in 0..140 { plant.spurt(0) }
   expect plant.beads.size == 0
 }
+
+test "on any seed, a root reaches a single bead wherever it's left" (seed: u32) {
+  set_time_limit(2m)
+  buried = things.bury(Kind.all, seed)
+  var dice = Dice(seed)
+  for _ in 0..50 {
+    at = plot.within_soil(vec2(dice.between(-108, 108), dice.between(0, 60)))
+    if buried.any(thing => thing.distance(at) < 0) { continue }
+
+    var plant = Plant(buried)
+    plant.water(at)
+    grow(edit plant)
+    expect reaches(plant, at)
+  }
+}
