@@ -130,11 +130,7 @@ pub fn Plant.gap(self, root: RootId, to: Vec2) -> F32 { (@joints[root].at - to).
 
 fn Plant.reach_for(edit self, edit bead: Bead, time: F32) {
   from = @joints[bead.root].at
-
-  // A root stops meandering as it gets near, or it could circle the bead for ever.
-  meander = direction((noise(from * 0.22) - 0.5) * 2.6 * smoothstep(1, 6, @gap(bead.root, bead.at)))
-  wanted = (bead.at - from).normalize_or_zero().rotate(meander)
-  bead.heading = @steer_clear(from, (bead.heading * 0.9 + wanted).normalize_or_zero())
+  bead.heading = @heading_for(bead)
   bead.patience -= 1
 
   // Where a living root is already in the way, that one takes up the search. So the roots spread
@@ -145,6 +141,19 @@ fn Plant.reach_for(edit self, edit bead: Bead, time: F32) {
   } else if @sprout(bead.root, bead.heading, time) is some(child) {
     bead.root = child
   }
+}
+
+fn Plant.heading_for(self, bead: Bead) -> Vec2 {
+  (from, gap) = (@joints[bead.root].at, @gap(bead.root, bead.at))
+  straight = (bead.at - from).normalize_or_zero()
+
+  // A root can run up and down the side of a long thing without finding the way round. So when
+  // there's only just time to reach the bead, it goes straight across whatever is in the way.
+  if F32(bead.patience) < gap + 2 { return straight }
+
+  // A root stops meandering as it gets near, or it could circle the bead for ever.
+  meander = direction((noise(from * 0.22) - 0.5) * 2.6 * smoothstep(1, 6, gap))
+  @steer_clear(from, (bead.heading * 0.9 + straight.rotate(meander)).normalize_or_zero())
 }
 
 // Turns a root aside, so that it slides along a thing that's in its way.
