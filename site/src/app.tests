@@ -329,6 +329,19 @@ test "whatever the reader writes is buried, on a parcel" {
   expect tab.has_text(css(".tally"), "of 15 treasures")
 }
 
+test "a parcel that's wrapped while the GPU is away is buried" {
+  set_time_limit(10m)
+  tab = open_book()
+  wait(100ms)
+  tab.lose_gpu()
+  wait(3s)
+  tab.click("Bury and paint")
+  tab.type("And a parcel of", "pie")
+  tab.press("enter")
+  wait(4s)
+  expect tab.has_text(css(".tally"), "of 15 treasures")
+}
+
 test "a pinch zooms in and bites nothing, and the keyboard can bite" {
   set_time_limit(10m)
   tab = open_book()
