@@ -342,6 +342,37 @@ test "a parcel that's wrapped while the GPU is away is buried" {
   expect tab.has_text(css(".tally"), "of 15 treasures")
 }
 
+// The red spot on the can swings up above its rose as it pours.
+fn is_can_tipped(tab: BrowserTab, x: F64, y: F64) -> Bool {
+  colors_below(tab, x + 6.5, y - 7).any(it => is_near(it, :red))
+}
+
+test "every other order is kept while the GPU is away, and the can is put down" {
+  set_time_limit(10m)
+  tab = open_book()
+  point(tab, 55, 15)
+  tab.pointer_down()
+  wait(500ms)
+  look(tab)
+  expect is_can_tipped(tab, 55, 15)
+  tab.lose_gpu()
+  wait(3s)
+  tab.pointer_up()
+  wait(6s)
+  look(tab)
+  expect not is_can_tipped(tab, 55, 15)
+
+  tab.lose_gpu()
+  wait(3s)
+  for control in ["Plant another", "Bury and paint", "cellar"] { tab.click(control) }
+  tab.press("escape")
+  for control in ["Heave and nibble", "Just watch", "Bury and paint"] { tab.click(control) }
+  wait(4s)
+  expect tab.value("Seed") == "2" and tab.has_text(css(".tally"), "of 13 treasures")
+  expect tab.attribute("Heave and nibble", "aria-pressed") == "true"
+  expect tab.attribute("Just watch", "aria-pressed") == "true"
+}
+
 test "a pinch zooms in and bites nothing, and the keyboard can bite" {
   set_time_limit(10m)
   tab = open_book()
