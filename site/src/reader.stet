@@ -29,9 +29,10 @@ pub fn wrap_parcel(words: Str) {
   @parcel_label = words.trim()
 }
 
-// Orders wait for the next frame, so that even the quickest tap isn't missed.
+// Orders wait for the next frame, so that even the quickest tap isn't missed. While there's no
+// picture to aim at, the pointer is taken away.
 pub fn ask(order: Order) {
-  if @has_gpu != false { @orders.push(order) }
+  @orders.push(if @has_gpu == false and order is :point(_) { :point(none) } else { order })
 }
 
 // A browser may take its GPU away, as after a long sleep, and then have none for a while.
@@ -57,13 +58,16 @@ task play {
     seconds = min((now - last_frame) / 1000, longest_frame_seconds)
     last_frame = now
     if replace(edit @was_gpu_lost, false) { picture = none }
-    if @has_gpu != true { continue }
+    if @has_gpu == true {
+      graphics.resize_to_display(canvas)
+      book.resize(F32(canvas.width) / F32(max(canvas.height, 1)))
+    }
 
-    graphics.resize_to_display(canvas)
-    book.resize(F32(canvas.width) / F32(max(canvas.height, 1)))
+    // Without a GPU the book still takes orders, but its time stands still.
     for order in replace(edit @orders, []) { book.obey(order) }
-    book.pass_time(seconds)
+    if @has_gpu == true { book.pass_time(seconds) }
     @report = book.report()
+    if @has_gpu != true { continue }
 
     if picture is none { picture = Picture(book.world) }
     if edit picture is some(shown) {
