@@ -329,6 +329,18 @@ test "whatever the reader writes is buried, on a parcel" {
   expect tab.has_text(css(".tally"), "of 15 treasures")
 }
 
+test "a label of any kind of space buries no parcel, and the next word does" {
+  tab = open_tab("/")
+  tab.click("Bury and paint")
+  space = each(" ", "\u{a0}", "\u{3000}", "\u{200b}")
+  for (words, treasures) in [(space, 14), ("pie", 15), (space, 14), ("cake", 15)] {
+    tab.type("And a parcel of", words)
+    tab.press("enter")
+    wait(100ms)
+    expect tab.has_text(css(".tally"), "of {treasures} treasures")
+  }
+}
+
 test "a parcel that's wrapped while the GPU is away is buried" {
   set_time_limit(10m)
   tab = open_book()
