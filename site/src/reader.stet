@@ -25,7 +25,7 @@ pub fn paint_in(chosen: Edition) { @edition = chosen }
 
 // Buries a parcel with this on its label, or none if it's blank.
 pub fn wrap_parcel(words: Str) {
-  if words.is_blank() != @parcel_label.is_empty() { ask(:bury(:parcel, not words.is_blank())) }
+  if words.is_blank() != @parcel_label.is_blank() { ask(:bury(:parcel, not words.is_blank())) }
   @parcel_label = words.trim()
 }
 
