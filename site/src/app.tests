@@ -329,6 +329,16 @@ test "whatever the reader writes is buried, on a parcel" {
   expect tab.has_text(css(".tally"), "of 15 treasures")
 }
 
+test "a word is buried if the reader goes straight back to the picture" {
+  set_time_limit(10m)
+  tab = open_book()
+  tab.click("Bury and paint")
+  tab.type("And a parcel of", "cake")
+  point(tab, -100, 20)
+  click(tab)
+  expect tab.has_text(css(".tally"), "of 15 treasures")
+}
+
 test "a label of any kind of space buries no parcel, and the next word does" {
   tab = open_tab("/")
   tab.click("Bury and paint")
