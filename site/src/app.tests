@@ -1,6 +1,6 @@
 // These tests run the shaders, and look at the picture. Places are in the world's units.
 import shading
-import test_tabs { BrowserTab, TestColor, css, open_blank_tab, open_tab, wait }
+import test_tabs { BrowserTab, TestColor, css, open_blank_tab, open_tab, role, wait }
 import ./art/paints { Paint }
 import ./family { Relative }
 import ./plot
@@ -337,6 +337,35 @@ test "a word is buried if the reader goes straight back to the picture" {
   point(tab, -100, 20)
   click(tab)
   expect tab.has_text(css(".tally"), "of 15 treasures")
+}
+
+type Exit = key(Str) | click(Text)
+
+test "what's typed in a field is kept, however the reader leaves it, but for Escape" {
+  set_time_limit(4m)
+  tab = open_tab("/")
+  (field, before, typed) = each(("And a parcel of", "", "cake"), ("Seed", "1", "42"))
+  exit: Exit = each(
+    :key("enter"),
+    :key("tab"),
+    :key("shift+tab"),
+    :key("escape"),
+    :click(css("canvas")),
+    :click(css(".caption")),
+    :click("Water"),
+    :click(role(:button, "Bury and paint")),
+  )
+  wait(100ms)
+  tab.click("Bury and paint")
+  tab.type(field, typed)
+  match exit {
+    :key(name) => tab.press(name)
+    :click(target) => tab.click(target)
+  }
+
+  wait(500ms)
+  if not tab.is_visible(css(".settings")) { tab.click("Bury and paint") }
+  expect tab.value(field) == if exit == :key("escape") { before } else { typed }
 }
 
 test "a label of any kind of space buries no parcel, and the next word does" {
