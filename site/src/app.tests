@@ -365,7 +365,29 @@ test "what's typed in a field is kept, however the reader leaves it, but for Esc
 
   wait(500ms)
   if not tab.is_visible(css(".settings")) { tab.click("Bury and paint") }
-  expect tab.value(field) == if exit == :key("escape") { before } else { typed }
+  kept = if exit == :key("escape") { before } else { typed }
+  expect tab.value(field) == kept
+
+  // The book has it too, and not just the field.
+  expect tab.has_text(css(".tally"), "of 15 treasures") == (kept == "cake")
+  tab.press("escape")
+  tab.click("Plant another")
+  wait(100ms)
+  tab.click("Bury and paint")
+  expect tab.value("Seed") == if kept == "42" { "43" } else { "2" }
+}
+
+test "the tale goes on if the panel closes on a seed that's spoiled, blank or the same" {
+  tab = open_tab("/")
+  tab.click("Heave and nibble")
+  tab.click("Bury and paint")
+  tab.type("Seed", "42")
+  tab.type("Seed", each("42x", "", "1"))
+  tab.click(css(".caption"))
+  wait(500ms)
+  tab.click("Bury and paint")
+  expect tab.value("Seed") == "1"
+  expect tab.attribute("Heave and nibble", "aria-pressed") == "true"
 }
 
 test "a label of any kind of space buries no parcel, and the next word does" {

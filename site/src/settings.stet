@@ -5,24 +5,22 @@ import ./art/paints { Edition }
 import ./reader
 import ./things
 
+// What's in the two fields, which the reader may not have entered yet.
+var typed_label = ""
+var typed_seed: u32? = none
+
+task follow_seed {
+  restart on reader.report.seed
+
+  @typed_seed = reader.report.seed
+}
+
 pub view Settings() {
   <menus.Popover popup_label="Bury and paint" popup_class="settings">
     view label() { <Icon name={icons.shovel}/>"Bury and paint" }
     <Editions/>
     <Hoard/>
-    <label>
-      "And a parcel of"
-      <input
-        maxlength="16"
-        placeholder="a word, or an emoji"
-        value={reader.parcel_label}
-        on.change={reader.wrap_parcel(value)}
-      />
-    </label>
-    <label>
-      "Seed"
-      <input inputmode="numeric" value={reader.report.seed} on.change={reader.ask(:reseed(value))}/>
-    </label>
+    <TypedFields/>
     <small>"Another seed, or other things to bury, starts the tale again."</small>
   </menus.Popover>
 }
@@ -58,4 +56,39 @@ view Hoard() {
       </label>
     }
   </fieldset>
+}
+
+view TypedFields() {
+  // A press outside the panel removes a field before it can report its change.
+  task enter_on_closing {
+    on_exit(() => enter_fields())
+    loop { await sleep(24h) }
+  }
+
+  <label>
+    "And a parcel of"
+    <input
+      maxlength="16"
+      placeholder="a word, or an emoji"
+      value={edit @typed_label}
+      on.change={enter_fields()}
+      on.keydown.escape={@typed_label = reader.parcel_label}
+    />
+  </label>
+  <label>
+    "Seed"
+    <input
+      inputmode="numeric"
+      value={edit @typed_seed}
+      on.change={enter_fields()}
+      on.keydown.escape={@typed_seed = reader.report.seed}
+    />
+  </label>
+}
+
+fn enter_fields() {
+  reader.wrap_parcel(@typed_label)
+  seed = @typed_seed else reader.report.seed
+  if seed != reader.report.seed { reader.ask(:reseed(seed)) }
+  @typed_seed = seed
 }
