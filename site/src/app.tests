@@ -467,3 +467,17 @@ test "a pinch zooms in and bites nothing, and the keyboard can bite" {
   wait(3s)
   expect tab.has_text(css(".tally"), "holding 1 of 14")
 }
+
+test "the keyboard can zoom in on its pointer, and out again, as a wheel can" {
+  set_time_limit(10m)
+  tab = open_book()
+  tab.focus(css("canvas"))
+  for _ in 0..15 { tab.press("up") }  // To the turnip.
+  for _ in 0..10 { tab.press("+") }
+  look(tab)
+  expect is_near(color(tab, -12, 1), :turnip)
+
+  for _ in 0..10 { tab.press("-") }
+  look(tab)
+  expect is_green(color(tab, -10, 0.5))
+}
