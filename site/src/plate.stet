@@ -1,4 +1,4 @@
-// The picture's canvas. One pointer waters or nibbles, and two fingers or a wheel zoom.
+// The picture's canvas. One pointer waters or nibbles, and two fingers, a wheel or keys zoom.
 import browser
 import shading { Vec2, saturate, vec2 }
 import extra/gestures { Motion }
@@ -12,7 +12,7 @@ var pointer = Pointer { at: vec2(0.5, 0.75), is_pressed: false }
 pub view Plate() {
   <canvas
     role="img"
-    aria-label="Seven relatives pull at a turnip, whose roots spread through a cutaway of the countryside. The arrow keys move the can or the mouse, and Space pours or bites."
+    aria-label="Seven relatives pull at a turnip, whose roots spread through a cutaway of the countryside. The arrow keys move the can or the mouse, Space pours or bites, and plus and minus zoom."
     tabindex="0"
     on.mount={reader.show_on(element)}
     on.pointerdown={if event.button == 0 { press(event) }}
@@ -25,6 +25,7 @@ pub view Plate() {
     on.pointerleave={withdraw()}
     on.blur={withdraw()}
     on.wheel.prevent={zoom(gestures.wheel(event, always_zooms: true), event)}
+    on.keydown={zoom_by_key(event)}
     on.keydown.left.prevent={nudge(vec2(-0.01, 0))}
     on.keydown.right.prevent={nudge(vec2(0.01, 0))}
     on.keydown.up.prevent={nudge(vec2(0, -0.02))}
@@ -73,6 +74,12 @@ fn zoom(motion: Motion, event: PointerEvent) {
     to,
     scale: F32(motion.scale),
   }))
+}
+
+// Like a wheel, the keys zoom about the pointer. The arrows steer it, so they don't pan.
+fn zoom_by_key(event: KeyEvent) {
+  motion = gestures.key(event, 1, 1) else return
+  reader.ask(:zoom(Pinch { from: @pointer.at, to: @pointer.at, scale: F32(motion.scale) }))
 }
 
 // Converts pixels to a share of the canvas's size.
