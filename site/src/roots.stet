@@ -15,7 +15,7 @@ pub data Root { parent: RootId, clasps: ThingId?, is_bitten: Bool = false, is_li
 
 pub type Roots { pub readonly all: List<Root> }
   claim @all.size > 0 and @all[tail].is_living == not @all[tail].is_bitten
-  claim every id in 1..@all.size { @all[id].parent < id }
+  claim @all[tail].parent == tail and every id in 1..@all.size { @all[id].parent < id }
   claim every id in 1..@all.size {
     @all[id].is_living == (not @all[id].is_bitten and @all[@all[id].parent].is_living)
   }

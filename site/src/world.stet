@@ -89,6 +89,8 @@ pub fn World.new(buried: [Kind], seed: Int) -> World {
 // A new telling, for the same window.
 pub fn World.replanted(self, buried: [Kind], seed: Int) -> World {
   claim result.revision > @revision
+  claim not result.is_won() and not result.mouse.is_busy()
+  claim every root in result.plant.tug.roots.all { not root.is_bitten }
 
   World {
     ..World(buried, seed),
@@ -151,6 +153,8 @@ pub fn World.point(edit self, hand: Hand?) {
 }
 
 pub fn World.aim_at(edit self, root: RootId?) {
+  claim @aim?.root == if root is some(id) and @plant.tug.can_bite(id) { root } else { none }
+
   if root == @aim?.root { return }
   @aim = aim.foretell(@plant, root)
   @revision += 1

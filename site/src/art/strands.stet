@@ -28,6 +28,8 @@ pub data Strand {
 spec fn Strand.shows(self, world: World, id: Int) -> Bool {
   tug = world.plant.tug
   0 <= id < tug.roots.all.size
+    and tug.roots.all[id].parent <= id
+    and identical(@from.slack, world.plant.joints[tug.roots.all[id].parent].at)
     and identical(@to.slack, world.plant.joints[id].at)
     and (tug.is_free() or (@tautness >= 1) == tug.is_enough(id))
     and (@fate == :dead) == (not tug.roots.all[id].is_living)
