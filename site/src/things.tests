@@ -42,3 +42,15 @@ test "distance follows a thing that's turned on its end" {
 test "the last stone finds a place in a crowded plot" {
   expect bury(Kind.all, each(16, 1999)).count(thing => thing.kind == :stone) == 12
 }
+
+fn is_clear_of(thing: Thing, other: Thing) -> Bool {
+  [vec2(-1, -1), vec2(1, -1), vec2(-1, 1), vec2(1, 1)].all(
+    corner => other.distance(place_on(thing, corner)) > 2
+  )
+}
+
+test "nothing is buried against the tip of the tusk" {
+  buried = bury(Kind.all, each(217_618, 267_071, 3_849_292_296))
+  tusk = buried.first_where(thing => thing.kind == :tusk) else panic("not buried")
+  expect buried.all(other => other == tusk or is_clear_of(tusk, other))
+}
