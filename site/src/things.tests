@@ -54,3 +54,19 @@ test "nothing is buried against the tip of the tusk" {
   tusk = buried.first_where(thing => thing.kind == :tusk) else panic("not buried")
   expect buried.all(other => other == tusk or is_clear_of(tusk, other))
 }
+
+test "wherever a thing fits beside an earlier one, roots can pass between them" (seed: u32) {
+  set_time_limit(2m)
+  var dice = Dice(seed)
+  for place, earlier_kind in Kind.all {
+    earlier = Thing { kind: earlier_kind, at: vec2(55, 32), angle: dice.between(-0.45, 0.45) }
+    for kind in Kind.all[place + 1..] {
+      for _ in 0..30 {
+        thing = Thing { kind, at: earlier.at + dice.in_circle(30), angle: dice.between(-3, 3) }
+        if thing.fits([earlier]) {
+          expect is_clear_of(thing, earlier) and is_clear_of(earlier, thing)
+        }
+      }
+    }
+  }
+}
