@@ -92,6 +92,18 @@ fn Thing.fits(self, buried: [Thing]) -> Bool {
     and abs(@at.x) + reach < 98
     and (@at - plot.tail_tip).length() > reach + 15
     and buried.all(other => other.distance(@at) > reach + gap)
+    and buried.all(other => other.kind.bend == 0 or @clears_curl_of(other))
+}
+
+// Far from a curled thing, its `distance` is too large. So this measures from along its middle.
+fn Thing.clears_curl_of(self, curled: Thing) -> Bool {
+  for step in -12..=12 {
+    x = curled.kind.width * F32(step) / 12
+    offset = vec2(x, -curled.kind.bend * x * x).rotate(direction(curled.angle)) * curled.scale
+    if @distance(curled.at + offset) <= gap { return false }
+  }
+
+  true
 }
 
 fn Thing.has_elbow_room(self, buried: [Thing]) -> Bool {
