@@ -1,6 +1,6 @@
 // These tests run the shaders, and look at the picture. Places are in the world's units.
 import shading
-import test_tabs { BrowserTab, TestColor, css, open_blank_tab, open_tab, role, wait }
+import test_tabs { BrowserTab, TestColor, becomes_true, css, open_blank_tab, open_tab, role, wait }
 import ./art/paints { Paint }
 import ./family { Relative }
 import ./plot
@@ -480,4 +480,64 @@ test "the keyboard can zoom in on its pointer, and out again, as a wheel can" {
   for _ in 0..10 { tab.press("-") }
   look(tab)
   expect is_green(color(tab, -10, 0.5))
+}
+
+fn touch(tab: BrowserTab, x: F64, y: F64, finger: Int = 1) {
+  tab.finger_down(css("canvas"), (x + 108) * 4, (y + 48) * 4, finger: finger)
+}
+
+fn tap(tab: BrowserTab, x: F64, y: F64) {
+  touch(tab, x, y)
+  tab.finger_up()
+  wait(100ms)
+}
+
+fn open_hauling() -> BrowserTab {
+  tab = open_and_watch()
+  tab.click("Heave and nibble")
+  wait(1s)
+  tab
+}
+
+// The mouse needs less than this to bite a root near the turnip.
+const time_to_bite = 2s
+
+fn is_unbitten(tab: BrowserTab) -> Bool {
+  tab.is_visible(css("progress")) and tab.attribute(css("progress"), "value") == "0"
+}
+
+const tap_again = "Tap again to bite."
+const tail_preview =
+  "This bite will be enough! It lets go of the submarine, the treasure chest and a stone."
+
+test "a finger's first tap only aims, and a second beside it bites" {
+  set_time_limit(10m)
+  tab = open_hauling()
+  tap(tab, 0, 11)
+  wait(time_to_bite)
+  expect is_unbitten(tab)
+  expect caption(tab) == tail_preview and tab.is_visible(tap_again)
+  look(tab)
+  expect colors_below(tab, -17, 18).any(is_blue)
+
+  tap(tab, 1.25, 11)
+  expect not tab.is_visible(tap_again)
+  wait(time_to_bite)
+  expect caption(tab) == "And up came the turnip, with nothing at all!"
+}
+
+test "Space with no preview only aims, and the next Space bites" {
+  set_time_limit(10m)
+  tab = open_hauling()
+  tab.focus(css("canvas"))
+  tab.key_down("space")
+  tab.key_repeat("space")
+  tab.key_up("space")
+  wait(time_to_bite)
+  expect is_unbitten(tab) and caption(tab).starts_with("This bite")
+  expect not tab.is_visible(tap_again)
+
+  tab.press("space")
+  wait(time_to_bite)
+  expect not is_unbitten(tab)
 }

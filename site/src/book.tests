@@ -154,3 +154,66 @@ test "whatever a reader does, each bite comes soon and leaves the roots as its p
   expect book.world.is_won()
     and bites == book.world.plant.tug.roots.all.count(root => root.is_bitten)
 }
+
+// The picture is 864 by 432 pixels, and these places are in those.
+const on_tail: Vec2 = shading.vec2(432, 236)
+const by_cellar: Vec2 = shading.vec2(200, 310)
+const bare_soil: Vec2 = shading.vec2(860, 428)
+
+fn point(edit book: Book, pixels: Vec2, is_pressed: Bool = false) {
+  book.obey(:point(Pointer { at: pixels / shading.vec2(864, 432), is_pressed }))
+}
+
+fn click(edit book: Book, pixels: Vec2) {
+  point(edit book, pixels, is_pressed: true)
+  point(edit book, pixels)
+}
+
+// Waits 10 seconds, and returns the roots that were bitten meanwhile.
+fn wait_for_bites(edit book: Book) -> List<Int> {
+  before = copy book.world.plant.tug.roots.all
+  book.pass_time(10)
+  all = book.world.plant.tug.roots.all
+  List
+    .filled_by(all.size, id => id)
+    .filter(id => all[id].is_bitten and before.get(id)?.is_bitten != true)
+}
+
+// The reader has watched for 40 seconds, and now the family is hauling.
+fn full_grown() -> Book {
+  var book = Book()
+  book.pass_time(40)
+  book.obey(:choose(:mouse))
+  book.pass_time(2)
+  book
+}
+
+test "a click that wobbles bites the root that was previewed" {
+  var book = full_grown()
+  point(edit book, by_cellar)
+  previewed = book.world.aim?.root else panic("nothing was aimed at")
+  wobbled = by_cellar + each(shading.vec2(2, 0), shading.vec2(0, -3))
+  point(edit book, by_cellar, is_pressed: true)
+  click(edit book, wobbled)
+  expect wait_for_bites(edit book) == [previewed]
+}
+
+test "a press that slides to another strand only aims there" {
+  var book = full_grown()
+  point(edit book, by_cellar)
+  point(edit book, by_cellar, is_pressed: true)
+  click(edit book, on_tail)
+  expect wait_for_bites(edit book) == [] and book.world.aim?.root == roots.tail
+}
+
+test "the click that takes over calls off the storyteller's bite, and only aims" {
+  var book = Book()
+  while not book.world.mouse.is_busy() { book.pass_time(step_seconds) }
+  point(edit book, on_tail)
+  click(edit book, on_tail)
+  expect not book.report().is_watching
+  expect wait_for_bites(edit book) == [] and book.world.aim?.root == roots.tail
+
+  click(edit book, on_tail)
+  expect wait_for_bites(edit book) == [roots.tail]
+}
