@@ -217,3 +217,53 @@ test "the click that takes over calls off the storyteller's bite, and only aims"
   click(edit book, on_tail)
   expect wait_for_bites(edit book) == [roots.tail]
 }
+
+// How far the pointer goes, in pixels.
+table Shift | pixels: F32 {
+  still     | 0.0
+  wobble    | 3.0
+  far       | 30.0
+}
+
+type Prelude = nothing | point | leave | watch
+
+// A press comes down `landing` away from where the pointer was, and then goes `drift` farther.
+data Press { prelude: Prelude, landing: Shift, drift: Shift, comes_back: Bool, is_long: Bool }
+
+// This heads for the middle of the roots, so that most presses are on a strand.
+fn shifted(from: Vec2, shift: Shift, edit dice: Dice) -> Vec2 {
+  from + (shading.vec2(432, 300) + dice.in_circle(50) - from).normalize_or_zero() * shift.pixels
+}
+
+test "a press bites just if it stays on the reader's own preview, and any other calls her off" (
+  seed: u32,
+  presses: [Press; 12],
+) {
+  set_time_limit(4m)
+  var book = Book(), dice = Dice(seed), at = on_tail
+  book.obey(:choose(:mouse))
+  for press in presses {
+    match press.prelude {
+      :nothing => {}
+      :point => point(edit book, at)
+      :leave => book.obey(:point(none))
+      :watch => {
+        book.obey(:watch(true))
+        book.pass_time(1.6)  // By now the storyteller has sent the mouse.
+      }
+    }
+
+    called_up = if book.report().is_watching { none } else { book.world.aim?.root }
+    down = shifted(at, press.landing, edit dice)
+    point(edit book, down, is_pressed: true)
+    if press.is_long { book.pass_time(1.2) }
+    is_still_there = called_up is some(root) and book.world.plant.tug.can_bite(root)
+    at = shifted(down, press.drift, edit dice)
+    point(edit book, at, is_pressed: true)
+    if press.comes_back { at = down }
+    click(edit book, at)
+
+    should_bite = is_still_there and press.landing != :far and press.drift != :far
+    expect book.world.mouse.target() == if should_bite { called_up } else { none }
+  }
+}

@@ -1,0 +1,25 @@
+// Why the reader never bites blind. The page doesn't call this: it's one whole press, written out so
+// that there can be a claim about it from beginning to end.
+import shading { Vec2 }
+import ./world { Hand, World }
+
+pub type Meanwhile = move(to: Vec2) | wait
+
+pub fn press(edit world: World, down: Vec2, meanwhile: [Meanwhile], up: Vec2) {
+  require world.tool == :mouse and world.hand?.is_pressed != true
+
+  // If the mouse is going to bite, it's the root that a hand was already previewing, and still is.
+  claim if world.mouse.target() is some(root) {
+    old world.hand is not none and old world.aim?.root == root and world.aim?.root == root
+  }
+
+  world.point(Hand { at: down, is_pressed: true })
+  for event in meanwhile {
+    match event {
+      :move(at) => world.point(Hand { at, is_pressed: true })
+      :wait => world.step()
+    }
+  }
+
+  world.point(Hand { at: up })
+}
