@@ -15,6 +15,9 @@ main { display: grid; grid-template: minmax(0, 1fr) 96px / minmax(0, 1fr); heigh
 canvas { width: 100%; height: 100%; touch-action: none; cursor: crosshair; outline-offset: -3px; }
 main > footer { display: flex; align-items: center; gap: 0.25rem 1.5rem; padding: 0 1.5rem; border-top: 3px double var(--ink); }
 
+/* This lies over the sky, since a long caption leaves no room for it below. */
+.prompt { position: fixed; top: 0.75rem; left: 50%; translate: -50%; margin: 0; padding: 0.3rem 1rem; border: 1px solid var(--ink); border-radius: 2rem; font-size: 1.1rem; white-space: nowrap; background: var(--paper); pointer-events: none; }
+
 .words { flex: 1; max-height: 100%; overflow: auto; }
 .words p { margin: 0; }
 .caption { font-size: 1.2rem; line-height: 1.2; }

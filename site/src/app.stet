@@ -7,6 +7,7 @@ import ./settings { Settings }
 view Page() {
   <main class="light">
     <Plate/>
+    if reader.report.is_awaiting_tap { <p class="prompt" role="status">"Tap again to bite."</p> }
     <footer>
       <Words/>
       <Buttons/>

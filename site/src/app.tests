@@ -450,16 +450,19 @@ test "a pinch zooms in and bites nothing, and the keyboard can bite" {
   set_time_limit(10m)
   tab = open_book()
   tab.click("Heave and nibble")
+  tap(tab, -6.5, 23)  // So the pinch begins on a preview.
+  expect tab.is_visible(tap_again)
   tab.finger_down(css("canvas"), 406, 284)
   tab.finger_down(css("canvas"), 458, 284, finger: 2)
   tab.finger_move(css("canvas"), 354, 284)
   tab.finger_move(css("canvas"), 510, 284, finger: 2)
   tab.finger_up(finger: 2)
+  tab.finger_move(css("canvas"), 356, 284)
   tab.finger_up()
   wait(3s)
   look(tab)
   expect is_near(color(tab, 0, -47), :turnip)
-  expect tab.attribute(css("progress"), "value") == "0"
+  expect tab.attribute(css("progress"), "value") == "0" and not tab.is_visible(tap_again)
 
   tab.focus(css("canvas"))
   for _ in 0..6 { tab.press("left") }
@@ -482,8 +485,8 @@ test "the keyboard can zoom in on its pointer, and out again, as a wheel can" {
   expect is_green(color(tab, -10, 0.5))
 }
 
-fn touch(tab: BrowserTab, x: F64, y: F64, finger: Int = 1) {
-  tab.finger_down(css("canvas"), (x + 108) * 4, (y + 48) * 4, finger: finger)
+fn touch(tab: BrowserTab, x: F64, y: F64) {
+  tab.finger_down(css("canvas"), (x + 108) * 4, (y + 48) * 4)
 }
 
 fn tap(tab: BrowserTab, x: F64, y: F64) {
@@ -507,6 +510,7 @@ fn is_unbitten(tab: BrowserTab) -> Bool {
 }
 
 const tap_again = "Tap again to bite."
+
 const tail_preview =
   "This bite will be enough! It lets go of the submarine, the treasure chest and a stone."
 

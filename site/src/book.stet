@@ -1,16 +1,15 @@
 // The book holds one telling after another, and carries out what the reader asks for.
-import shading { Vec2 }
+import shading { Vec2, vec2 }
 import ./camera { Pinch }
+import ./pointer { Pointer, Trail }
 import ./story
 import ./storyteller { Storyteller }
 import ./things { Kind }
 import ./world { Hand, Tool, World, step_seconds }
 
-// `at` runs from (0, 0) to (1, 1) across the picture.
-pub data Pointer { at: Vec2, is_pressed: Bool }
-
 pub type Order =
   | point(Pointer?)
+  | leave
   | choose(Tool)
   | plant_another
   | zoom(Pinch)
@@ -28,16 +27,18 @@ pub data Report {
   seed: u32 = 1,
   buried: List<Kind> = [],
   is_watching: Bool = false,
+  is_awaiting_tap: Bool = false,
 }
 
 // `unspent` is time that has passed, but was too little for another step. `blankness` fades from 1
-// to 0 as a new page is turned. `pointed_at` is where the reader's pointer last was in the picture.
+// to 0 as a new page is turned. `size` is the picture's, in CSS pixels.
 pub type Book {
   pub readonly world: World,
   seed: u32,
   buried: List<Kind>,
   teller: Storyteller?,
-  pointed_at: Vec2? = none,
+  trail: Trail = Trail(),
+  size: Vec2 = vec2(864, 432),
   pub readonly blankness: F32 = 0,
   unspent: F64 = step_seconds / 4,
 }
@@ -50,7 +51,10 @@ pub fn Book.new() -> Book {
 
 pub fn Book.obey(edit self, order: Order) {
   match order {
-    :point(pointer) => @point(pointer)
+    :point(some(now)) => @point(now)
+    :point(none) => @withdraw()
+    // A finger leaves the picture whenever it lifts, and its preview has to stay for the next tap.
+    :leave => if not @has_tapped_preview() { @withdraw() }
     :choose(tool) => {
       @teller = none
       @world.choose(tool)
@@ -67,19 +71,37 @@ pub fn Book.obey(edit self, order: Order) {
   }
 }
 
-fn Book.point(edit self, pointer: Pointer?) {
-  if pointer?.is_pressed == true { @teller = none }
-  if @teller is not none { return }
-  hand = pointer.map(it => Hand { at: @place_under(it.at), is_pressed: it.is_pressed })
-  @pointed_at = pointer?.at
-  @world.point(hand)
+fn Book.point(edit self, now: Pointer) {
+  // The press that takes over is primed to bite nothing.
+  claim if old @teller is not none and now.is_pressed {
+    @teller is none and @world.hand?.is_pressed == true and @world.primed is none
+  }
+
+  has_stayed = @trail.follow(now, @size)
+  if @teller is not none {
+    if not now.is_pressed { return }
+    @watch(false)  // The storyteller's preview goes with her.
+  }
+
+  // A pointer that stays on a preview keeps its place in the world, though it wobbles or the view
+  // changes. Otherwise its click would take a new aim.
+  if has_stayed and @world.aim is not none and @world.hand?.at is some(at) {
+    return @world.point(Hand { at, is_pressed: now.is_pressed })
+  }
+
+  // Any other press begins with no preview.
+  if now.is_pressed and @world.hand?.is_pressed == false { @world.point(none) }
+  @world.point(Hand { at: @world.camera.to_world(now.at), is_pressed: now.is_pressed })
 }
 
-// A pointer that's resting on a preview keeps its place in the world when the view changes, or else
-// its click would take a new aim.
-fn Book.place_under(self, at: Vec2) -> Vec2 {
-  if at == @pointed_at and @world.aim is not none and @world.hand is some(hand) { return hand.at }
-  @world.camera.to_world(at)
+fn Book.withdraw(edit self) {
+  @trail = Trail()
+  if @teller is none { @world.point(none) }
+}
+
+fn Book.has_tapped_preview(self) -> Bool {
+  last = @trail.last else return false
+  last.device == :finger and not last.is_pressed and @teller is none and @world.aim is not none
 }
 
 fn Book.plant(edit self, seed: u32) {
@@ -94,8 +116,10 @@ fn Book.watch(edit self, is_on: Bool) {
   @world.point(none)
 }
 
-// `aspect` is the picture's width over its height.
-pub fn Book.resize(edit self, aspect: F32) { @world.camera.aspect = aspect }
+pub fn Book.resize(edit self, size: Vec2) {
+  @size = size
+  @world.camera.aspect = size.x / size.y
+}
 
 pub fn Book.pass_time(edit self, seconds: F64) {
   @unspent += seconds
@@ -119,5 +143,6 @@ pub fn Book.report(self) -> Report {
     seed: @seed,
     buried: @buried,
     is_watching: @teller is not none,
+    is_awaiting_tap: @has_tapped_preview() and not @world.mouse.is_busy(),
   }
 }

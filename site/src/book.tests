@@ -1,11 +1,12 @@
 import ./dice { Dice }
+import ./pointer { Device }
 import ./roots { Root }
 import ./tug { Tug }
 
 test "left alone, the book tells one tale and starts another" {
   var book = Book()
   for _ in 0..110 {  // A telling takes about 80 seconds.
-    book.obey(:point(Pointer { at: shading.vec2(0.5, 0.5), is_pressed: false }))
+    book.obey(:point(Pointer { at: vec2(0.5, 0.5), is_pressed: false }))
     book.pass_time(1)
   }
 
@@ -14,7 +15,7 @@ test "left alone, the book tells one tale and starts another" {
 
 test "a press takes the tale over, and it can be handed back" {
   var book = Book()
-  book.obey(:point(Pointer { at: shading.vec2(0.5, 0.5), is_pressed: true }))
+  book.obey(:point(Pointer { at: vec2(0.5, 0.5), is_pressed: true }))
   book.obey(:point(none))
   book.pass_time(100)
   expect book.world.plant.joints.size < 700 and book.report().tool == :can
@@ -27,12 +28,13 @@ test "a press takes the tale over, and it can be handed back" {
 
 test "letting go bites the root that was previewed, even if the view has changed since the press" {
   var book = Book()
-  at = shading.vec2(0.45, 0.62)
+  at = vec2(0.45, 0.62)
   book.obey(:choose(:mouse))
+  book.obey(:point(Pointer { at, is_pressed: false }))
   book.obey(:point(Pointer { at, is_pressed: true }))
   previewed = book.world.aim?.root else panic("nothing was aimed at")
   book.pass_time(1)
-  each(book.obey(:zoom(Pinch { from: at, to: at, scale: 1.3 })), book.resize(1))
+  each(book.obey(:zoom(Pinch { from: at, to: at, scale: 1.3 })), book.resize(vec2(432, 432)))
   book.obey(:point(Pointer { at, is_pressed: false }))
   book.pass_time(4)
   expect book.world.plant.tug.roots.all.find_where(root => root.is_bitten) == previewed
@@ -40,7 +42,7 @@ test "letting go bites the root that was previewed, even if the view has changed
 
 test "a reader who zooms in on a preview, and then clicks, bites the root that was previewed" {
   var book = Book()
-  at = shading.vec2(0.45, 0.62)
+  at = vec2(0.45, 0.62)
   book.obey(:choose(:mouse))
   book.obey(:point(Pointer { at, is_pressed: false }))
   previewed = book.world.aim?.root else panic("nothing was aimed at")
@@ -63,7 +65,7 @@ test "until the pointer moves, a click sends the mouse to the root that was firs
   var book = Book(), dice = Dice(seed), at = Vec2.zero()
   book.obey(:choose(:mouse))
   while book.world.aim is none {
-    at = shading.vec2(0.5, 0.7) + dice.in_circle(0.15)
+    at = vec2(0.5, 0.7) + dice.in_circle(0.15)
     book.obey(:point(Pointer { at, is_pressed: false }))
   }
 
@@ -72,7 +74,7 @@ test "until the pointer moves, a click sends the mouse to the root that was firs
     match event {
       :heave(length) => book.pass_time(F64(length) / 255)
       :zoom(turn) => book.obey(:zoom(Pinch { from: at, to: at, scale: 0.5 + F32(turn) / 128 }))
-      :resize(width) => book.resize(0.5 + F32(width) / 100)
+      :resize(width) => book.resize(vec2(0.5 + F32(width) / 100, 1) * 432)
       :press => book.obey(:point(Pointer { at, is_pressed: true }))
     }
   }
@@ -83,7 +85,7 @@ test "until the pointer moves, a click sends the mouse to the root that was firs
 
 fn random_order(edit dice: Dice) -> Order {
   // A pointer that's held down is still followed outside the picture.
-  at = shading.vec2(dice.between(-0.1, 1.1), dice.between(-0.1, 1.1))
+  at = vec2(dice.between(-0.1, 1.1), dice.between(-0.1, 1.1))
   if dice.chance(0.06) {
     return :choose(if dice.chance(0.5) { :can } else { :mouse })
   }
@@ -97,6 +99,16 @@ fn random_order(edit dice: Dice) -> Order {
   :point(Pointer { at, is_pressed: dice.chance(0.5) })
 }
 
+// It takes a press and a release where the pointer already is to bite, so those come together.
+fn act_at_random(edit book: Book, edit dice: Dice) {
+  order = random_order(edit dice)
+  book.obey(order)
+  if order is :point(some(resting)) and not resting.is_pressed and dice.chance(0.5) {
+    book.obey(:point(Pointer { ..resting, is_pressed: true }))
+    book.obey(order)
+  }
+}
+
 fn is_joined(all: [Root], id: Size) -> Bool {
   not all[id].is_bitten and (id == 0 or is_joined(all, all[id].parent))
 }
@@ -108,7 +120,7 @@ test "whatever a reader does, just the things that an unbroken strand touches co
   book.obey(:reseed(u32(seed)))
   while not book.report().is_won and book.world.time < 1200 {
     expect book.world.harvest.is_empty()
-    book.obey(random_order(edit dice))
+    act_at_random(edit book, edit dice)
     book.pass_time(dice.between(0, 2))
   }
 
@@ -128,11 +140,11 @@ test "whatever a reader does, each bite comes soon and leaves the roots as its p
   var book = Book(), dice = Dice(seed), promised: Tug? = none, deadline: F32 = 0, bites = 0
   book.obey(:reseed(u32(seed)))
   while not book.world.is_won() and book.world.time < 1200 {
-    (shown, target) = (copy book.world.aim, book.world.mouse.target())
+    target = book.world.mouse.target()
     if dice.chance(0.03) {
-      book.obey(random_order(edit dice))
+      act_at_random(edit book, edit dice)
       if book.world.mouse.target() != target {
-        (promised, deadline) = (shown?.after, book.world.time + 8)
+        (promised, deadline) = (book.world.aim?.after, book.world.time + 8)
       }
 
       continue
@@ -156,17 +168,23 @@ test "whatever a reader does, each bite comes soon and leaves the roots as its p
 }
 
 // The picture is 864 by 432 pixels, and these places are in those.
-const on_tail: Vec2 = shading.vec2(432, 236)
-const by_cellar: Vec2 = shading.vec2(200, 310)
-const bare_soil: Vec2 = shading.vec2(860, 428)
+const on_tail: Vec2 = vec2(432, 236)
+const by_cellar: Vec2 = vec2(200, 310)
+const bare_soil: Vec2 = vec2(860, 428)
 
-fn point(edit book: Book, pixels: Vec2, is_pressed: Bool = false) {
-  book.obey(:point(Pointer { at: pixels / shading.vec2(864, 432), is_pressed }))
+fn point(edit book: Book, pixels: Vec2, is_pressed: Bool = false, device: Device = :mouse) {
+  book.obey(:point(Pointer { at: pixels / vec2(864, 432), is_pressed, device }))
 }
 
 fn click(edit book: Book, pixels: Vec2) {
   point(edit book, pixels, is_pressed: true)
   point(edit book, pixels)
+}
+
+fn tap(edit book: Book, pixels: Vec2) {
+  point(edit book, pixels, is_pressed: true, device: :finger)
+  point(edit book, pixels, device: :finger)
+  book.obey(:leave)
 }
 
 // Waits 10 seconds, and returns the roots that were bitten meanwhile.
@@ -188,11 +206,66 @@ fn full_grown() -> Book {
   book
 }
 
+test "a tap on the tail only aims, and a second within a fingertip bites that very root" {
+  var book = full_grown()
+  tap(edit book, on_tail)
+  expect wait_for_bites(edit book) == [] and book.report().is_awaiting_tap
+  expect book.report().tally.ends_with("holding 14 of 14 treasures")
+  expect book.report().caption.starts_with("This bite will be enough! It lets go of the cellar, ")
+
+  tap(edit book, on_tail + each(vec2(5, 0), vec2(0, 20)))
+  expect not book.report().is_awaiting_tap
+  expect wait_for_bites(edit book) == [roots.tail]
+  expect book.report().caption == "And up came the turnip, with nothing at all!"
+}
+
+test "a tap farther off aims afresh, or clears the preview on bare soil" {
+  var book = full_grown()
+  tap(edit book, on_tail)
+  tap(edit book, each(by_cellar, on_tail + vec2(0, 25)))
+  expect wait_for_bites(edit book) == [] and book.report().is_awaiting_tap
+  expect book.world.aim is some(aim) and aim.root != roots.tail
+
+  tap(edit book, bare_soil)
+  expect book.world.aim is none and not book.report().is_awaiting_tap
+
+  tap(edit book, on_tail)
+  expect wait_for_bites(edit book) == [] and book.world.aim?.root == roots.tail
+}
+
+test "a finger's first tap only aims, even just where the mouse is pointing" {
+  var book = full_grown()
+  point(edit book, on_tail)
+  expect not book.report().is_awaiting_tap
+  tap(edit book, on_tail)
+  expect wait_for_bites(edit book) == [] and book.report().is_awaiting_tap
+}
+
+test "only a finger's preview stays when the pointer leaves, and the roots grow on under it" {
+  var book = Book()
+  point(edit book, by_cellar, is_pressed: true, device: :finger)  // This takes over, and pours.
+  book.pass_time(1)
+  point(edit book, by_cellar, device: :finger)
+  book.obey(:leave)
+  expect book.world.hand is none
+
+  book.obey(:choose(:mouse))
+  point(edit book, vec2(432, 280))
+  expect book.world.aim is not none
+  book.obey(:leave)
+  expect book.world.aim is none
+
+  tap(edit book, vec2(432, 280))
+  grown = book.world.plant.joints.size
+  book.pass_time(2)
+  expect book.world.aim is not none and book.world.plant.joints.size > grown
+}
+
 test "a click that wobbles bites the root that was previewed" {
   var book = full_grown()
   point(edit book, by_cellar)
   previewed = book.world.aim?.root else panic("nothing was aimed at")
-  wobbled = by_cellar + each(shading.vec2(2, 0), shading.vec2(0, -3))
+  wobbled = by_cellar + each(vec2(2, 0), vec2(0, -3))
   point(edit book, by_cellar, is_pressed: true)
   click(edit book, wobbled)
   expect wait_for_bites(edit book) == [previewed]
@@ -228,11 +301,18 @@ table Shift | pixels: F32 {
 type Prelude = nothing | point | leave | watch
 
 // A press comes down `landing` away from where the pointer was, and then goes `drift` farther.
-data Press { prelude: Prelude, landing: Shift, drift: Shift, comes_back: Bool, is_long: Bool }
+data Press {
+  device: Device,
+  prelude: Prelude,
+  landing: Shift,
+  drift: Shift,
+  comes_back: Bool,
+  is_long: Bool,
+}
 
 // This heads for the middle of the roots, so that most presses are on a strand.
 fn shifted(from: Vec2, shift: Shift, edit dice: Dice) -> Vec2 {
-  from + (shading.vec2(432, 300) + dice.in_circle(50) - from).normalize_or_zero() * shift.pixels
+  from + (vec2(432, 300) + dice.in_circle(50) - from).normalize_or_zero() * shift.pixels
 }
 
 test "a press bites just if it stays on the reader's own preview, and any other calls her off" (
@@ -240,13 +320,16 @@ test "a press bites just if it stays on the reader's own preview, and any other 
   presses: [Press; 12],
 ) {
   set_time_limit(4m)
-  var book = Book(), dice = Dice(seed), at = on_tail
+  var book = Book(), dice = Dice(seed), at = on_tail, was_finger = false
   book.obey(:choose(:mouse))
   for press in presses {
     match press.prelude {
       :nothing => {}
-      :point => point(edit book, at)
-      :leave => book.obey(:point(none))
+      :point => {
+        point(edit book, at)
+        was_finger = false
+      }
+      :leave => book.obey(:leave)
       :watch => {
         book.obey(:watch(true))
         book.pass_time(1.6)  // By now the storyteller has sent the mouse.
@@ -255,15 +338,22 @@ test "a press bites just if it stays on the reader's own preview, and any other 
 
     called_up = if book.report().is_watching { none } else { book.world.aim?.root }
     down = shifted(at, press.landing, edit dice)
-    point(edit book, down, is_pressed: true)
+    point(edit book, down, is_pressed: true, device: press.device)
     if press.is_long { book.pass_time(1.2) }
     is_still_there = called_up is some(root) and book.world.plant.tug.can_bite(root)
     at = shifted(down, press.drift, edit dice)
-    point(edit book, at, is_pressed: true)
+    point(edit book, at, is_pressed: true, device: press.device)
     if press.comes_back { at = down }
-    click(edit book, at)
+    point(edit book, at, is_pressed: true, device: press.device)
+    point(edit book, at, device: press.device)
 
-    should_bite = is_still_there and press.landing != :far and press.drift != :far
+    // An arrow key never wobbles.
+    has_stayed = [press.landing, press.drift].all(
+      shift => shift == :still or (shift == :wobble and press.device != :keys)
+    )
+    is_first_tap = press.device == :finger and not was_finger
+    should_bite = is_still_there and has_stayed and not is_first_tap
     expect book.world.mouse.target() == if should_bite { called_up } else { none }
+    was_finger = press.device == :finger
   }
 }

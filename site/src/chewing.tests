@@ -34,9 +34,10 @@ fn bite_carefully(edit world: World) {
     List.filled_by(world.plant.joints.size, id => id).sorted_by(id => -world.strain.tautness[id])
   for id in brightest_first {
     at = world.strain.place_of(id, world.plant, world.land)
-    world.point(Hand { at, is_pressed: true })
+    world.point(Hand { at })
     if world.aim is none or story.caption(world).contains("cellar") { continue }
 
+    world.point(Hand { at, is_pressed: true })
     world.point(Hand { at })
     while world.mouse.is_busy() { world.step() }
     return

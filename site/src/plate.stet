@@ -2,8 +2,8 @@
 import browser
 import shading { Vec2, saturate, vec2 }
 import extra/gestures { Motion }
-import ./book { Pointer }
 import ./camera { Pinch }
+import ./pointer { Device, Pointer }
 import ./reader
 
 var pointers = gestures.Pointers()
@@ -22,7 +22,10 @@ pub view Plate() {
       @pointers.cancel(event)
       withdraw()
     }
-    on.pointerleave={withdraw()}
+    on.pointerleave={
+      @pointer.is_pressed = false
+      reader.ask(:leave)
+    }
     on.blur={withdraw()}
     on.wheel.prevent={zoom(gestures.wheel(event, always_zooms: true), event)}
     on.keydown={zoom_by_key(event)}
@@ -30,13 +33,13 @@ pub view Plate() {
     on.keydown.right.prevent={nudge(vec2(0.01, 0))}
     on.keydown.up.prevent={nudge(vec2(0, -0.02))}
     on.keydown.down.prevent={nudge(vec2(0, 0.02))}
-    on.keydown.space.prevent={point(@pointer.at, true)}
-    on.keyup={if event.key == " " { point(@pointer.at, false) }}
+    on.keydown.space.prevent={if not event.repeat { point(@pointer.at, true, :keys) }}
+    on.keyup={if event.key == " " { point(@pointer.at, false, :keys) }}
   ></canvas>
 }
 
-fn point(at: Vec2, is_pressed: Bool) {
-  @pointer = Pointer { at, is_pressed }
+fn point(at: Vec2, is_pressed: Bool, device: Device) {
+  @pointer = Pointer { at, is_pressed, device }
   reader.ask(:point(@pointer))
 }
 
@@ -48,24 +51,38 @@ fn withdraw() {
 
 fn press(event: PointerEvent) {
   @pointers.press(event)
-  if @pointers.count() == 1 { point(share(event.x, event.y, event), true) } else { withdraw() }
+  if @pointers.count() == 1 {
+    point(share(event.x, event.y, event), true, device_of(event))
+  } else {
+    withdraw()
+  }
 }
 
 fn move(event: PointerEvent) {
   motion = @pointers.move(event)
-  if @pointers.count() <= 1 {
-    return point(share(event.x, event.y, event), @pointer.is_pressed)
+  if @pointers.count() > 1 {
+    if motion is some(pinch) { zoom(pinch, event) }
+    return
   }
 
-  if motion is some(pinch) { zoom(pinch, event) }
+  // The finger that's left over from a pinch doesn't aim.
+  if event.touch and not @pointer.is_pressed { return }
+  point(share(event.x, event.y, event), @pointer.is_pressed, device_of(event))
 }
 
 fn lift(event: PointerEvent) {
   @pointers.lift(event)
-  if @pointer.is_pressed { point(@pointer.at, false) }
+  if @pointer.is_pressed { point(@pointer.at, false, device_of(event)) }
 }
 
-fn nudge(by: Vec2) { point((@pointer.at + by).map(saturate), @pointer.is_pressed) }
+// A pen may not hover, so it needs a second tap as a finger does.
+fn device_of(event: PointerEvent) -> Device {
+  if event.touch or event.pen { :finger } else { :mouse }
+}
+
+fn nudge(by: Vec2) {
+  point((@pointer.at + by).map(saturate), @pointer.is_pressed, :keys)
+}
 
 fn zoom(motion: Motion, event: PointerEvent) {
   to = share(motion.x, motion.y, event)

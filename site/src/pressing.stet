@@ -1,5 +1,5 @@
-// Why the reader never bites blind. The page doesn't call this: it's one whole press, written out so
-// that there can be a claim about it from beginning to end.
+// Why the reader never bites blind. The page doesn't call this: it's one whole press, written out
+// so that there can be a claim about it from beginning to end.
 import shading { Vec2 }
 import ./world { Hand, World }
 
@@ -15,6 +15,10 @@ pub fn press(edit world: World, down: Vec2, meanwhile: [Meanwhile], up: Vec2) {
 
   world.point(Hand { at: down, is_pressed: true })
   for event in meanwhile {
+    invariant world.tool == :mouse and world.hand?.is_pressed == true
+    invariant world.primed is none
+      or (old world.hand is not none and world.primed == old world.aim?.root)
+
     match event {
       :move(at) => world.point(Hand { at, is_pressed: true })
       :wait => world.step()

@@ -3,6 +3,7 @@
 import browser
 import gpu
 import graphics
+import shading { vec2 }
 import ./art/paints { Edition, Paints }
 import ./art/picture { Picture }
 import ./book { Book, Order, Report }
@@ -60,7 +61,7 @@ task play {
     if replace(edit @was_gpu_lost, false) { picture = none }
     if @has_gpu == true {
       graphics.resize_to_display(canvas)
-      book.resize(F32(canvas.width) / F32(max(canvas.height, 1)))
+      book.resize(vec2(F32(max(canvas.client_width, 1)), F32(max(canvas.client_height, 1))))
     }
 
     // Without a GPU the book still takes orders, but its time stands still.

@@ -22,7 +22,8 @@ pub data Hand { at: Vec2, is_pressed: Bool = false }
 // What the pointer is just now.
 pub type Tool = can | mouse
 
-// `harvest` is what has come up, and `revision` changes whenever the roots or the aim do.
+// `harvest` is what has come up, and `revision` changes whenever the roots or the aim do. `primed`
+// is the root that the hand was previewing as it pressed, until it moves or lets go.
 pub type World {
   pub readonly plant: Plant,
   pub readonly strain: Strain,
@@ -37,6 +38,7 @@ pub type World {
   pub readonly hand: Hand? = none,
   pub readonly can_tilt: F32 = 0,
   pub readonly aim: Aim? = none,
+  pub readonly primed: RootId? = none,
   pub camera: Camera = Camera {},
   pub readonly revision: Int = 0,
   pub readonly time: F32 = 0,
@@ -60,6 +62,7 @@ pub type World {
   claim every pub method except [point, nibble] {
     @mouse.target() is none or @mouse.target() == old @mouse.target()
   }
+  claim every pub method except [point] { @primed is none or @primed == old @primed }
   // The picture keeps its strands until the revision changes.
   claim every pub method {
     @revision > old @revision
@@ -125,28 +128,50 @@ pub fn World.choose(edit self, tool: Tool) {
   @point(none)
 }
 
-// The mouse is sent as the pointer is let go, so that a finger can try out a root before it bites.
-// She aims only when the pointer moves, or else each heave would slide another root under it.
+// The mouse is sent as the hand lets go, and only to a root that it was previewing before it
+// pressed. She aims only when the hand moves, or else each heave would slide another root under it.
 pub fn World.point(edit self, hand: Hand?) {
-  spec is_click =
-    (old @tool) == :mouse and old @hand?.is_pressed == true and hand?.is_pressed == false
+  spec was_pressed = old @hand?.is_pressed == true
+  spec stays = hand is some(held) and held.at == old @hand?.at
+  spec is_click = (old @tool) == :mouse and was_pressed and hand?.is_pressed == false
 
-  // After a click she's going to bite what was previewed, or nothing if nothing was.
-  claim @mouse.target() == if is_click { old @aim?.root } else { old @mouse.target() }
+  // Only the start of a press primes a root, and only if the hand was there already.
+  claim if stays and hand?.is_pressed == true {
+    @primed == if was_pressed { old @primed } else { old @aim?.root }
+  } else {
+    @primed is none
+  }
+
+  // A click sends her to the primed root, if that's still previewed. Any other calls her off.
+  claim if is_click {
+    @mouse.target() == if stays and old @primed == old @aim?.root { old @primed } else { none }
+  } else {
+    @mouse.target() == old @mouse.target()
+  }
+
   claim identical(@plant, old @plant)
 
   // A hand that stays where it is keeps its preview, through a press and a release.
-  claim if hand is some(held) and held.at == old @hand?.at and old @aim is not none {
-    @aim == old @aim
+  claim if stays and old @aim is not none { @aim == old @aim }
+
+  (before, primed) = (replace(edit @hand, hand), @primed.take())
+  now = hand else return @aim_at(none)
+  (was_down, is_still) = (before?.is_pressed == true, before?.at == now.at)
+  if is_still and now.is_pressed {
+    @primed = if was_down { primed } else { @aim?.root }
   }
 
-  before = replace(edit @hand, hand)
-  now = hand else return @aim_at(none)
-  if @tool == :mouse and before?.is_pressed == true and not now.is_pressed {
-    if @aim?.root is some(root) { @nibble(root) } else { @mouse.call_off() }
-  } else if @is_won() {
+  if @tool == :mouse and was_down and not now.is_pressed {
+    if is_still and primed is some(root) and root == @aim?.root {
+      @nibble(root)
+    } else {
+      @mouse.call_off()
+    }
+  }
+
+  if @is_won() {
     @flight.comb(now.at, now.at - (before?.at else now.at))
-  } else if @tool == :mouse and (before?.at != now.at or (now.is_pressed and @aim is none)) {
+  } else if @tool == :mouse and (not is_still or (now.is_pressed and @aim is none)) {
     @mouse.call(@land.rest_of(now.at))
     @aim_at(aim.root_near(now.at, @plant, @strain, @land))
   }
@@ -167,6 +192,8 @@ pub fn World.nibble(edit self, root: RootId) {
 }
 
 pub fn World.step(edit self) {
+  claim @tool == old @tool and identical(@hand, old @hand)
+
   @steps += 1
   @time = F32(@steps) * step_seconds
   @family.step(@time, @task())

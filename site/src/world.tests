@@ -44,6 +44,7 @@ fn hauling(buried: [Kind]) -> World {
 }
 
 fn click(edit world: World, at: Vec2) {
+  world.point(Hand { at })
   world.point(Hand { at, is_pressed: true })
   world.point(Hand { at })
 }
