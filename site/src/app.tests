@@ -545,3 +545,17 @@ test "Space with no preview only aims, and the next Space bites" {
   wait(time_to_bite)
   expect not is_unbitten(tab)
 }
+
+test "a click on the tail that closes the panel doesn't bite, and the next one does" {
+  set_time_limit(10m)
+  tab = open_hauling()
+  tab.click("Bury and paint")
+  point(tab, 0, 11)
+  click(tab)
+  wait(time_to_bite)
+  expect not tab.is_visible(css(".settings")) and is_unbitten(tab)
+
+  click(tab)
+  wait(time_to_bite)
+  expect caption(tab) == "And up came the turnip, with nothing at all!"
+}
