@@ -559,3 +559,47 @@ test "a click on the tail that closes the panel doesn't bite, and the next one d
   wait(time_to_bite)
   expect caption(tab) == "And up came the turnip, with nothing at all!"
 }
+
+type Scene = watering | hauling | mouse_on_her_way | watching
+
+test "a press on the picture that closes the panel does nothing else, whatever is going on" {
+  set_time_limit(10m)
+  scene: Scene = each(:watering, :hauling, :mouse_on_her_way, :watching)
+  tab = match scene {
+    :watering => open_book()
+    :hauling | :mouse_on_her_way => open_hauling()
+    :watching => open_and_watch()
+  }
+
+  if scene == :mouse_on_her_way {
+    point(tab, 0, 11)
+    click(tab)
+  }
+
+  wait(100ms)
+  tally = tab.texts(css(".tally"))
+  held_for = if scene == :watering { 1s } else { 100ms }
+  tab.click("Bury and paint")
+  expect tab.is_visible(css(".settings"))
+  is_finger = each(false, true)
+  if is_finger {
+    touch(tab, -20, 18)
+    tab.finger_move(css("canvas"), 355, 264)
+    wait(held_for)
+    tab.finger_up()
+  } else {
+    point(tab, -20, 18)
+    tab.pointer_down()
+    point(tab, -19.5, 18)
+    wait(held_for)
+    tab.pointer_up()
+  }
+
+  wait(time_to_bite)
+  expect not tab.is_visible(css(".settings")) and not tab.is_visible(tap_again)
+  match scene {
+    :watering | :hauling => expect tab.texts(css(".tally")) == tally
+    :mouse_on_her_way => expect caption(tab).starts_with("And up came the turnip")
+    :watching => expect tab.attribute("Just watch", "aria-pressed") == "true"
+  }
+}
