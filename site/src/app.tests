@@ -576,8 +576,6 @@ test "a press on the picture that closes the panel does nothing else, whatever i
     click(tab)
   }
 
-  wait(100ms)
-  tally = tab.texts(css(".tally"))
   held_for = if scene == :watering { 1s } else { 100ms }
   tab.click("Bury and paint")
   expect tab.is_visible(css(".settings"))
@@ -598,7 +596,9 @@ test "a press on the picture that closes the panel does nothing else, whatever i
   wait(time_to_bite)
   expect not tab.is_visible(css(".settings")) and not tab.is_visible(tap_again)
   match scene {
-    :watering | :hauling => expect tab.texts(css(".tally")) == tally
+    // This is what the first seedling grows to if it's left alone.
+    :watering | :hauling =>
+      expect tab.texts(css(".tally")) == ["4,416 root hairs, holding 2 of 14 treasures"]
     :mouse_on_her_way => expect caption(tab).starts_with("And up came the turnip")
     :watching => expect tab.attribute("Just watch", "aria-pressed") == "true"
   }

@@ -51,10 +51,11 @@ fn withdraw() {
 
 fn press(event: PointerEvent) {
   @pointers.press(event)
-  if @pointers.count() == 1 {
+  if @pointers.count() > 1 { return withdraw() }
+
+  // The press that closes the panel does nothing else.
+  if not reader.was_panel_open {
     point(share(event.x, event.y, event), true, device_of(event))
-  } else {
-    withdraw()
   }
 }
 

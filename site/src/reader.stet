@@ -19,8 +19,18 @@ live paints = Paints(@edition)
 var was_gpu_lost = false
 var screen: HTMLCanvasElement? = none
 var orders: List<Order> = []
+var is_panel_open = false
+
+// Whether "Bury and paint" has been open since the last frame. A press outside the panel closes it
+// before the picture hears of that press, so the picture has to go by this.
+pub var was_panel_open = false
 
 pub fn show_on(canvas: HTMLCanvasElement) { @screen = canvas }
+
+pub fn note_panel(is_open: Bool) {
+  @is_panel_open = is_open
+  if is_open { @was_panel_open = true }
+}
 
 pub fn paint_in(chosen: Edition) { @edition = chosen }
 
@@ -58,6 +68,7 @@ task play {
     now = await Window.next_frame()
     seconds = min((now - last_frame) / 1000, longest_frame_seconds)
     last_frame = now
+    @was_panel_open = @is_panel_open
     if replace(edit @was_gpu_lost, false) { picture = none }
     if @has_gpu == true {
       graphics.resize_to_display(canvas)

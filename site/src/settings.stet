@@ -59,9 +59,14 @@ view Hoard() {
 }
 
 view TypedFields() {
-  // A press outside the panel removes a field before it can report its change.
-  task enter_on_closing {
-    on_exit(() => enter_fields())
+  task follow_panel {
+    reader.note_panel(is_open: true)
+    on_exit(() => {
+      // A press outside the panel removes a field before it can report its change.
+      enter_fields()
+      reader.note_panel(is_open: false)
+    })
+
     loop { await sleep(24h) }
   }
 
