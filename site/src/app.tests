@@ -603,3 +603,31 @@ test "a press on the picture that closes the panel does nothing else, whatever i
     :watching => expect tab.attribute("Just watch", "aria-pressed") == "true"
   }
 }
+
+// The storyteller has just been handed a tale whose turnip is out, and turns the page in 18
+// seconds.
+fn open_ending() -> BrowserTab {
+  tab = open_hauling()
+  point(tab, 0, 11)
+  click(tab)
+  wait(time_to_bite)
+  tab.click("Just watch")
+  tab
+}
+
+test "the storyteller waits while a seed is being typed, and then tells that one" {
+  set_time_limit(10m)
+  tab = open_ending()
+  tab.click("Bury and paint")
+  tab.type("Seed", "73")
+  wait(18s)
+  expect tab.value("Seed") == "73" and caption(tab).starts_with("And up came the turnip")
+
+  point(tab, -100, 20)
+  click(tab)
+  expect not tab.is_visible(css(".settings"))
+  expect caption(tab).starts_with("Grandfather planted a turnip.")
+  expect tab.attribute("Just watch", "aria-pressed") == "true"
+  tab.click("Bury and paint")
+  expect tab.value("Seed") == "73"
+}
