@@ -121,7 +121,12 @@ pub fn Book.resize(edit self, size: Vec2) {
   @world.camera.aspect = size.x / size.y
 }
 
-pub fn Book.pass_time(edit self, seconds: F64) {
+pub fn Book.pass_time(edit self, seconds: F64, is_panel_open: Bool = false) {
+  // The storyteller may finish a tale while the panel is open, but doesn't turn the page.
+  claim if is_panel_open {
+    @seed == old @seed and identical(@world.plant.things, old @world.plant.things)
+  }
+
   @unspent += seconds
   @blankness = max(@blankness - F32(seconds), 0)
   while @unspent >= step_seconds {

@@ -77,7 +77,7 @@ task play {
 
     // Without a GPU the book still takes orders, but its time stands still.
     for order in replace(edit @orders, []) { book.obey(order) }
-    if @has_gpu == true { book.pass_time(seconds) }
+    if @has_gpu == true { book.pass_time(seconds, is_panel_open: @is_panel_open) }
     @report = book.report()
     if @has_gpu != true { continue }
 
