@@ -631,3 +631,22 @@ test "the storyteller waits while a seed is being typed, and then tells that one
   tab.click("Bury and paint")
   expect tab.value("Seed") == "73"
 }
+
+test "the storyteller tells the same seed again if it's entered at the ending, and only then" {
+  set_time_limit(10m)
+  tab = open_ending()
+  for (typed, key, words) in [
+    ("1", "escape", "And up"), ("1x", "enter", "And up"), ("1", "enter", "Grandfather"),
+  ] {
+    tab.click("Bury and paint")
+    tab.type("Seed", "")
+    tab.type("Seed", typed)
+    tab.press(key)
+    tab.click(css(".caption"))
+    wait(200ms)
+    expect caption(tab).starts_with(words)
+  }
+
+  tab.click("Bury and paint")
+  expect tab.value("Seed") == "1"
+}

@@ -135,6 +135,7 @@ pub fn Book.pass_time(edit self, seconds: F64, is_panel_open: Bool = false) {
     @unspent -= step_seconds
   }
 
+  if is_panel_open { return }
   if @teller is not none and storyteller.has_finished(@world) { @obey(:plant_another) }
 }
 

@@ -13,6 +13,18 @@ test "left alone, the book tells one tale and starts another" {
   expect book.seed == 2 and book.report().is_watching and not book.report().is_won
 }
 
+test "the storyteller finishes a tale under the open panel, and goes on once it closes" {
+  var book = Book()
+  book.pass_time(60)
+  book.pass_time(60, is_panel_open: true)
+  expect book.seed == 1 and storyteller.has_finished(book.world)
+
+  entered: u32? = each(none, 73)
+  if entered is some(seed) { book.obey(:reseed(seed)) }
+  book.pass_time(1)
+  expect book.seed == (entered else 2) and book.report().is_watching and not book.report().is_won
+}
+
 test "a press takes the tale over, and it can be handed back" {
   var book = Book()
   book.obey(:point(Pointer { at: vec2(0.5, 0.5), is_pressed: true }))

@@ -8,6 +8,7 @@ import ./things
 // What's in the two fields, which the reader may not have entered yet.
 var typed_label = ""
 var typed_seed: u32? = none
+var is_seed_edited = false
 
 task follow_seed {
   restart on reader.report.seed
@@ -85,8 +86,9 @@ view TypedFields() {
     <input
       inputmode="numeric"
       value={edit @typed_seed}
+      on.input={@is_seed_edited = true}
       on.change={enter_fields()}
-      on.keydown.escape={@typed_seed = reader.report.seed}
+      on.keydown.escape={(@typed_seed, @is_seed_edited) = (reader.report.seed, false)}
     />
   </label>
 }
@@ -94,6 +96,12 @@ view TypedFields() {
 fn enter_fields() {
   reader.wrap_parcel(@typed_label)
   seed = @typed_seed else reader.report.seed
-  if seed != reader.report.seed { reader.ask(:reseed(seed)) }
-  @typed_seed = seed
+
+  // The storyteller is about to leave this seed, so entering it asks for it again.
+  is_encore = @is_seed_edited
+    and @typed_seed is not none
+    and reader.report.is_watching
+    and reader.report.is_won
+  if seed != reader.report.seed or is_encore { reader.ask(:reseed(seed)) }
+  (@typed_seed, @is_seed_edited) = (seed, false)
 }
