@@ -650,3 +650,21 @@ test "the storyteller tells the same seed again if it's entered at the ending, a
   tab.click("Bury and paint")
   expect tab.value("Seed") == "1"
 }
+
+test "after a reload, the picture has the same things in the same places and colors" {
+  set_time_limit(10m)
+  tab = open_book()
+  for control in ["Bury and paint", "Bedtime", "piano"] { tab.click(control) }
+  tab.type("And a parcel of", "I")
+  tab.type("Seed", "42")
+  tab.press("enter")
+  tab.reload()
+  look(tab)
+  buried = things.bury(Kind.all.filter(kind => kind != :piano), 42)
+  parcel = buried.first_where(it => it.kind == :parcel) else panic("not buried")
+  margin = parcel.at + shading.direction(parcel.angle) * 3.4
+  expect is_near(color(tab, parcel.at.x, parcel.at.y), :ink)
+    and color(tab, margin.x, margin.y).b > 200
+  expect color(tab, -20, -46).g < 60  // The night sky.
+  expect tab.has_text(css(".tally"), "of 14 treasures")
+}

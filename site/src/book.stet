@@ -1,6 +1,7 @@
 // The book holds one telling after another, and carries out what the reader asks for.
 import shading { Vec2, vec2 }
 import ./camera { Pinch }
+import ./choices { Choices }
 import ./pointer { Pointer, Trail }
 import ./story
 import ./storyteller { Storyteller }
@@ -15,7 +16,7 @@ pub type Order =
   | zoom(Pinch)
   | watch(Bool)
   | reseed(u32)
-  | bury(Kind, Bool)
+  | bury(List<Kind>)
 
 // What the page shows beside the picture.
 pub data Report {
@@ -25,7 +26,6 @@ pub data Report {
   tool: Tool = :can,
   is_won: Bool = false,
   seed: u32 = 1,
-  buried: List<Kind> = [],
   is_watching: Bool = false,
   is_awaiting_tap: Bool = false,
 }
@@ -42,11 +42,17 @@ pub type Book {
   pub readonly blankness: F32 = 0,
   unspent: F64 = step_seconds / 4,
 }
+  // A reload needs only the list and the seed to bury the same things in the same places.
+  claim identical(@world.plant.things, things.bury(@buried, @seed))
 
 // The book tells itself until the reader takes a hand.
-pub fn Book.new() -> Book {
-  first = World(things.usual, 1)
-  Book { teller: Storyteller(first, 1), world: first, seed: 1, buried: things.usual }
+pub fn Book.new(chosen: Choices = choices.defaults) -> Book {
+  claim result.seed == chosen.seed and result.buried == chosen.buried()
+  claim result.teller is not none
+
+  (buried, seed) = (chosen.buried(), chosen.seed)
+  first = World(buried, seed)
+  Book { teller: Storyteller(first, seed), world: first, seed, buried }
 }
 
 pub fn Book.obey(edit self, order: Order) {
@@ -61,13 +67,9 @@ pub fn Book.obey(edit self, order: Order) {
     }
     :zoom(pinch) => @world.camera.follow(pinch)
     :watch(is_on) => @watch(is_on)
-    :plant_another => @plant(@seed +% 1)
-    :reseed(seed) => @plant(seed)
-    :bury(kind, is_wanted) => {
-      @buried.retain(other => other != kind)
-      if is_wanted { @buried.push(kind) }
-      @plant(@seed)
-    }
+    :plant_another => @plant(@buried, @seed +% 1)
+    :reseed(seed) => @plant(@buried, seed)
+    :bury(kinds) => @plant(kinds, @seed)
   }
 }
 
@@ -104,8 +106,8 @@ fn Book.has_tapped_preview(self) -> Bool {
   last.device == :finger and not last.is_pressed and @teller is none and @world.aim is not none
 }
 
-fn Book.plant(edit self, seed: u32) {
-  @seed = seed
+fn Book.plant(edit self, take buried: List<Kind>, seed: u32) {
+  (@buried, @seed) = (buried, seed)
   if @world.is_won() { @blankness = 1 }
   @world = @world.replanted(@buried, seed)
   @watch(@teller is not none)
@@ -147,7 +149,6 @@ pub fn Book.report(self) -> Report {
     tool: @world.tool,
     is_won: @world.is_won(),
     seed: @seed,
-    buried: @buried,
     is_watching: @teller is not none,
     is_awaiting_tap: @has_tapped_preview() and not @world.mouse.is_busy(),
   }

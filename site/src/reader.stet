@@ -4,18 +4,24 @@ import browser
 import gpu
 import graphics
 import shading { vec2 }
+import storage
 import ./art/paints { Edition, Paints }
 import ./art/picture { Picture }
 import ./book { Book, Order, Report }
+import ./choices { Choices }
+import ./things { Kind }
 
 // A hidden tab gets no frames, so no more time than this may pass between two.
 const longest_frame_seconds = 0.07
 
+live kept = storage.slot("choices", choices.defaults, shows_notice: false)
+
+// The page goes by its own copy, so neither a failed save nor another tab's changes this tale.
+pub var chosen = @kept.value
+live paints = Paints(@chosen.edition)
+
 pub var has_gpu: Bool? = none
 pub var report = Report {}
-pub var edition = Edition.gouache
-pub var parcel_label = ""
-live paints = Paints(@edition)
 var was_gpu_lost = false
 var screen: HTMLCanvasElement? = none
 var orders: List<Order> = []
@@ -32,12 +38,31 @@ pub fn note_panel(is_open: Bool) {
   if is_open { @was_panel_open = true }
 }
 
-pub fn paint_in(chosen: Edition) { @edition = chosen }
+pub fn paint_in(edition: Edition) { keep(Choices { ..@chosen, edition }) }
+
+pub fn tick(kind: Kind, is_wanted: Bool) {
+  var ticked = @chosen.ticked.filter(other => other != kind)
+  if is_wanted { ticked.push(kind) }
+  rebury(Choices { ..@chosen, ticked })
+}
 
 // Buries a parcel with this on its label, or none if it's blank.
-pub fn wrap_parcel(words: Str) {
-  if words.is_blank() != @parcel_label.is_blank() { ask(:bury(:parcel, not words.is_blank())) }
-  @parcel_label = words.trim()
+pub fn wrap_parcel(words: Str) { rebury(Choices { ..@chosen, parcel_label: words.trim() }) }
+
+pub fn reseed(seed: u32) {
+  ask(:reseed(seed))
+  keep(Choices { ..@chosen, seed })
+}
+
+fn rebury(next: Choices) {
+  if next.buried() != @chosen.buried() { ask(:bury(next.buried())) }
+  keep(next)
+}
+
+fn keep(next: Choices) {
+  if next == @chosen { return }
+  @chosen = next
+  @kept.set(next)
 }
 
 // Orders wait for the next frame, so that even the quickest tap isn't missed. While there's no
@@ -62,7 +87,7 @@ task find_gpu {
 task play {
   run while @screen is some(canvas)
 
-  var book = Book(), picture: Picture? = none
+  var book = Book(chosen: @chosen), picture: Picture? = none
   var last_frame = await Window.next_frame()
   loop {
     now = await Window.next_frame()
@@ -79,11 +104,12 @@ task play {
     for order in replace(edit @orders, []) { book.obey(order) }
     if @has_gpu == true { book.pass_time(seconds, is_panel_open: @is_panel_open) }
     @report = book.report()
+    if @report.seed != @chosen.seed { keep(Choices { ..@chosen, seed: @report.seed }) }
     if @has_gpu != true { continue }
 
     if picture is none { picture = Picture(book.world) }
     if edit picture is some(shown) {
-      shown.write_label(@parcel_label)
+      shown.write_label(@chosen.parcel_label)
       shown.update(book.world, F32(seconds))
       shown.draw(book.world, @paints, book.blankness, canvas)
     }

@@ -41,6 +41,56 @@ test "a reload keeps the colours, what's buried, the parcel's word and the seed"
   expect tab.attribute("Water", "aria-pressed") == "true"
 }
 
+test "if what was kept is damaged, the page opens from its defaults, and keeps the next choice" {
+  tab = open_panel()
+  wait(100ms)
+  defaults = shown(tab)
+  choose_all_four(tab)
+  text = tab.stored(:local, "choices") else panic("nothing was kept")
+  damaged: Text = each(
+    "nonsense",
+    "",
+    "null",
+    `{"seed":42}`,
+    text.first_bytes(text.size - 1),
+    text.replace("42", "-1"),
+    text.replace("42", "4294967296"),
+    text.replace("bedtime", "neon"),
+    text.replace("cellar", "dragon"),
+  )
+  tab.store(:local, "choices", damaged)
+  reload(tab)
+  expect shown(tab) == defaults and tab.is_checked("Summer gouache") and tab.value("Seed") == "1"
+
+  tab.click("Blue china")
+  reload(tab)
+  expect tab.is_checked("Blue china")
+}
+
+test "with the storage full, a choice still takes effect" {
+  (roomy, full) = (open_panel(), open_tab("/", browser: "another"))
+  full.set_storage_full(true)
+  full.click("Bury and paint")
+  for tab in [roomy, full] { choose_all_four(tab) }
+  wait(100ms)
+  expect full.stored(:local, "choices") is none
+  expect full.screen() == roomy.screen()
+    and shown(full) == shown(roomy)
+    and full.is_checked("Bedtime")
+}
+
+test "another tab's choices leave this one alone until it's reloaded" {
+  (this, other) = (open_panel(), open_panel())
+  wait(100ms)
+  before = shown(this)
+  choose_all_four(other)
+  wait(100ms)
+  expect shown(this) == before
+  this.press("escape")
+  reload(this)
+  expect shown(this) == shown(other) and this.is_checked("Bedtime")
+}
+
 type Deed = paint(Edition) | toggle(Kind) | seed(u32) | plant_another
 
 // With no GPU the roots don't grow, so the tally is a sign of what's buried and where.
@@ -51,10 +101,14 @@ fn shown(tab: BrowserTab) -> List<Text> {
     + tab.texts(css(".tally"))
 }
 
-test "whatever is chosen, in any order, the page is the same after a reload" (deeds: [Deed; 4]) {
+test "whatever is chosen, in any order, the page is the same after a reload" {
   set_time_limit(4m)
+  deeds: List<Deed> = [
+    :paint(:china), :toggle(:parcel), :toggle(:stone), :seed(u32.max_value()), :plant_another,
+  ]
+  (first, second) = (each(0..5), each(0..5))
   tab = open_panel()
-  for deed in deeds {
+  for deed in [deeds[first], deeds[second]] {
     match deed {
       :paint(edition) => tab.click(edition.title)
       :toggle(:parcel) => {

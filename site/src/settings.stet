@@ -6,14 +6,14 @@ import ./reader
 import ./things
 
 // What's in the two fields, which the reader may not have entered yet.
-var typed_label = ""
+var typed_label = reader.chosen.parcel_label
 var typed_seed: u32? = none
 var is_seed_edited = false
 
 task follow_seed {
-  restart on reader.report.seed
+  restart on reader.chosen.seed
 
-  @typed_seed = reader.report.seed
+  @typed_seed = reader.chosen.seed
 }
 
 pub view Settings() {
@@ -34,7 +34,7 @@ view Editions() {
         <input
           type="radio"
           name="edition"
-          checked={reader.edition == edition}
+          checked={reader.chosen.edition == edition}
           on.change={reader.paint_in(edition)}
         />
         {edition.title}
@@ -50,8 +50,8 @@ view Hoard() {
       <label>
         <input
           type="checkbox"
-          checked={reader.report.buried.has(kind)}
-          on.change={reader.ask(:bury(kind, checked))}
+          checked={reader.chosen.ticked.has(kind)}
+          on.change={reader.tick(kind, checked)}
         />
         {kind.noun}
       </label>
@@ -78,7 +78,7 @@ view TypedFields() {
       placeholder="a word, or an emoji"
       value={edit @typed_label}
       on.change={enter_fields()}
-      on.keydown.escape={@typed_label = reader.parcel_label}
+      on.keydown.escape={@typed_label = reader.chosen.parcel_label}
     />
   </label>
   <label>
@@ -88,20 +88,20 @@ view TypedFields() {
       value={edit @typed_seed}
       on.input={@is_seed_edited = true}
       on.change={enter_fields()}
-      on.keydown.escape={(@typed_seed, @is_seed_edited) = (reader.report.seed, false)}
+      on.keydown.escape={(@typed_seed, @is_seed_edited) = (reader.chosen.seed, false)}
     />
   </label>
 }
 
 fn enter_fields() {
   reader.wrap_parcel(@typed_label)
-  seed = @typed_seed else reader.report.seed
+  seed = @typed_seed else reader.chosen.seed
 
   // The storyteller is about to leave this seed, so entering it asks for it again.
   is_encore = @is_seed_edited
     and @typed_seed is not none
     and reader.report.is_watching
     and reader.report.is_won
-  if seed != reader.report.seed or is_encore { reader.ask(:reseed(seed)) }
+  if seed != reader.chosen.seed or is_encore { reader.reseed(seed) }
   (@typed_seed, @is_seed_edited) = (seed, false)
 }

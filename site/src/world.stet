@@ -73,6 +73,7 @@ pub type World {
   }
 
 pub fn World.new(buried: [Kind], seed: Int) -> World {
+  claim identical(result.plant.things, things.bury(buried, seed))
   claim not result.is_won() and not result.mouse.is_busy()
   claim every root in result.plant.tug.roots.all { not root.is_bitten }
 
@@ -92,6 +93,7 @@ pub fn World.new(buried: [Kind], seed: Int) -> World {
 // A new telling, for the same window.
 pub fn World.replanted(self, buried: [Kind], seed: Int) -> World {
   claim result.revision > @revision
+  claim identical(result.plant.things, things.bury(buried, seed))
   claim not result.is_won() and not result.mouse.is_busy()
   claim every root in result.plant.tug.roots.all { not root.is_bitten }
 
@@ -104,6 +106,7 @@ pub fn World.replanted(self, buried: [Kind], seed: Int) -> World {
 
 // It rained last night, so the tale opens with a few roots already grown.
 fn seedling(take buried: List<Thing>, edit dice: Dice) -> Plant {
+  claim identical(result.things, old buried)
   claim not result.tug.is_free() and every root in result.tug.roots.all { root.is_living }
 
   var sprouted = Plant(buried)
