@@ -12,7 +12,7 @@ var pointer = Pointer { at: vec2(0.5, 0.75), is_pressed: false }
 pub view Plate() {
   <canvas
     role="img"
-    aria-label="Seven relatives pull at a turnip, whose roots spread through a cutaway of the countryside. The arrow keys move the can or the mouse, Space pours or bites, and plus and minus zoom."
+    aria-label="Seven relatives pull at a turnip, whose roots spread through a cutaway of the countryside. The arrow keys move the can or the mouse, Space pours, aims or bites, and plus and minus zoom."
     tabindex="0"
     on.mount={reader.show_on(element)}
     on.pointerdown={if event.button == 0 { press(event) }}
@@ -66,7 +66,7 @@ fn move(event: PointerEvent) {
     return
   }
 
-  // The finger that's left over from a pinch doesn't aim.
+  // A finger that closed the panel, or is left over from a pinch, doesn't aim.
   if event.touch and not @pointer.is_pressed { return }
   point(share(event.x, event.y, event), @pointer.is_pressed, device_of(event))
 }
