@@ -598,7 +598,7 @@ test "a press on the picture that closes the panel does nothing else, whatever i
   match scene {
     // This is what the first seedling grows to if it's left alone.
     :watering | :hauling =>
-      expect tab.texts(css(".tally")) == ["4,416 root hairs, holding 2 of 14 treasures"]
+      expect tab.texts(css(".tally")) == ["4,416 root hairs, holding 2 of 14 treasures, pleasing 4 of 7"]
     :mouse_on_her_way => expect caption(tab).starts_with("And up came the turnip")
     :watching => expect tab.attribute("Just watch", "aria-pressed") == "true"
   }

@@ -222,7 +222,7 @@ test "a tap on the tail only aims, and a second within a fingertip bites that ve
   var book = full_grown()
   tap(edit book, on_tail)
   expect wait_for_bites(edit book) == [] and book.report().is_awaiting_tap
-  expect book.report().tally.ends_with("holding 14 of 14 treasures")
+  expect book.report().tally.ends_with("holding 14 of 14 treasures, pleasing 5 of 7")
   expect book.report().caption.starts_with("This bite will be enough! It lets go of the cellar, ")
 
   tap(edit book, on_tail + each(vec2(5, 0), vec2(0, 20)))

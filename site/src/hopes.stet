@@ -1,9 +1,20 @@
 // What each relative wants to come up, or dreads.
 import random
 import ./family { Relative }
+import ./roots { Roots }
 import ./things { Kind, Thing }
 
 pub data Hope { relative: Relative, kind: Kind, is_dread: Bool }
+
+// Whether its relative would be pleased if the turnip came up with these roots. One spoon is enough
+// to count as spoons.
+pub fn Hope.is_met(self, roots: Roots, buried: [Thing]) -> Bool {
+  for id, thing in buried {
+    if thing.kind == @kind and roots.holds(id) { return not @is_dread }
+  }
+
+  @is_dread
+}
 
 // The kinds of treasure that are in the soil.
 fn treasures(buried: [Thing]) -> List<Kind> {

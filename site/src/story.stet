@@ -75,11 +75,9 @@ pub fn tally(world: World) -> Text {
     if roots.holds(id) { held += 1 }
   }
 
-  if buried == 0 {
-    hairs
-  } else {
-    "{hairs}, holding {held} of {buried.with_noun("treasure", "treasures")}"
-  }
+  if buried == 0 { return hairs }
+  holding = "holding {held} of {buried.with_noun("treasure", "treasures")}"
+  "{hairs}, {holding}, pleasing {world.hopes.count(hope => world.pleases(hope))} of {world.hopes.size}"
 }
 
 // How much of her share the mouse has done, from 0 to 100.

@@ -5,6 +5,7 @@ import ./camera { Camera }
 import ./dice { Dice }
 import ./family { Family, Task }
 import ./flight { Flight }
+import ./hopes { Hope }
 import ./land { Land }
 import ./mouse { Mouse }
 import ./plant { Plant }
@@ -27,6 +28,7 @@ pub type Tool = can | mouse
 pub type World {
   pub readonly plant: Plant,
   pub readonly strain: Strain,
+  pub readonly hopes: List<Hope>,
   pub readonly harvest: List<ThingId> = [],
   pub readonly land: Land = Land(),
   pub readonly cottage_x: F32,
@@ -81,6 +83,7 @@ pub fn World.new(buried: [Kind], seed: Int) -> World {
   sprouted = seedling(things.bury(buried, seed), edit dice)
   var world = World {
     strain: Strain(sprouted),
+    hopes: hopes.deal(sprouted.things, seed),
     plant: sprouted,
     cottage_x: things.cottage_x(seed),
     dice,
@@ -125,6 +128,9 @@ fn seedling(take buried: List<Thing>, edit dice: Dice) -> Plant {
 }
 
 pub fn World.is_won(self) -> Bool { @plant.tug.is_free() }
+
+// The bubbles, the tally, the words and the family's faces all go by this.
+pub fn World.pleases(self, hope: Hope) -> Bool { hope.is_met(@plant.tug.roots, @plant.things) }
 
 pub fn World.choose(edit self, tool: Tool) {
   @tool = tool

@@ -1,0 +1,53 @@
+// Ways for a test to play a tale.
+import shading { vec2 }
+import ./aim { Aim }
+import ./roots { RootId, ThingId }
+import ./things { Kind }
+import ./world { Hand, World }
+
+pub fn run(edit world: World, seconds: Int) {
+  for _ in 0..seconds * 60 { world.step() }
+}
+
+pub fn first_of(world: World, kind: Kind) -> ThingId {
+  world.plant.things.find_where(thing => thing.kind == kind) else panic("not buried")
+}
+
+// Dribbles water on the first thing of this kind until a living root clasps it, and lets the roots
+// settle.
+pub fn water(edit world: World, kind: Kind) {
+  id = first_of(world, kind)
+  thing = copy world.plant.things[id]
+  world.choose(:can)
+  for _ in 0..5 {
+    if world.plant.tug.roots.holds(id) { return }
+    world.point(Hand { at: thing.at - vec2(0, kind.height), is_pressed: true })
+    for _ in 0..12 { world.step() }
+    world.point(none)
+    run(edit world, 16)
+  }
+
+  panic("no root came")
+}
+
+pub fn aim(edit world: World, root: RootId) {
+  world.choose(:mouse)
+  world.aim_at(root)
+}
+
+pub fn bite(edit world: World, root: RootId) {
+  world.nibble(root)
+  while world.mouse.is_busy() { world.step() }
+}
+
+// Frees the turnip, by the largest bites that let go of nothing.
+pub fn land_all(edit world: World) {
+  while not world.is_won() {
+    loads = world.plant.tug.loads()
+    root = List
+      .filled_by(loads.size, id => id)
+      .sorted_by(id => -loads[id])
+      .first_where(id => loads[id] > 0 and Aim(world.plant, id).dropped.is_empty())
+    bite(edit world, root else panic("every bite lets go of something"))
+  }
+}
