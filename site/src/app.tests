@@ -239,7 +239,7 @@ test "the turnip flies up with its beard and the chest, and leaves the rest behi
   wait(1s)
   point(tab, -6.5, 23)  // The only strand that leads to the submarine.
   wait(100ms)
-  expect caption(tab) == "This bite will be enough! It lets go of the submarine."
+  expect caption(tab) == "This bite will be enough! It lets go of the submarine. It would disappoint Brother."
   click(tab)
   wait(5s)
   look(tab)
@@ -247,7 +247,7 @@ test "the turnip flies up with its beard and the chest, and leaves the rest behi
 
   wait(9s)
   look(tab)
-  expect caption(tab) == "And up came the turnip, with the treasure chest and a stone!"
+  expect caption(tab) == "And up came the turnip, with the treasure chest and a stone! Grandfather, Grandmother and Baby got their hope, but Uncle, Aunt, Sister and Brother didn't."
   expect colors_near(tab, 0, -97).any(it => is_near(it, :turnip))
   expect colors_near(tab, 0, -75).any(is_cream)
   expect colors_near(tab, 13, -61).any(it => is_near(it, :wood))
@@ -512,7 +512,9 @@ fn is_unbitten(tab: BrowserTab) -> Bool {
 const tap_again = "Tap again to bite."
 
 const tail_preview =
-  "This bite will be enough! It lets go of the submarine, the treasure chest and a stone."
+  "This bite will be enough! It lets go of the submarine, the treasure chest and a stone. It would disappoint Grandfather and Brother."
+
+const bare_ending = "And up came the turnip, with nothing at all! Grandmother and Baby got their hope, but Grandfather, Uncle, Aunt, Sister and Brother didn't."
 
 test "a finger's first tap only aims, and a second beside it bites" {
   set_time_limit(10m)
@@ -527,7 +529,7 @@ test "a finger's first tap only aims, and a second beside it bites" {
   tap(tab, 1.25, 11)
   expect not tab.is_visible(tap_again)
   wait(time_to_bite)
-  expect caption(tab) == "And up came the turnip, with nothing at all!"
+  expect caption(tab) == bare_ending
 }
 
 test "Space with no preview only aims, and the next Space bites" {
@@ -557,7 +559,7 @@ test "a click on the tail that closes the panel doesn't bite, and the next one d
 
   click(tab)
   wait(time_to_bite)
-  expect caption(tab) == "And up came the turnip, with nothing at all!"
+  expect caption(tab) == bare_ending
 }
 
 type Scene = watering | hauling | mouse_on_her_way | watching

@@ -228,7 +228,7 @@ test "a tap on the tail only aims, and a second within a fingertip bites that ve
   tap(edit book, on_tail + each(vec2(5, 0), vec2(0, 20)))
   expect not book.report().is_awaiting_tap
   expect wait_for_bites(edit book) == [roots.tail]
-  expect book.report().caption == "And up came the turnip, with nothing at all!"
+  expect book.report().caption == "And up came the turnip, with nothing at all! Grandmother and Baby got their hope, but Grandfather, Uncle, Aunt, Sister and Brother didn't."
 }
 
 test "a tap farther off aims afresh, or clears the preview on bare soil" {

@@ -1,5 +1,6 @@
 // The words under the picture.
 import ./aim { Aim }
+import ./family { Relative }
 import ./plant { hairs_per_root }
 import ./things { Kind }
 import ./tug { Tug }
@@ -19,7 +20,7 @@ pub fn caption(world: World) -> Text {
     return growing(world.family.effort > 0.3, world.plant.joints.size)
   }
 
-  if world.aim is some(aim) { return foretelling(aim) }
+  if world.aim is some(aim) { return foretelling(world, aim) }
   hauling(percent_loosened(world.plant.tug))
 }
 
@@ -36,14 +37,51 @@ table hauling(percent: Int) -> Str {
   else   => "Everything creaked. Just one more little bite..."
 }
 
-fn foretelling(aim: Aim) -> Text {
+fn foretelling(world: World, aim: Aim) -> Text {
   outcome = if aim.after.is_free() { "This bite will be enough!" } else { "This bite would help." }
-  "{outcome} It lets go of {listed(aim.dropped)}."
+  feelings = match (
+    names(swayed(world, aim, to_pleased: true)),
+    names(swayed(world, aim, to_pleased: false)),
+  ) {
+    (none, none) => ""
+    (some(glad), none) => " It would please {glad}."
+    (none, some(sorry)) => " It would disappoint {sorry}."
+    (some(glad), some(sorry)) => " It would please {glad}, and disappoint {sorry}."
+  }
+
+  "{outcome} It lets go of {listed(aim.dropped)}.{feelings}"
+}
+
+// Those whom the bite would newly please, or newly disappoint.
+fn swayed(world: World, aim: Aim, to_pleased: Bool) -> List<Relative> {
+  world.hopes
+    .filter(
+      hope => world.pleases(hope) != to_pleased
+        and hope.is_met(aim.after.roots, world.plant.things) == to_pleased
+    )
+    .map(hope => hope.relative)
 }
 
 fn ending(world: World) -> Text {
-  "And up came the turnip, with {listed(kinds_landed(world))}!"
+  feelings = match (
+    names(those(world, are_pleased: true)),
+    names(those(world, are_pleased: false)),
+  ) {
+    (none, none) => ""
+    (some(glad), none) => " {glad} got their hope."
+    (none, some(sorry)) => " {sorry} didn't get their hope."
+    (some(glad), some(sorry)) => " {glad} got their hope, but {sorry} didn't."
+  }
+
+  "And up came the turnip, with {listed(kinds_landed(world))}!{feelings}"
 }
+
+// Those with a hope who are pleased, or who aren't.
+fn those(world: World, are_pleased: Bool) -> List<Relative> {
+  world.hopes.filter(hope => world.pleases(hope) == are_pleased).map(hope => hope.relative)
+}
+
+fn names(relatives: [Relative]) -> Text? { joined(relatives.map(relative => "{relative.title}")) }
 
 fn kinds_landed(world: World) -> List<Kind> {
   spec landed = world.plant.tug.landed(world.plant.things.size)
@@ -54,10 +92,14 @@ fn kinds_landed(world: World) -> List<Kind> {
 }
 
 fn listed(kinds: [Kind]) -> Text {
-  var names =
+  nouns =
     Kind.all.filter(kind => kinds.has(kind)).map(kind => named(kind, kinds.count(it => it == kind)))
-  last = names.pop() else return "nothing at all"
-  if names.is_empty() { last } else { "{names.join(", ")} and {last}" }
+  joined(nouns) else "nothing at all"
+}
+
+fn joined(take words: List<Text>) -> Text? {
+  last = try words.pop()
+  if words.is_empty() { last } else { "{words.join(", ")} and {last}" }
 }
 
 fn named(kind: Kind, count: Int) -> Text {
@@ -77,7 +119,7 @@ pub fn tally(world: World) -> Text {
 
   if buried == 0 { return hairs }
   holding = "holding {held} of {buried.with_noun("treasure", "treasures")}"
-  "{hairs}, {holding}, pleasing {world.hopes.count(hope => world.pleases(hope))} of {world.hopes.size}"
+  "{hairs}, {holding}, pleasing {those(world, are_pleased: true).size} of {world.hopes.size}"
 }
 
 // How much of her share the mouse has done, from 0 to 100.

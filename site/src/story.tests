@@ -1,5 +1,7 @@
-import ./playing { bite, land_all, water }
+import shading { vec2 }
+import ./playing { bite, first_of, land_all, run, water }
 import ./roots
+import ./world { Hand }
 
 test "a bare turnip pleases just the two who dreaded something" {
   var world = World(things.usual, 1)
@@ -7,6 +9,8 @@ test "a bare turnip pleases just the two who dreaded something" {
   bite(edit world, roots.tail)
   expect tally(world) == "0 root hairs, holding 0 of 14 treasures, pleasing 2 of 7"
   expect world.hopes.all(hope => world.pleases(hope) == hope.is_dread)
+  expect caption(world)
+    == "And up came the turnip, with nothing at all! Grandmother and Baby got their hope, but Grandfather, Uncle, Aunt, Sister and Brother didn't."
 }
 
 test "the tally counts only those with a hope" {
@@ -16,6 +20,13 @@ test "the tally counts only those with a hope" {
   expect tally(world).ends_with(", pleasing 1 of 2")
   water(edit world, :parcel)
   expect tally(world).ends_with(", pleasing 2 of 2")
+
+  playing.aim(edit world, roots.tail)
+  expect caption(world)
+    == "This bite will be enough! It lets go of the cellar and the parcel. It would disappoint Aunt and Baby."
+  bite(edit world, roots.tail)
+  expect caption(world)
+    == "And up came the turnip, with nothing at all! Aunt and Baby didn't get their hope."
 }
 
 test "one spoon of the three disappoints whoever dreads spoons" {
@@ -31,6 +42,7 @@ test "one spoon of the three pleases whoever wants spoons" {
   water(edit world, :spoon)
   land_all(edit world)
   expect tally(world).ends_with("holding 1 of 3 treasures, pleasing 1 of 1")
+  expect caption(world) == "And up came the turnip, with a spoon! Aunt got their hope."
 }
 
 test "with only stones, nobody has a hope" {
@@ -38,4 +50,94 @@ test "with only stones, nobody has a hope" {
   expect tally(world).ends_with(" root hairs")
   bite(edit world, roots.tail)
   expect caption(world) == "And up came the turnip, with nothing at all!"
+}
+
+// The first root of each separate strand that clasps the thing.
+fn strands_to(world: World, kind: Kind) -> List<Size> {
+  (all, thing) = (world.plant.tug.roots.all, first_of(world, kind))
+  var firsts = List<Size>(), is_past_it: List<Bool> = [false]
+  for id in 1..all.size {
+    is_past_it.push(is_past_it[all[id].parent] or all[id].clasps == thing)
+    if all[id].is_living and is_past_it[id] and not is_past_it[all[id].parent] { firsts.push(id) }
+  }
+
+  firsts
+}
+
+test "only the bite that lets go of a dreaded thing pleases, and watering changes that back" {
+  // Grandmother dreads the clock. The other roots make the mouse's eighth large.
+  var world = World(things.usual, 1)
+  world.point(Hand { at: vec2(70, 30), is_pressed: true })
+  run(edit world, 20)
+  water(edit world, :clock)
+  strands = strands_to(world, :clock)
+  expect strands.size >= 2
+  before = those(world, are_pleased: true).size
+  for root in strands[1..] {
+    playing.aim(edit world, root)
+    expect caption(world) == "This bite would help. It lets go of nothing at all."
+    bite(edit world, root)
+    expect tally(world).ends_with("pleasing {before} of 7")
+  }
+
+  playing.aim(edit world, strands[0])
+  expect caption(world)
+    == "This bite would help. It lets go of the alarm clock. It would please Grandmother."
+  bite(edit world, strands[0])
+  expect tally(world).ends_with("pleasing {before + 1} of 7")
+
+  water(edit world, :clock)
+  expect tally(world).ends_with("pleasing {before} of 7")
+}
+
+// Who would be pleased, worked out from what living roots clasp.
+fn pleased_by_hand(world: World) -> List<Relative> {
+  held = world.plant.tug.roots.all
+    .filter_map(root => if root.is_living { root.clasps } else { none })
+    .map(id => world.plant.things[id].kind)
+  world.hopes.filter(hope => held.has(hope.kind) != hope.is_dread).map(hope => hope.relative)
+}
+
+// Those whom a caption names between this verb and the next.
+fn named_after(words: Str, verb: Str) -> List<Relative> {
+  rest = words.cut_text(" {verb} ").1 else return []
+  Relative.all.filter(relative => rest.cut_text(" disappoint ").0.contains(relative.title))
+}
+
+test "each bite pleases and disappoints just those whom its preview named" (
+  seed: u32,
+  picks: [u8; 8],
+) {
+  set_time_limit(4m)
+  var world = World(Kind.all, seed)
+  for x in [-50, 50] {
+    world.point(Hand { at: vec2(F32(x), 28), is_pressed: true })
+    run(edit world, 2)
+  }
+
+  for pick in picks {
+    all = world.plant.tug.roots.all
+    grips = List
+      .filled_by(all.size, id => id)
+      .filter(
+        id => world.plant.tug.can_bite(id)
+          and all[id].clasps is not none
+          and all[all[id].parent].clasps is none
+      )
+    root = if pick % 16 == 15 or grips.is_empty() {
+      roots.tail
+    } else {
+      grips[Int(pick) % grips.size]
+    }
+
+    playing.aim(edit world, root)
+    (preview, before) = (caption(world), pleased_by_hand(world))
+    bite(edit world, root)
+    after = pleased_by_hand(world)
+    expect named_after(preview, "please") == after.filter(it => not before.has(it))
+    expect named_after(preview, "disappoint") == before.filter(it => not after.has(it))
+    expect tally(world).ends_with("pleasing {after.size} of 7")
+    if world.is_won() { break }
+    run(edit world, 1)
+  }
 }
