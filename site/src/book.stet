@@ -17,6 +17,7 @@ pub type Order =
   | watch(Bool)
   | reseed(u32)
   | bury(List<Kind>)
+  | relabel(Text)
 
 // What the page shows beside the picture.
 pub data Report {
@@ -36,6 +37,7 @@ pub type Book {
   pub readonly world: World,
   seed: u32,
   buried: List<Kind>,
+  parcel_label: Text,
   teller: Storyteller?,
   trail: Trail = Trail(),
   size: Vec2 = vec2(864, 432),
@@ -52,7 +54,13 @@ pub fn Book.new(chosen: Choices = choices.defaults) -> Book {
 
   (buried, seed) = (chosen.buried(), chosen.seed)
   first = World(buried, seed)
-  Book { teller: Storyteller(first, seed), world: first, seed, buried }
+  Book {
+    teller: Storyteller(first, seed),
+    world: first,
+    seed,
+    buried,
+    parcel_label: chosen.parcel_label,
+  }
 }
 
 pub fn Book.obey(edit self, order: Order) {
@@ -70,6 +78,7 @@ pub fn Book.obey(edit self, order: Order) {
     :plant_another => @plant(@buried, @seed +% 1)
     :reseed(seed) => @plant(@buried, seed)
     :bury(kinds) => @plant(kinds, @seed)
+    :relabel(words) => @parcel_label = words
   }
 }
 
@@ -143,7 +152,7 @@ pub fn Book.pass_time(edit self, seconds: F64, is_panel_open: Bool = false) {
 
 pub fn Book.report(self) -> Report {
   Report {
-    caption: story.caption(@world),
+    caption: story.caption(@world, parcel: @parcel_label),
     tally: story.tally(@world),
     percent_loosened: story.percent_loosened(@world.plant.tug),
     tool: @world.tool,

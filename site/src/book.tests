@@ -1,4 +1,5 @@
 import ./dice { Dice }
+import ./playing
 import ./pointer { Device }
 import ./roots { Root }
 import ./tug { Tug }
@@ -228,7 +229,8 @@ test "a tap on the tail only aims, and a second within a fingertip bites that ve
   tap(edit book, on_tail + each(vec2(5, 0), vec2(0, 20)))
   expect not book.report().is_awaiting_tap
   expect wait_for_bites(edit book) == [roots.tail]
-  expect book.report().caption == "And up came the turnip, with nothing at all! Grandmother and Baby got their hope, but Grandfather, Uncle, Aunt, Sister and Brother didn't."
+  expect book.report().caption
+    == "And up came the turnip, with nothing at all! Grandmother and Baby got their hope, but Grandfather, Uncle, Aunt, Sister and Brother didn't."
 }
 
 test "a tap farther off aims afresh, or clears the preview on bare soil" {
@@ -368,4 +370,19 @@ test "a press bites just if it stays on the reader's own preview, and any other 
     expect book.world.mouse.target() == if should_bite { called_up } else { none }
     was_finger = press.device == :finger
   }
+}
+
+test "the story calls the parcel by its word, and another word restarts nothing" {
+  var book = Book(chosen: Choices { ..choices.defaults, ticked: [:cellar], parcel_label: "cake" })
+  for kind in [Kind.cellar, :parcel] { playing.water(edit book.world, kind) }
+  playing.aim(edit book.world, roots.tail)
+  expect book.report().caption
+    == "This bite will be enough! It lets go of the cellar and the cake. It would disappoint Aunt and Baby."
+
+  grown = copy book.world.plant.tug
+  book.obey(:relabel("pie"))
+  expect book.world.plant.tug == grown
+  playing.land_all(edit book.world)
+  expect book.report().caption
+    == "And up came the turnip, with the cellar and the pie! Aunt and Baby got their hope."
 }

@@ -56,6 +56,7 @@ pub fn reseed(seed: u32) {
 
 fn rebury(next: Choices) {
   if next.buried() != @chosen.buried() { ask(:bury(next.buried())) }
+  ask(:relabel(next.parcel_label))
   keep(next)
 }
 

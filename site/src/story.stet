@@ -6,7 +6,8 @@ import ./things { Kind }
 import ./tug { Tug }
 import ./world { World }
 
-pub fn caption(world: World) -> Text {
+// `parcel` is the word on the parcel's label.
+pub fn caption(world: World, parcel: Str = "") -> Text {
   claim if world.tool == :mouse and world.aim is some(aim) {
     if world.plant.tug.is_enough(aim.root) {
       result.starts_with("This bite will be enough!")
@@ -15,12 +16,12 @@ pub fn caption(world: World) -> Text {
     }
   }
 
-  if world.is_won() { return ending(world) }
+  if world.is_won() { return ending(world, parcel) }
   if world.tool == :can {
     return growing(world.family.effort > 0.3, world.plant.joints.size)
   }
 
-  if world.aim is some(aim) { return foretelling(world, aim) }
+  if world.aim is some(aim) { return foretelling(world, aim, parcel) }
   hauling(percent_loosened(world.plant.tug))
 }
 
@@ -37,7 +38,7 @@ table hauling(percent: Int) -> Str {
   else   => "Everything creaked. Just one more little bite..."
 }
 
-fn foretelling(world: World, aim: Aim) -> Text {
+fn foretelling(world: World, aim: Aim, parcel: Str) -> Text {
   outcome = if aim.after.is_free() { "This bite will be enough!" } else { "This bite would help." }
   feelings = match (
     names(swayed(world, aim, to_pleased: true)),
@@ -49,7 +50,7 @@ fn foretelling(world: World, aim: Aim) -> Text {
     (some(glad), some(sorry)) => " It would please {glad}, and disappoint {sorry}."
   }
 
-  "{outcome} It lets go of {listed(aim.dropped)}.{feelings}"
+  "{outcome} It lets go of {listed(aim.dropped, parcel)}.{feelings}"
 }
 
 // Those whom the bite would newly please, or newly disappoint.
@@ -62,7 +63,7 @@ fn swayed(world: World, aim: Aim, to_pleased: Bool) -> List<Relative> {
     .map(hope => hope.relative)
 }
 
-fn ending(world: World) -> Text {
+fn ending(world: World, parcel: Str) -> Text {
   feelings = match (
     names(those(world, are_pleased: true)),
     names(those(world, are_pleased: false)),
@@ -73,7 +74,7 @@ fn ending(world: World) -> Text {
     (some(glad), some(sorry)) => " {glad} got their hope, but {sorry} didn't."
   }
 
-  "And up came the turnip, with {listed(kinds_landed(world))}!{feelings}"
+  "And up came the turnip, with {listed(kinds_landed(world), parcel)}!{feelings}"
 }
 
 // Those with a hope who are pleased, or who aren't.
@@ -91,9 +92,10 @@ fn kinds_landed(world: World) -> List<Kind> {
   world.harvest.map(id => world.plant.things[id].kind)
 }
 
-fn listed(kinds: [Kind]) -> Text {
-  nouns =
-    Kind.all.filter(kind => kinds.has(kind)).map(kind => named(kind, kinds.count(it => it == kind)))
+fn listed(kinds: [Kind], parcel: Str) -> Text {
+  nouns = Kind.all
+    .filter(kind => kinds.has(kind))
+    .map(kind => named(kind, kinds.count(it => it == kind), parcel))
   joined(nouns) else "nothing at all"
 }
 
@@ -102,7 +104,8 @@ fn joined(take words: List<Text>) -> Text? {
   if words.is_empty() { last } else { "{words.join(", ")} and {last}" }
 }
 
-fn named(kind: Kind, count: Int) -> Text {
+fn named(kind: Kind, count: Int, parcel: Str) -> Text {
+  if kind == :parcel and not parcel.is_blank() { return "the {parcel}" }
   if kind.count == 1 { return "the {kind.noun}" }
   if count == 1 { "a {kind.noun}" } else { "{count} {kind.noun}s" }
 }
@@ -129,9 +132,9 @@ pub fn percent_loosened(tug: Tug) -> Int {
   min((tug.grown - tug.hold) * 100 / (tug.grown - tug.strength()), 100)
 }
 
-expect listed([]) == "nothing at all"
-expect listed([:spoon]) == "a spoon"
-expect listed([:stone, :boot, :stone, :cellar]) == "the cellar, the boot and 2 stones"
+expect listed([], "") == "nothing at all"
+expect listed([:spoon, :parcel], "cake") == "the cake and a spoon"
+expect listed([:stone, :boot, :stone, :cellar], "") == "the cellar, the boot and 2 stones"
 
 test "the mouse's share is an eighth of the grip" {
   var tug = Tug()
