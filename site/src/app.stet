@@ -7,6 +7,9 @@ import ./settings { Settings }
 view Page() {
   <main class="light">
     <Plate/>
+    <ul class="sr-only thoughts" aria-label="What the family is hoping for" aria-live="polite">
+      for place, thought in reader.report.thoughts key place { <li>{thought}</li> }
+    </ul>
     if reader.report.is_awaiting_tap { <p class="prompt" role="status">"Tap again to bite."</p> }
     <footer>
       <Words/>

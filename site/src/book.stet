@@ -23,6 +23,7 @@ pub type Order =
 pub data Report {
   caption: Text = "",
   tally: Text = "",
+  thoughts: List<Text> = [],
   percent_loosened: Int = 0,
   tool: Tool = :can,
   is_won: Bool = false,
@@ -154,6 +155,7 @@ pub fn Book.report(self) -> Report {
   Report {
     caption: story.caption(@world, parcel: @parcel_label),
     tally: story.tally(@world),
+    thoughts: @world.hopes.map(hope => story.thought(@world, hope, @parcel_label)),
     percent_loosened: story.percent_loosened(@world.plant.tug),
     tool: @world.tool,
     is_won: @world.is_won(),

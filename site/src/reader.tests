@@ -134,3 +134,49 @@ test "whatever is chosen, in any order, the page is the same after a reload" {
   reload(tab)
   expect shown(tab) == before
 }
+
+fn thoughts(tab: BrowserTab) -> List<Text> {
+  wait(100ms)
+  tab.texts(css(".thoughts li"))
+}
+
+test "a screen reader gets the hopes, which are the same in Bedtime and after a reload" {
+  tab = open_panel()
+  (glad, sorry) = (
+    "would be pleased if the turnip came up now",
+    "would be disappointed if the turnip came up now",
+  )
+  first = thoughts(tab)
+  expect first == [
+    "Grandfather wants the treasure chest (buried halfway down, under the turnip), and {glad}.",
+    "Grandmother dreads the alarm clock (buried shallow, to the left), and {glad}.",
+    "Uncle wants the cellar (buried shallow, far to the left), and {sorry}.",
+    "Aunt wants any spoon (buried halfway down, far to the left; deep, far to the left; shallow, to the right), and {sorry}.",
+    "Sister wants the teapot (buried shallow, far to the left), and {sorry}.",
+    "Brother wants the submarine (buried deep, to the left), and {glad}.",
+    "Baby dreads the fossil fish (buried deep, far to the left), and {glad}.",
+  ]
+
+  tab.click("Bedtime")
+  expect thoughts(tab) == first
+  reload(tab)
+  expect thoughts(tab) == first
+  enter(tab, "Seed", "2")
+  expect thoughts(tab) != first
+}
+
+test "the baby wants the parcel by its latest word, and a new word doesn't restart the tale" {
+  tab = open_panel()
+  for kind in things.usual.filter(kind => kind != :cellar) { tab.click(kind.noun) }
+  enter(tab, "And a parcel of", "cake")
+  expect thoughts(tab).size == 2 and thoughts(tab)[1].starts_with("Baby wants the cake ")
+  expect tab.has_text(css(".tally"), "pleasing 0 of 2")
+
+  tab.press("escape")
+  for control in ["Heave and nibble", "Bury and paint"] { tab.click(control) }
+  enter(tab, "And a parcel of", "pie")
+  expect thoughts(tab)[1].starts_with("Baby wants the pie ")
+  expect tab.attribute("Heave and nibble", "aria-pressed") == "true"
+  reload(tab)
+  expect thoughts(tab)[1].starts_with("Baby wants the pie ")
+}

@@ -1,6 +1,8 @@
 // The words under the picture.
+import shading { Vec2 }
 import ./aim { Aim }
 import ./family { Relative }
+import ./hopes { Hope }
 import ./plant { hairs_per_root }
 import ./things { Kind }
 import ./tug { Tug }
@@ -123,6 +125,28 @@ pub fn tally(world: World) -> Text {
   if buried == 0 { return hairs }
   holding = "holding {held} of {buried.with_noun("treasure", "treasures")}"
   "{hairs}, {holding}, pleasing {those(world, are_pleased: true).size} of {world.hopes.size}"
+}
+
+// What a hope's bubble and its marks in the soil show, for a screen reader.
+pub fn thought(world: World, hope: Hope, parcel: Str) -> Text {
+  verb = if hope.is_dread { "dreads" } else { "wants" }
+  noun = if hope.kind.count == 1 { named(hope.kind, 1, parcel) } else { "any {hope.kind.noun}" }
+  places = world.plant.things.filter(thing => thing.kind == hope.kind).map(thing => place(thing.at))
+  feeling = if world.pleases(hope) { "pleased" } else { "disappointed" }
+  outlook = if world.is_won() {
+    "is {feeling}"
+  } else {
+    "would be {feeling} if the turnip came up now"
+  }
+
+  "{hope.relative.title} {verb} {noun} (buried {places.join("; ")}), and {outlook}."
+}
+
+fn place(at: Vec2) -> Text {
+  depth = if at.y < 22 { "shallow" } else if at.y < 38 { "halfway down" } else { "deep" }
+  side = if at.x < 0 { "left" } else { "right" }
+  if at.x.abs() < 15 { return "{depth}, under the turnip" }
+  if at.x.abs() < 55 { "{depth}, to the {side}" } else { "{depth}, far to the {side}" }
 }
 
 // How much of her share the mouse has done, from 0 to 100.

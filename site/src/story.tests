@@ -141,3 +141,14 @@ test "each bite pleases and disappoints just those whom its preview named" (
     run(edit world, 1)
   }
 }
+
+test "a hope's words follow the roots, and then say how it ended" {
+  var world = World([:spoon], 1)
+  hope = copy world.hopes[0]
+  wish = "Aunt wants any spoon (buried halfway down, to the right; deep, to the left; halfway down, far to the left)"
+  expect thought(world, hope, "") == "{wish}, and would be disappointed if the turnip came up now."
+  water(edit world, :spoon)
+  expect thought(world, hope, "") == "{wish}, and would be pleased if the turnip came up now."
+  bite(edit world, roots.tail)
+  expect thought(world, hope, "") == "{wish}, and is disappointed."
+}
