@@ -60,6 +60,7 @@ view Buttons() {
     >
       <Icon name={icons.book_open}/>"Just watch"
     </button>
+    <button on.click={reader.ask(:try_again)}><Icon name={icons.rotate_ccw}/>"Try again"</button>
     <button class.primary={reader.report.is_won} on.click={reader.ask(:plant_another)}>
       <Icon name={icons.sprout}/>"Plant another"
     </button>

@@ -12,6 +12,7 @@ pub type Order =
   | point(Pointer?)
   | leave
   | choose(Tool)
+  | try_again
   | plant_another
   | zoom(Pinch)
   | watch(Bool)
@@ -76,6 +77,10 @@ pub fn Book.obey(edit self, order: Order) {
     }
     :zoom(pinch) => @world.camera.follow(pinch)
     :watch(is_on) => @watch(is_on)
+    :try_again => {
+      @teller = none
+      @plant(@buried, @seed)
+    }
     :plant_another => @plant(@buried, @seed +% 1)
     :reseed(seed) => @plant(@buried, seed)
     :bury(kinds) => @plant(kinds, @seed)

@@ -386,3 +386,21 @@ test "the story calls the parcel by its word, and another word restarts nothing"
   expect book.report().caption
     == "And up came the turnip, with the cellar and the pie! Aunt and Baby got their hope."
 }
+
+test "trying again brings back the seedling and its hopes, in the reader's hands" {
+  var book = Book()
+  first = copy book.world
+  match each(0, 1, 2) {
+    0 => book.pass_time(5)
+    1 => while not book.world.mouse.is_busy() { book.pass_time(0.5) }
+    else => {
+      book.obey(:choose(:mouse))
+      playing.bite(edit book.world, roots.tail)
+    }
+  }
+
+  book.obey(:try_again)
+  expect book.world.plant == first.plant and book.world.hopes == first.hopes
+  expect wait_for_bites(edit book) == []
+  expect book.seed == 1 and book.report().tool == :can and not book.report().is_watching
+}

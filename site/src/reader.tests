@@ -140,7 +140,7 @@ fn thoughts(tab: BrowserTab) -> List<Text> {
   tab.texts(css(".thoughts li"))
 }
 
-test "a screen reader gets the hopes, which are the same in Bedtime and after a reload" {
+test "a screen reader gets the hopes, which a reload, Bedtime or trying again won't change" {
   tab = open_panel()
   (glad, sorry) = (
     "would be pleased if the turnip came up now",
@@ -161,7 +161,12 @@ test "a screen reader gets the hopes, which are the same in Bedtime and after a 
   expect thoughts(tab) == first
   reload(tab)
   expect thoughts(tab) == first
-  enter(tab, "Seed", "2")
+  tab.press("escape")
+  for control in ["Heave and nibble", "Just watch", "Try again"] { tab.click(control) }
+  expect thoughts(tab) == first
+  expect tab.attribute("Just watch", "aria-pressed") == "false"
+  expect tab.attribute("Water", "aria-pressed") == "true"
+  tab.click("Plant another")
   expect thoughts(tab) != first
 }
 
