@@ -1,8 +1,7 @@
 // Plays the whole tale for a reader who would rather watch.
 import shading { Vec2, vec2 }
-import ./aim { Aim }
 import ./dice { Dice }
-import ./plant { Plant }
+import ./plant
 import ./roots { RootId, tail }
 import ./things
 import ./world { Hand, World, step_seconds }
@@ -69,21 +68,21 @@ fn Storyteller.water(edit self, edit world: World) {
   }
 }
 
-// Whether a bite at this root would help, and let go of nothing but stones.
-spec fn is_harmless(grown: Plant, root: RootId) -> Bool {
-  grown.tug.roots.is_living(root) and every id, thing in grown.things {
-    thing.kind == :stone
-      or not grown.tug.roots.holds(id)
-      or grown.tug.after_bite(root).roots.holds(id)
+// Whether a bite at this root would help, and disappoint nobody who's pleased now.
+spec fn is_harmless(world: World, root: RootId) -> Bool {
+  world.plant.tug.roots.is_living(root) and every hope in world.hopes {
+    not world.pleases(hope)
+      or hope.is_met(world.plant.tug.after_bite(root).roots, world.plant.things)
   }
 }
 
-// The tautest branch, up to `most`, that no treasure depends on. Near the end every branch is
-// tauter than that, and she settles for the newest root that she can spare.
+// First she lets go of what's dreaded. Then she takes the tautest branch, up to `most`, that no
+// hope depends on. Near the end every branch is tauter than that, and she settles for the newest
+// root that she can spare.
 fn careful_bite(world: World, most: F32 = 1) -> RootId {
-  // She lets go of a treasure only if every bite would.
-  claim is_harmless(world.plant, result)
-    or every id in 0..world.plant.joints.size { not is_harmless(world.plant, id) }
+  // She disappoints someone only if every bite would.
+  claim is_harmless(world, result)
+    or every id in 0..world.plant.joints.size { not is_harmless(world, id) }
 
   (tautness, loads) = (world.strain.tautness, world.plant.tug.loads())
   var branches = List<RootId>()
@@ -93,19 +92,41 @@ fn careful_bite(world: World, most: F32 = 1) -> RootId {
   }
 
   branches.sort_by(id => (-tautness[id], loads[id]))
-  if branches.first_where(id => can_spare(world.plant, id)) is some(branch) { return branch }
+  best = grips_on_dreads(world).sorted_by(id => loads[id]) + branches
+  if best.first_where(id => can_spare(world, id)) is some(branch) { return branch }
 
   for id in reverse 0..world.plant.joints.size {
-    if can_spare(world.plant, id) { return id }
+    if can_spare(world, id) { return id }
   }
 
   tail
 }
 
-fn can_spare(grown: Plant, root: RootId) -> Bool {
-  claim result == is_harmless(grown, root)
+// The first root in each living strand to clasp something dreaded.
+fn grips_on_dreads(world: World) -> List<RootId> {
+  dreaded = world.hopes.filter(hope => hope.is_dread).map(hope => hope.kind)
+  all = world.plant.tug.roots.all
+  var grips = List<RootId>(), is_past_one = List.filled(all.size, false)
+  for id, root in all {
+    if is_past_one[root.parent] {
+      is_past_one[id] = true
+    } else if root.is_living
+        and root.clasps is some(thing)
+        and dreaded.has(world.plant.things[thing].kind) {
+      is_past_one[id] = true
+      grips.push(id)
+    }
+  }
 
-  grown.tug.roots.is_living(root) and Aim(grown, root).dropped.all(kind => kind == :stone)
+  grips
+}
+
+fn can_spare(world: World, root: RootId) -> Bool {
+  claim result == is_harmless(world, root)
+
+  if not world.plant.tug.roots.is_living(root) { return false }
+  after = world.plant.tug.after_bite(root)
+  world.hopes.all(hope => not world.pleases(hope) or hope.is_met(after.roots, world.plant.things))
 }
 
 test "the storyteller grows tens of thousands of hairs, and lands the cellar in several bites" {

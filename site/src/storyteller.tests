@@ -33,7 +33,7 @@ test "handed a tale that's all but finished, the storyteller lands the cellar" {
   expect world.harvest.any(id => world.plant.things[id].kind == :cellar)
 }
 
-test "however far the reader has got, the storyteller lands every treasure that's still held" (
+test "however far the reader has got, the storyteller disappoints nobody who's pleased" (
   seed: u32,
   bites: List<u8>,
 ) {
@@ -47,6 +47,29 @@ test "however far the reader has got, the storyteller lands every treasure that'
   before = copy world.plant.tug.roots
   hand_over(edit world)
   for id, thing in world.plant.things {
-    expect thing.kind == :stone or not before.holds(id) or world.harvest.has(id)
+    hope = world.hopes.first_where(it => it.kind == thing.kind) else continue
+    if hope.is_dread {
+      expect before.holds(id) or not world.harvest.has(id)
+    } else if before.holds(id) {
+      expect world.harvest.any(landed => world.plant.things[landed].kind == thing.kind)
+    }
   }
+}
+
+test "on the first twelve seeds she always lands the cellar, and mostly pleases all seven" {
+  set_time_limit(4m)
+  var triumphs = 0
+  for seed in 1..=12 {
+    var world = World(things.usual, seed), teller = Storyteller(world, seed)
+    while not world.is_won() and world.time < 120 {
+      teller.step(edit world)
+      world.step()
+    }
+
+    landed = world.harvest.map(id => world.plant.things[id].kind)
+    expect landed.has(:cellar)
+    if world.hopes.count(hope => landed.has(hope.kind) != hope.is_dread) == 7 { triumphs += 1 }
+  }
+
+  expect triumphs >= 6
 }
