@@ -19,6 +19,7 @@ pub type Order =
   | reseed(u32)
   | bury(List<Kind>)
   | relabel(Text)
+  | recall(List<u32>)
 
 // What the page shows beside the picture.
 pub data Report {
@@ -31,16 +32,22 @@ pub data Report {
   seed: u32 = 1,
   is_watching: Bool = false,
   is_awaiting_tap: Bool = false,
+  rosette_count: Int = 0,
+  has_rosette: Bool = false,
+  earns_rosette: Bool = false,
 }
 
 // `unspent` is time that has passed, but was too little for another step. `blankness` fades from 1
-// to 0 as a new page is turned. `size` is the picture's, in CSS pixels.
+// to 0 as a new page is turned. `size` is the picture's, in CSS pixels. `rosettes` has the seeds
+// that have won one, and `is_rosette_new` says that this very tale won its seed's.
 pub type Book {
   pub readonly world: World,
   seed: u32,
   buried: List<Kind>,
   parcel_label: Text,
   teller: Storyteller?,
+  rosettes: Set<u32> = Set(),
+  is_rosette_new: Bool = false,
   trail: Trail = Trail(),
   size: Vec2 = vec2(864, 432),
   pub readonly blankness: F32 = 0,
@@ -85,6 +92,8 @@ pub fn Book.obey(edit self, order: Order) {
     :reseed(seed) => @plant(@buried, seed)
     :bury(kinds) => @plant(kinds, @seed)
     :relabel(words) => @parcel_label = words
+    // These seeds won their rosettes on an earlier visit, or in another tab.
+    :recall(seeds) => for seed in seeds { @rosettes.add(seed) }
   }
 }
 
@@ -122,7 +131,7 @@ fn Book.has_tapped_preview(self) -> Bool {
 }
 
 fn Book.plant(edit self, take buried: List<Kind>, seed: u32) {
-  (@buried, @seed) = (buried, seed)
+  (@buried, @seed, @is_rosette_new) = (buried, seed, false)
   if @world.is_won() { @blankness = 1 }
   @world = @world.replanted(@buried, seed)
   @watch(@teller is not none)
@@ -152,13 +161,22 @@ pub fn Book.pass_time(edit self, seconds: F64, is_panel_open: Bool = false) {
     @unspent -= step_seconds
   }
 
+  @award_rosette()
   if is_panel_open { return }
   if @teller is not none and storyteller.has_finished(@world) { @obey(:plant_another) }
 }
 
+fn Book.award_rosette(edit self) {
+  if @rosettes.has(@seed) or not @world.earns_rosette() { return }
+  @rosettes.add(@seed)
+  @is_rosette_new = true
+}
+
 pub fn Book.report(self) -> Report {
+  earns_rosette = @world.earns_rosette()
   Report {
-    caption: story.caption(@world, parcel: @parcel_label),
+    caption: story.caption(@world, parcel: @parcel_label)
+      + story.praise(earns_rosette, @is_rosette_new),
     tally: story.tally(@world),
     thoughts: @world.hopes.map(hope => story.thought(@world, hope, @parcel_label)),
     percent_loosened: story.percent_loosened(@world.plant.tug),
@@ -167,5 +185,8 @@ pub fn Book.report(self) -> Report {
     seed: @seed,
     is_watching: @teller is not none,
     is_awaiting_tap: @has_tapped_preview() and not @world.mouse.is_busy(),
+    rosette_count: @rosettes.size,
+    has_rosette: @rosettes.has(@seed),
+    earns_rosette,
   }
 }

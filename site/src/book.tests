@@ -404,3 +404,95 @@ test "trying again brings back the seedling and its hopes, in the reader's hands
   expect wait_for_bites(edit book) == []
   expect book.seed == 1 and book.report().tool == :can and not book.report().is_watching
 }
+
+// The reader plays the rest of the tale, and pleases everyone.
+fn triumph(edit book: Book) {
+  book.obey(:watch(false))
+  playing.please_all(edit book.world)
+  playing.land_all(edit book.world)
+  book.pass_time(1)
+  expect book.report().tally
+    .ends_with("pleasing {book.world.hopes.size} of {book.world.hopes.size}")
+}
+
+fn rosettes_of(book: Book) -> (Int, Bool) {
+  (book.report().rosette_count, book.report().has_rosette)
+}
+
+test "a seed wins one rosette, whatever's buried, and no later tale takes it away" {
+  set_time_limit(4m)
+  var book = Book()
+  expect rosettes_of(book) == (0, false)
+  triumph(edit book)
+  expect rosettes_of(book) == (1, true)
+  expect book.report().caption.ends_with("Brother and Baby got their hope. That wins a rosette!")
+
+  for order in [Order.try_again, :bury(things.usual.filter(kind => kind != :stone))] {
+    book.obey(order)
+    triumph(edit book)
+    expect rosettes_of(book) == (1, true)
+    expect book.report().caption.ends_with("got their hope. This seed has its rosette already.")
+  }
+
+  book.obey(:try_again)
+  playing.bite(edit book.world, roots.tail)
+  book.pass_time(1)
+  expect rosettes_of(book) == (1, true) and book.report().caption.ends_with("didn't.")
+
+  book.obey(:plant_another)
+  expect rosettes_of(book) == (1, false)
+  triumph(edit book)
+  expect rosettes_of(book) == (2, true)
+}
+
+test "pleasing everyone wins nothing until the turnip is out, or if only six have a hope" {
+  var book = Book()
+  book.obey(:watch(false))
+  playing.please_all(edit book.world)
+  book.pass_time(1)
+  expect book.report().tally.ends_with("pleasing 7 of 7") and rosettes_of(book) == (0, false)
+
+  book.obey(:bury([:cellar, :tusk, :bear, :piano, :boot, :crown, :stone]))
+  triumph(edit book)
+  expect book.report().tally.ends_with("pleasing 6 of 6") and rosettes_of(book) == (0, false)
+}
+
+test "the storyteller wins no rosette by pleasing all seven" {
+  var book = Book()
+  while not book.world.is_won() { book.pass_time(1) }
+  expect book.report().caption.ends_with("Brother and Baby got their hope.")
+  book.obey(:watch(false))
+  book.pass_time(1)
+  expect book.report().tally.ends_with("pleasing 7 of 7") and rosettes_of(book) == (0, false)
+}
+
+type Handover = after_watering | calling_her_off | with_her_on_the_way | after_a_bite
+
+test "the storyteller may water, but one bite of hers forfeits the rosette" {
+  set_time_limit(4m)
+  handover: Handover = each(:after_watering, :calling_her_off, :with_her_on_the_way, :after_a_bite)
+  var book = Book()
+  book.obey(:reseed(9))
+  while book.world.tool == :can { book.pass_time(step_seconds) }
+  while handover != :after_watering and not book.world.mouse.is_busy() {
+    book.pass_time(step_seconds)
+  }
+
+  while handover == :after_a_bite and book.world.mouse.is_busy() { book.pass_time(step_seconds) }
+  if handover == :calling_her_off { click(edit book, bare_soil) } else { book.obey(:watch(false)) }
+  book.pass_time(10)
+  bites = book.world.plant.tug.roots.all.count(root => root.is_bitten)
+  expect bites == if handover is :after_watering | :calling_her_off { 0 } else { 1 }
+
+  triumph(edit book)
+  expect book.report().rosette_count == 1 - bites
+}
+
+test "a click's bite is the reader's, even if the storyteller takes over before it's made" {
+  var book = Book()
+  book.obey(:choose(:mouse))
+  point(edit book, on_tail)
+  click(edit book, on_tail)
+  book.obey(:watch(true))
+  expect wait_for_bites(edit book) == [roots.tail] and book.world.is_unaided
+}

@@ -36,7 +36,7 @@ pub fn aim(edit world: World, root: RootId) {
 }
 
 pub fn bite(edit world: World, root: RootId) {
-  world.nibble(root)
+  world.nibble(root, :reader)
   while world.mouse.is_busy() { world.step() }
 }
 
@@ -49,5 +49,20 @@ pub fn land_all(edit world: World) {
       .sorted_by(id => -loads[id])
       .first_where(id => loads[id] > 0 and Aim(world.plant, id).dropped.is_empty())
     bite(edit world, root else panic("every bite lets go of something"))
+  }
+}
+
+// Gets hold of all that's wanted, and lets go of all that's dreaded, without freeing the turnip.
+pub fn please_all(edit world: World) {
+  for hope in copy world.hopes {
+    if not hope.is_dread { water(edit world, hope.kind) }
+  }
+
+  for hope in copy world.hopes.filter(hope => hope.is_dread) {
+    thing = first_of(world, hope.kind)
+    while world.plant.tug.roots.all.find_where(root => root.is_living and root.clasps == thing) is some(root) {
+      bite(edit world, root)
+      expect not world.is_won()
+    }
   }
 }

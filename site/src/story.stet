@@ -79,6 +79,13 @@ fn ending(world: World, parcel: Str) -> Text {
   "And up came the turnip, with {listed(kinds_landed(world), parcel)}!{feelings}"
 }
 
+// This follows the ending.
+pub table praise(earns_rosette: Bool, is_new: Bool) -> Str {
+  false | _     => ""
+  true  | true  => " That wins a rosette!"
+  true  | false => " This seed has its rosette already."
+}
+
 // Those with a hope who are pleased, or who aren't.
 fn those(world: World, are_pleased: Bool) -> List<Relative> {
   world.hopes.filter(hope => world.pleases(hope) == are_pleased).map(hope => hope.relative)

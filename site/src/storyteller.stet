@@ -52,7 +52,7 @@ pub fn Storyteller.step(edit self, edit world: World) {
 
   root = careful_bite(world, most: 0.25 + F32(@bites) * 0.2)
   world.aim_at(root)
-  world.nibble(root)
+  world.nibble(root, :storyteller)
   (@bites, @pause) = (@bites + 1, 1.8)
 }
 

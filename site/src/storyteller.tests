@@ -11,7 +11,7 @@ fn hauling(seed: Int) -> World {
 }
 
 fn bite(edit world: World, root: RootId) {
-  world.nibble(root)
+  world.nibble(root, :reader)
   while world.mouse.is_busy() { world.step() }
 }
 

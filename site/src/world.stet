@@ -23,8 +23,11 @@ pub data Hand { at: Vec2, is_pressed: Bool = false }
 // What the pointer is just now.
 pub type Tool = can | mouse
 
+pub type Player = reader | storyteller
+
 // `harvest` is what has come up, and `revision` changes whenever the roots or the aim do. `primed`
-// is the root that the hand was previewing as it pressed, until it moves or lets go.
+// is the root that the hand was previewing as it pressed, until it moves or lets go. `sender` is
+// who last sent the mouse, and `is_unaided` says that every bite so far has been the reader's.
 pub type World {
   pub readonly plant: Plant,
   pub readonly strain: Strain,
@@ -41,6 +44,8 @@ pub type World {
   pub readonly can_tilt: F32 = 0,
   pub readonly aim: Aim? = none,
   pub readonly primed: RootId? = none,
+  pub readonly sender: Player = :reader,
+  pub readonly is_unaided: Bool = true,
   pub camera: Camera = Camera {},
   pub readonly revision: Int = 0,
   pub readonly time: F32 = 0,
@@ -132,6 +137,10 @@ pub fn World.is_won(self) -> Bool { @plant.tug.is_free() }
 // The bubbles, the tally, the words and the family's faces all go by this.
 pub fn World.pleases(self, hope: Hope) -> Bool { hope.is_met(@plant.tug.roots, @plant.things) }
 
+pub fn World.earns_rosette(self) -> Bool {
+  @is_won() and @is_unaided and @hopes.count(hope => @pleases(hope)) == 7
+}
+
 pub fn World.choose(edit self, tool: Tool) {
   @tool = tool
   @point(none)
@@ -172,7 +181,7 @@ pub fn World.point(edit self, hand: Hand?) {
 
   if @tool == :mouse and was_down and not now.is_pressed {
     if is_still and primed is some(root) and root == @aim?.root {
-      @nibble(root)
+      @nibble(root, :reader)
     } else {
       @mouse.call_off()
     }
@@ -194,9 +203,10 @@ pub fn World.aim_at(edit self, root: RootId?) {
   @revision += 1
 }
 
-pub fn World.nibble(edit self, root: RootId) {
-  claim @mouse.target() == root
+pub fn World.nibble(edit self, root: RootId, sender: Player) {
+  claim @mouse.target() == root and @sender == sender
 
+  @sender = sender
   @mouse.send(root, @land.rest_of(@strain.place_of(root, @plant, @land)))
 }
 
@@ -249,6 +259,7 @@ fn World.grow(edit self) {
 fn World.bite(edit self, root: RootId) {
   @land.recoil(@mouse.at, 10 + @strain.tautness[root] * 25)
   @plant.bite(root)
+  if @sender == :storyteller { @is_unaided = false }
   @harvest = @plant.tug.harvest(@plant.things.size)
   @aim = aim.foretell(@plant, @aim?.root)
   @strain.update(@plant)

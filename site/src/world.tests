@@ -74,7 +74,7 @@ test "a click on bare soil bites nothing, and the mouse pours no water" {
 }
 
 fn bite_and_wait(edit world: World, root: RootId) {
-  world.nibble(root)
+  world.nibble(root, :reader)
   run(edit world, 6)
 }
 
@@ -149,7 +149,7 @@ test "growing roots wait for a bite, which does what was foretold, and then they
   root = world.strain.tautness.find_where(it => 0.1 < it < 0.2) else panic("nothing is taut")
   world.aim_at(root)
   foretold = world.aim?.after else panic("nothing was aimed at")
-  world.nibble(root)
+  world.nibble(root, :reader)
   wait_for_the_bite(edit world)
   expect world.plant.tug == foretold and not world.is_won()
 

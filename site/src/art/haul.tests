@@ -7,7 +7,7 @@ fn after_losing_the_submarine() -> World {
   for id in reverse 0..world.plant.joints.size {
     world.aim_at(id)
     if world.aim is some(aim) and aim.after.is_free() and aim.dropped == [:submarine] {
-      world.nibble(id)
+      world.nibble(id, :reader)
       break
     }
   }

@@ -60,7 +60,7 @@ test "in every set of colors, no strand that falls short looks white, even as it
 ) {
   set_time_limit(2m)
   var world = hauling(seed)
-  world.nibble(world.plant.joints.size - 1)
+  world.nibble(world.plant.joints.size - 1, :reader)
   while world.mouse.is_busy() { world.step() }
   for _ in 0..steps_after_bite { world.step() }
   strands = of(world)
