@@ -24,6 +24,10 @@ main > footer { display: flex; align-items: center; gap: 0.25rem 1.5rem; padding
 .caption.long { font-size: 0.95rem; }
 .caption::first-letter { font-weight: bold; color: var(--primary); }
 .tally { display: flex; align-items: center; gap: 1rem; font-style: italic; color: #75594a; }
+.scores { display: flex; flex-wrap: wrap; gap: 0 1.25rem; }
+.rosettes { display: flex; align-items: center; gap: 0.25rem; font-style: italic; color: #75594a; }
+.rosettes.won { font-weight: bold; color: var(--primary); }
+.rosettes.won svg { fill: #f3b935; }
 .tally progress { width: 8rem;  background: #dcc89c; }
 
 .buttons { display: flex; flex-wrap: wrap; justify-content: center; align-items: center; gap: 0.4rem; }
@@ -37,7 +41,7 @@ main > footer { display: flex; align-items: center; gap: 0.25rem 1.5rem; padding
 @media (max-width: 1100px) and (min-height: 500px) {
   main { grid-template-rows: minmax(0, 1fr) 128px; }
   main > footer { flex-direction: column; padding: 0.5rem 0.75rem; text-align: center; }
-  .tally { justify-content: center; }
+  .scores, .tally { justify-content: center; }
 }
 
 @media (max-width: 1100px) {

@@ -23,17 +23,33 @@ view Words() {
     <p class="caption" class.long={reader.report.caption.size > 110}>
       if reader.has_gpu == false { "This page needs WebGPU." } else { {reader.report.caption} }
     </p>
-    <p class="tally">
-      <span>{reader.report.tally}</span>
-      if reader.report.tool == :mouse and not reader.report.is_won {
-        <progress
-          aria-label="How far the turnip is loosened"
-          max="100"
-          value={reader.report.percent_loosened}
-        ></progress>
-      }
-    </p>
+    <div class="scores">
+      <p class="tally">
+        <span>{reader.report.tally}</span>
+        if reader.report.tool == :mouse and not reader.report.is_won {
+          <progress
+            aria-label="How far the turnip is loosened"
+            max="100"
+            value={reader.report.percent_loosened}
+          ></progress>
+        }
+      </p>
+      <Rosettes/>
+    </div>
   </div>
+}
+
+view Rosettes() {
+  count = reader.report.rosette_count.with_noun("rosette", "rosettes")
+
+  <p class="rosettes" class.won={reader.report.has_rosette} role="status">
+    <Icon name={icons.award}/>
+    if reader.report.has_rosette {
+      "{count}, and this seed has one"
+    } else {
+      "{count}, none for this seed"
+    }
+  </p>
 }
 
 view Buttons() {

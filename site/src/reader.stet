@@ -9,12 +9,14 @@ import ./art/paints { Edition, Paints }
 import ./art/picture { Picture }
 import ./book { Book, Order, Report }
 import ./choices { Choices }
+import ./rosettes
 import ./things { Kind }
 
 // A hidden tab gets no frames, so no more time than this may pass between two.
 const longest_frame_seconds = 0.07
 
 live kept = storage.slot("choices", choices.defaults, shows_notice: false)
+live other_tabs = storage.watch(rosettes.prefix, on.outside_change: ask(:recall(rosettes.kept())))
 
 // The page goes by its own copy, so neither a failed save nor another tab's changes this tale.
 pub var chosen = @kept.value
@@ -24,7 +26,7 @@ pub var has_gpu: Bool? = none
 pub var report = Report {}
 var was_gpu_lost = false
 var screen: HTMLCanvasElement? = none
-var orders: List<Order> = []
+var orders: List<Order> = [:recall(rosettes.kept())]
 var is_panel_open = false
 
 // Whether "Bury and paint" has been open since the last frame. A press outside the panel closes it
@@ -104,7 +106,8 @@ task play {
     // Without a GPU the book still takes orders, but its time stands still.
     for order in replace(edit @orders, []) { book.obey(order) }
     if @has_gpu == true { book.pass_time(seconds, is_panel_open: @is_panel_open) }
-    @report = book.report()
+    earlier = replace(edit @report, book.report())
+    if @report.earns_rosette and not earlier.earns_rosette { rosettes.keep(@report.seed) }
     if @report.seed != @chosen.seed { keep(Choices { ..@chosen, seed: @report.seed }) }
     if @has_gpu != true { continue }
 

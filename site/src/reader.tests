@@ -1,5 +1,5 @@
 // What the browser keeps. These tests need no GPU, since the book takes orders without one.
-import test_tabs { BrowserTab, css, open_tab, wait }
+import test_tabs { BrowserTab, css, open_blank_tab, open_tab, wait }
 import ./art/paints { Edition }
 import ./things { Kind }
 
@@ -184,4 +184,48 @@ test "the baby wants the parcel by its latest word, and a new word doesn't resta
   expect tab.attribute("Heave and nibble", "aria-pressed") == "true"
   reload(tab)
   expect thoughts(tab)[1].starts_with("Baby wants the pie ")
+}
+
+fn rosettes_shown(tab: BrowserTab) -> Text {
+  wait(100ms)
+  tab.texts(css(".rosettes")).join("")
+}
+
+test "another tab's rosette shows at once, and outlasts this tab's choices and a reload" {
+  tab = open_panel()
+  expect rosettes_shown(tab) == "0 rosettes, none for this seed"
+  tab.store(:local, "rosette/42", "won")
+  expect rosettes_shown(tab) == "1 rosette, none for this seed"
+  choose_all_four(tab)
+  expect rosettes_shown(tab) == "1 rosette, and this seed has one"
+  tab.store(:local, "rosette/4294967295", "won", is_heard: false)
+  tab.click("Blue china")
+  reload(tab)
+  expect rosettes_shown(tab) == "2 rosettes, and this seed has one"
+}
+
+test "damaged rosettes count as none, and choices from before there were any still open" {
+  tab = open_blank_tab()
+  tab.store(
+    :local,
+    "choices",
+    `{"edition":"bedtime","ticked":["cellar"],"parcel_label":"cake","seed":42}`,
+  )
+  for (key, text) in [
+    ("42", "nonsense"), ("7", ""), ("007", "won"), ("-1", "won"), ("4294967296", "won"),
+    ("", "won"), ("x", "won"),
+  ] {
+    tab.store(:local, "rosette/{key}", text)
+  }
+
+  tab.visit("/")
+  expect rosettes_shown(tab) == "0 rosettes, none for this seed"
+  tab.click("Bury and paint")
+  expect shown(tab)[..4] == ["Bedtime", "cellar", "cake", "42"]
+
+  // Nor does damage to the choices, or to one rosette, spoil another.
+  tab.store(:local, "rosette/1", "won")
+  tab.store(:local, "choices", "nonsense")
+  reload(tab)
+  expect rosettes_shown(tab) == "1 rosette, and this seed has one"
 }
