@@ -239,7 +239,8 @@ test "the turnip flies up with its beard and the chest, and leaves the rest behi
   wait(1s)
   point(tab, -6.5, 23)  // The only strand that leads to the submarine.
   wait(100ms)
-  expect caption(tab) == "This bite will be enough! It lets go of the submarine. It would disappoint Brother."
+  expect caption(tab)
+    == "This bite will be enough! It lets go of the submarine. It would disappoint Brother."
   click(tab)
   wait(5s)
   look(tab)
@@ -247,7 +248,8 @@ test "the turnip flies up with its beard and the chest, and leaves the rest behi
 
   wait(9s)
   look(tab)
-  expect caption(tab) == "And up came the turnip, with the treasure chest and a stone! Grandfather, Grandmother and Baby got their hope, but Uncle, Aunt, Sister and Brother didn't."
+  expect caption(tab)
+    == "And up came the turnip, with the treasure chest and a stone! Grandfather, Grandmother and Baby got their hope, but Uncle, Aunt, Sister and Brother didn't."
   expect colors_near(tab, 0, -97).any(it => is_near(it, :turnip))
   expect colors_near(tab, 0, -75).any(is_cream)
   expect colors_near(tab, 13, -61).any(it => is_near(it, :wood))
@@ -511,8 +513,7 @@ fn is_unbitten(tab: BrowserTab) -> Bool {
 
 const tap_again = "Tap again to bite."
 
-const tail_preview =
-  "This bite will be enough! It lets go of the submarine, the treasure chest and a stone. It would disappoint Grandfather and Brother."
+const tail_preview = "This bite will be enough! It lets go of the submarine, the treasure chest and a stone. It would disappoint Grandfather and Brother."
 
 const bare_ending = "And up came the turnip, with nothing at all! Grandmother and Baby got their hope, but Grandfather, Uncle, Aunt, Sister and Brother didn't."
 
@@ -599,8 +600,8 @@ test "a press on the picture that closes the panel does nothing else, whatever i
   expect not tab.is_visible(css(".settings")) and not tab.is_visible(tap_again)
   match scene {
     // This is what the first seedling grows to if it's left alone.
-    :watering | :hauling =>
-      expect tab.texts(css(".tally")) == ["4,416 root hairs, holding 2 of 14 treasures, pleasing 4 of 7"]
+    :watering | :hauling => expect tab.texts(css(".tally"))
+      == ["4,416 root hairs, holding 2 of 14 treasures, pleasing 4 of 7"]
     :mouse_on_her_way => expect caption(tab).starts_with("And up came the turnip")
     :watching => expect tab.attribute("Just watch", "aria-pressed") == "true"
   }
@@ -669,4 +670,78 @@ test "after a reload, the picture has the same things in the same places and col
     and color(tab, margin.x, margin.y).b > 200
   expect color(tab, -20, -46).g < 60  // The night sky.
   expect tab.has_text(css(".tally"), "of 14 treasures")
+}
+
+// Starts afresh, dribbles water at each place, and bites once.
+fn play(tab: BrowserTab, places: [(F64, F64)], bite: (F64, F64)) {
+  tab.click("Try again")
+  wait(100ms)
+  for (x, y) in places {
+    point(tab, x, y)
+    tab.pointer_down()
+    wait(200ms)
+    tab.pointer_up()
+  }
+
+  tab.click("Heave and nibble")
+  if not places.is_empty() { wait(6s) }
+  point(tab, bite.0, bite.1)
+  wait(100ms)
+  click(tab)
+  expect becomes_true(4s, () => caption(tab).starts_with("And up came the turnip"))
+}
+
+// On this seed, little is needed to please all seven.
+fn triumph_on_734(tab: BrowserTab) {
+  play(tab, [(21.0, 38.0), (-56.0, 16.0), (27.0, 15.0)], (15.0, 22.0))
+}
+
+fn choose_seed(tab: BrowserTab, seed: Int) {
+  tab.click("Bury and paint")
+  tab.type("Seed", "{seed}")
+  tab.press("enter")
+  tab.press("escape")
+}
+
+fn rosettes_shown(tab: BrowserTab) -> Text { tab.texts(css(".rosettes")).join("") }
+
+const one_rosette = "1 rosette, and this seed has one"
+
+test "a rosette that's won by hand outlasts later tales, another tab's choices and a reload" {
+  set_time_limit(10m)
+  (first, second) = (open_book(), open_book())
+  for tab in [first, second] { choose_seed(tab, 734) }
+  second.hide()
+  triumph_on_734(first)
+  expect caption(first).ends_with("got their hope. That wins a rosette!")
+  expect rosettes_shown(first) == one_rosette
+  play(first, [], (0.0, 11.0))
+  expect first.has_text(css(".tally"), "pleasing 2 of 7") and rosettes_shown(first) == one_rosette
+
+  second.show()
+  for control in ["Bury and paint", "Bedtime"] { second.click(control) }
+  for tab in [first, second] {
+    tab.reload()
+    tab.set_gpu_drawing(false)
+    wait(200ms)
+    expect rosettes_shown(tab) == one_rosette
+  }
+
+  second.close()
+  choose_seed(first, 983)
+  play(first, [(-53.0, 16.0), (-25.0, 12.0), (55.0, 49.0)], (-30.0, 14.0))
+  expect rosettes_shown(first) == "2 rosettes, and this seed has one"
+  expect first.stored_keys(:local) == ["choices", "rosette/734", "rosette/983"]
+}
+
+test "with the storage full, a rosette lasts for the visit" {
+  set_time_limit(10m)
+  tab = open_book()
+  tab.set_storage_full(true)
+  choose_seed(tab, 734)
+  triumph_on_734(tab)
+  tab.click("Try again")
+  tab.store(:local, "rosette/5", none)
+  wait(200ms)
+  expect rosettes_shown(tab) == one_rosette and tab.stored(:local, "rosette/734") is none
 }
