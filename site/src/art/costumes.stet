@@ -1,10 +1,10 @@
 // What each relative looks like from the hips up. They face left, with their hips at the origin.
-import shading { vec2 }
+import shading { Vec2, vec2 }
 import ../family { Relative }
 import ./paints { Paint }
 import ./shapes { Shape, block, dot, line, oval, placed, ring, scratch }
 
-pub type Mood = calm | straining | overjoyed
+pub type Mood = calm | straining | overjoyed | sulking | frightened
 
 pub table sleeves(relative: Relative) -> Paint {
   :grandfather or :brother => :red
@@ -21,11 +21,18 @@ pub table legs(relative: Relative) -> Paint {
 }
 
 pub fn drawing(relative: Relative, mood: Mood) -> List<Shape> {
-  head = behind_face(relative) + face(mood) + over_face(relative)
+  body(relative) + placed(head(relative, mood), nose(relative), scale: head_scale(relative))
+}
 
-  // Children's heads are large for their bodies.
-  scale = 0.62 + 0.42 / relative.size
-  body(relative) + placed(head, vec2(-0.3, -6.6 - scale * 2), scale: scale)
+// Children's heads are large for their bodies.
+pub fn head_scale(relative: Relative) -> F32 { 0.62 + 0.42 / relative.size }
+
+// The middle of the face.
+pub fn nose(relative: Relative) -> Vec2 { vec2(-0.3, -6.6 - head_scale(relative) * 2) }
+
+// This is drawn about the middle of the face.
+pub fn head(relative: Relative, mood: Mood) -> List<Shape> {
+  behind_face(relative) + face(mood) + over_face(relative)
 }
 
 fn face(mood: Mood) -> List<Shape> {
@@ -45,6 +52,22 @@ fn face(mood: Mood) -> List<Shape> {
       scratch(-2, -0.4, -1.1, -0.4).bowed(-0.35),
       scratch(-0.3, -0.4, 0.6, -0.4).bowed(-0.35),
       oval(:red, -0.7, 1.35, 0.6, 0.55).shaded(0.6),
+    ]
+    :sulking => [
+      dot(:ink, -1.5, -0.2, 0.24),
+      dot(:ink, 0.1, -0.2, 0.24),
+      scratch(-2.1, -0.5, -1.2, -1),
+      scratch(-0.2, -1, 0.8, -0.5),
+      line(:ink, -1.5, 1.7, 0.1, 1.7, 0.14).bowed(-0.55).flat(),
+      oval(:water, 0.7, 0.6, 0.32, 0.5),
+    ]
+    :frightened => [
+      dot(:water, 0, 0, 2.3).faded(0.3),
+      oval(:paper, -1.5, -0.5, 0.65, 0.8),
+      oval(:paper, 0.2, -0.5, 0.65, 0.8),
+      dot(:ink, -1.5, -0.6, 0.22),
+      dot(:ink, 0.2, -0.6, 0.22),
+      oval(:ink, -0.7, 1.5, 0.5, 0.75),
     ]
   }
 
