@@ -1,7 +1,11 @@
 // These tests run the shaders, and look at the picture. Places are in the world's units.
 import shading
-import test_tabs { BrowserTab, TestColor, becomes_true, css, open_blank_tab, open_tab, role, wait }
+import test_tabs {
+  BoundingBox, BrowserTab, TestColor, becomes_true, css, open_blank_tab, open_tab, role, wait,
+}
 import ./art/paints { Paint }
+import ./art/perches
+import ./camera { Camera }
 import ./family { Relative }
 import ./plot
 import ./things { Kind }
@@ -11,7 +15,7 @@ with test_tabs
 fn open_and_watch() -> BrowserTab {
   tab = open_blank_tab()
   tab.add_gpu()
-  tab.resize(864, 432 + 128)
+  tab.resize(864, 432 + 160)
   tab.set_frame_rate(15)
   tab.visit("/")
   tab.set_gpu_drawing(false)
@@ -328,6 +332,7 @@ test "whatever the reader writes is buried, on a parcel" {
   margin = parcel.at + shading.direction(parcel.angle) * 3.4
   expect is_near(color(tab, parcel.at.x, parcel.at.y), :ink)
   expect is_near(color(tab, margin.x, margin.y), :paper)
+  expect is_near(color_in_bubble(tab, :baby, 0.3, -1), :ink)
   expect tab.has_text(css(".tally"), "of 15 treasures")
 }
 
@@ -744,4 +749,80 @@ test "with the storage full, a rosette lasts for the visit" {
   tab.store(:local, "rosette/5", none)
   wait(200ms)
   expect rosettes_shown(tab) == one_rosette and tab.stored(:local, "rosette/734") is none
+}
+
+// Looks at a spot in a relative's bubble, which is drawn with a radius of 10.
+fn color_in_bubble(tab: BrowserTab, relative: Relative, x: F32, y: F32) -> TestColor {
+  perch = perches.of(Camera {}, 864)[Int(relative)]
+  at = perch.at + shading.vec2(x, y) * (perch.radius / 10)
+  color(tab, at.x, at.y)
+}
+
+fn ticked(tab: BrowserTab) -> List<Relative> {
+  Relative.all.filter(relative => is_near(color_in_bubble(tab, relative, 3, 5), :leaf))
+}
+
+test "each bubble has a heart or a warning, and a tick for just those whom the tally counts" {
+  set_time_limit(10m)
+  tab = open_book()
+  look(tab)
+  for relative in Relative.all {
+    is_heart = is_near(color_in_bubble(tab, relative, -5.2, -6.3), :red)
+    expect is_heart != (relative is :grandmother | :baby)
+  }
+
+  expect is_near(color_in_bubble(tab, :brother, 1.7, -2.5), :yellow)  // The submarine.
+  expect ticked(tab) == [:grandfather, :grandmother, :brother, :baby]
+  expect tab.has_text(css(".tally"), "pleasing 4 of 7")
+
+  point(tab, -26, 19)  // Grandmother's dreaded clock.
+  click(tab)
+  wait(4s)
+  look(tab)
+  expect ticked(tab) == [:grandfather, :brother, :baby]
+  expect tab.has_text(css(".tally"), "pleasing 3 of 7")
+}
+
+fn is_within(inner: BoundingBox, outer: BoundingBox) -> Bool {
+  outer.x <= inner.x
+    and inner.x + inner.width <= outer.x + outer.width
+    and outer.y <= inner.y
+    and inner.y + inner.height <= outer.y + outer.height
+}
+
+fn expect_all_readable(tab: BrowserTab) {
+  for (width, height) in [(390, 780), (1280, 768), (864, 432 + 160)] {
+    tab.resize(width, height)
+    wait(100ms)
+    (footer, words) = (tab.bounding_box(css("main > footer")), tab.bounding_box(css(".words")))
+    (lines, buttons) =
+      (tab.bounding_boxes(css(".words p")), tab.bounding_boxes(css(".buttons button")))
+    expect is_within(footer, BoundingBox { x: 0, y: 0, width: F64(width), height: F64(height) })
+    expect is_within(words, footer)
+      and lines.size == 3
+      and lines.all(line => is_within(line, words))
+    expect buttons.size == 6
+      and buttons.all(button => is_within(button, footer) and not button.overlaps(words))
+    expect not tab.overflows_horizontally(css(".words, .buttons button"))
+  }
+}
+
+test "the longest words and every button can be read in full, on a phone and on a desktop" {
+  set_time_limit(15m)
+  tab = open_and_watch()
+  tab.click("Bury and paint")
+  tab.type("And a parcel of", "W".repeat(16))
+  tab.press("enter")
+  tab.press("escape")
+  wait(33s)
+  tab.click("Heave and nibble")
+  wait(2s)
+  tap(tab, 0, 11)
+  expect tab.has_text(css(".tally"), "holding 15 of 15") and caption(tab).size > 340
+  expect_all_readable(tab)
+
+  for _ in 0..2 { tap(tab, -30, 7) }
+  expect becomes_true(4s, () => caption(tab).starts_with("And up came the turnip"))
+  expect caption(tab).size > 300
+  expect_all_readable(tab)
 }

@@ -11,7 +11,8 @@ pub data Camera { aspect: F32 = 2, skyward: F32 = 0, zoom: F32 = 1, corner: Vec2
 // What was at `from` in the window has moved to `to`, and grown by `scale`.
 pub data Pinch { from: Vec2, to: Vec2, scale: F32 }
 
-fn Camera.scene(self) -> Camera2d {
+// All that the window shows when it isn't zoomed in.
+pub fn Camera.scene(self) -> Camera2d {
   needed = vec2(204, 108).mix(vec2(300, 160), @skyward)
   height = max(needed.y, needed.x / @aspect)
   size = vec2(height * @aspect, height)

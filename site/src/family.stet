@@ -2,14 +2,14 @@
 import shading { mix, modulo, sin, smoothstep }
 
 // Each stands at `x`, and `size` is measured against Grandfather's.
-pub table Relative | title: Str | x: F32 | size: F32 {
+pub table Relative | title: Str    | x: F32 | size: F32 {
   grandfather      | "Grandfather" | 21.0   | 1.0
   grandmother      | "Grandmother" | 30.5   | 0.9
-  uncle            | "Uncle" | 39.5   | 1.06
-  aunt             | "Aunt" | 48.5   | 0.96
-  sister           | "Sister" | 56.5   | 0.76
-  brother          | "Brother" | 63.0   | 0.63
-  baby             | "Baby" | 68.0   | 0.46
+  uncle            | "Uncle"       | 39.5   | 1.06
+  aunt             | "Aunt"        | 48.5   | 0.96
+  sister           | "Sister"      | 56.5   | 0.76
+  brother          | "Brother"     | 63.0   | 0.63
+  baby             | "Baby"        | 68.0   | 0.46
 }
 
 const seconds_between_tries = 14.0

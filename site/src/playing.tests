@@ -60,7 +60,8 @@ pub fn please_all(edit world: World) {
 
   for hope in copy world.hopes.filter(hope => hope.is_dread) {
     thing = first_of(world, hope.kind)
-    while world.plant.tug.roots.all.find_where(root => root.is_living and root.clasps == thing) is some(root) {
+    while world.plant.tug.roots.all.find_where(root => root.is_living and root.clasps == thing)
+        is some(root) {
       bite(edit world, root)
       expect not world.is_won()
     }

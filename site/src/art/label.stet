@@ -2,9 +2,11 @@
 import browser
 import gpu
 import graphics { RenderPass, Sampler, Texture }
-import shading { Quad, Sprite, vec2 }
+import shading { Quad, Sprite, Vec2, vec2 }
 import ../world { World }
+import ./bubbles
 import ./haul
+import ./perches { Perch }
 
 const width = 192
 const height = 128
@@ -27,6 +29,16 @@ pub fn lettered(words: Str) -> Texture? {
 pub fn draw(edit pass: RenderPass, world: World, lettering: Texture) {
   parcel = world.plant.things.find_where(thing => thing.kind == :parcel) else return
   (at, angle) = haul.place_of(world, parcel)
-  sprite = Sprite { quad: Quad.rectangle(at, vec2(10.8, 7.2), angle) }
+  draw_at(edit pass, lettering, at, angle, 1)
+}
+
+pub fn draw_in_bubble(edit pass: RenderPass, world: World, perched: [Perch], lettering: Texture) {
+  hope = world.hopes.first_where(it => it.kind == :parcel) else return
+  (at, scale) = bubbles.parcel_in(perched[Int(hope.relative)])
+  draw_at(edit pass, lettering, at, 0, scale)
+}
+
+fn draw_at(edit pass: RenderPass, lettering: Texture, at: Vec2, angle: F32, scale: F32) {
+  sprite = Sprite { quad: Quad.rectangle(at, vec2(10.8, 7.2) * scale, angle) }
   pass.draw_sprites(gpu.Buffer.of([sprite]), :alpha, lettering)
 }

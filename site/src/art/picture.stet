@@ -5,12 +5,14 @@ import graphics { Frame, RenderPass, Texture }
 import shading { gray, noise, smoothstep, vec2 }
 import ../world { World }
 import ./backdrop
+import ./bubbles
 import ./clods
 import ./crumbs { Crumb }
 import ./hairs
 import ./haul
 import ./label
 import ./paints { Paints }
+import ./perches
 import ./relatives
 import ./scenery
 import ./shapes
@@ -62,6 +64,7 @@ pub fn Picture.draw(self, world: World, paints: Paints, blankness: F32, canvas: 
     flight: world.flight,
   }
 
+  perched = perches.of(world.camera, F32(max(canvas.client_width, 1)))
   frame.render_to_screen(paints.of(:paper), (edit pass) => {
     pass.camera = view
     draw_country(edit pass, stage, world)
@@ -73,7 +76,12 @@ pub fn Picture.draw(self, world: World, paints: Paints, blankness: F32, canvas: 
     shapes.draw(edit pass, stage, haul.things(world))
     if @lettering is some(lettering) { label.draw(edit pass, world, lettering) }
     strands.draw(edit pass, stage, @roots)
-    shapes.draw(edit pass, stage, haul.bulb(world) + relatives.drawing(world))
+    shapes.draw(
+      edit pass,
+      stage,
+      haul.bulb(world) + relatives.drawing(world) + bubbles.drawing(world, perched),
+    )
+    if @lettering is some(lettering) { label.draw_in_bubble(edit pass, world, perched, lettering) }
     watering.draw_water(edit pass, stage, world)
     shapes.draw(
       edit pass,

@@ -11,6 +11,12 @@ data Pose { relative: Relative, hips: Vec2, feet: Vec2, lean: F32, mood: Mood }
 // Where Grandfather has hold of the leaves.
 pub fn fist(world: World) -> Vec2 { pose(world, :grandfather).on_body(vec2(-7, -3.2)) }
 
+// A place just above a relative's hair or hat.
+pub fn over_head(world: World, relative: Relative) -> Vec2 {
+  posed = if world.flight.age > 0 { tumble(world, relative) } else { pose(world, relative) }
+  posed.nose() - vec2(0, costumes.head_scale(relative) * relative.size * 4.4)
+}
+
 pub fn drawing(world: World) -> List<Shape> {
   if world.flight.age > 0 { return aftermath(world) }
 
