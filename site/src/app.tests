@@ -772,6 +772,8 @@ test "each bubble has a heart or a warning, and a tick for just those whom the t
   }
 
   expect is_near(color_in_bubble(tab, :brother, 1.7, -2.5), :yellow)  // The submarine.
+  expect is_near(color_on(tab, :cellar, -0.7, -11.4), :red)           // Its heart.
+  expect colors_below(tab, -74, 37).any(it => is_near(it, :yellow))   // The fish's warning.
   expect ticked(tab) == [:grandfather, :grandmother, :brother, :baby]
   expect tab.has_text(css(".tally"), "pleasing 4 of 7")
 

@@ -1,12 +1,13 @@
 // The family's thought bubbles, and the marks on what they're thinking of.
 import math { tau }
-import shading { Vec2, direction, mix, smoothstep, vec2 }
+import shading { Vec2, cos, direction, mix, smoothstep, vec2 }
 import ../family { Relative }
 import ../hopes { Hope }
 import ../things { Kind, Thing }
 import ../world { World }
 import ./costumes
 import ./curios
+import ./haul
 import ./perches { Perch }
 import ./relatives
 import ./shapes { Shape, block, dot, line, oval, placed }
@@ -55,8 +56,23 @@ const cloud: List<Shape> = List.filled_by(11, puff => {
 const burst: List<Shape> = List.filled_by(14, spike => {
   angle = F32(spike) * tau / 14
   at = direction(angle) * 8
-  block(:stone, at.x, at.y, 2.4, 1.9).tapered(1).turned(angle + tau / 4).shaded(0.8)
+  block(:red, at.x, at.y, 2.4, 1.9).tapered(1).turned(angle + tau / 4).shaded(0.45)
 }) + [oval(:yellow, 0, 0, 7.6, 7.6).shaded(-0.55)]
+
+// Each thing that's wanted or dreaded wears its emblem on its upper edge. The marks grow with the
+// bubbles, so they show on a phone.
+pub fn marks(world: World, perched: [Perch]) -> List<Shape> {
+  scale = max(0.9, perched[0].radius * 0.075)
+  var parts = List<Shape>()
+  for id, thing in world.plant.things {
+    hope = world.hopes.first_where(it => it.kind == thing.kind) else continue
+    (at, angle) = haul.place_of(world, id)
+    upward = vec2(0, if cos(thing.angle) < 0 { 1 } else { -1 }).rotate(direction(angle))
+    parts += placed(emblem(hope), at + upward * (thing.kind.height + scale * 1.6), scale: scale)
+  }
+
+  parts
+}
 
 // A heart for what's wanted, and a warning sign for what's dreaded.
 fn emblem(hope: Hope) -> List<Shape> {

@@ -90,3 +90,16 @@ test "a bubble pictures its thing, says by its shape if that's dreaded, and is t
   expect ticks(world) == [false, true, false, false, false, false, true]
   expect drawing(World([:stone], 1), perches.of(Camera {}, 864)).is_empty()
 }
+
+test "just the things that are wanted or dreaded are marked, each with its own emblem" (seed: u32) {
+  world = World(Kind.all, seed)
+  drawn = marks(world, perches.of(Camera {}, 864))
+  hoped_for = world.plant.things.filter_map(
+    thing => world.hopes.first_where(it => it.kind == thing.kind).map(hope => (thing, hope))
+  )
+  expect drawn.size == hoped_for.sum(((_, hope)) => emblem(hope).size)
+  for (thing, hope) in hoped_for {
+    beside = drawn.filter(shape => thing.distance(shape.center) < 3.5)
+    expect shows(beside, if hope.is_dread { warning } else { heart })
+  }
+}

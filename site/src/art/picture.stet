@@ -79,7 +79,10 @@ pub fn Picture.draw(self, world: World, paints: Paints, blankness: F32, canvas: 
     shapes.draw(
       edit pass,
       stage,
-      haul.bulb(world) + relatives.drawing(world) + bubbles.drawing(world, perched),
+      bubbles.marks(world, perched)
+        + haul.bulb(world)
+        + relatives.drawing(world)
+        + bubbles.drawing(world, perched),
     )
     if @lettering is some(lettering) { label.draw_in_bubble(edit pass, world, perched, lettering) }
     watering.draw_water(edit pass, stage, world)
