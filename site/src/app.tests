@@ -223,17 +223,14 @@ test "the mouse digs a burrow, marks what a bite would lose, and withers it" {
   expect colors_below(tab, -17, 17).all(is_earth)
 }
 
-// Once the turnip is aloft, the canvas shows 2.7 pixels to a unit, from (-160, -134). What hangs in
-// the sky sways, so this looks all round a place.
+// Once the turnip is aloft, the canvas shows 2.7 pixels to a unit, from (-160, -134).
+fn color_aloft(tab: BrowserTab, x: F64, y: F64) -> TestColor {
+  tab.color_at(css("canvas"), (x + 160) * 2.7, (y + 134) * 2.7)
+}
+
+// What hangs in the sky sways, so this looks all round a place.
 fn colors_near(tab: BrowserTab, x: F64, y: F64) -> List<TestColor> {
-  List.filled_by(
-    49,
-    spot => tab.color_at(
-      css("canvas"),
-      (x + 157 + F64(spot % 7)) * 2.7,
-      (y + 131 + F64(spot / 7)) * 2.7,
-    ),
-  )
+  List.filled_by(49, spot => color_aloft(tab, x - 3 + F64(spot % 7), y - 3 + F64(spot / 7)))
 }
 
 test "the turnip flies up with its beard and the chest, and leaves the rest behind" {
@@ -261,7 +258,12 @@ test "the turnip flies up with its beard and the chest, and leaves the rest behi
   // No submarine, or dead root.
   expect colors_near(tab, -30, -49).all(it => is_blue(it) and it.b > 160)
   expect colors_near(tab, 28, 10).any(it => is_near(it, :metal))
-  expect colors_near(tab, 0, 4).all(it => is_near(it, :hollow))
+
+  // The crater is dark and lumpy, with a broken edge, and the hills show right down to its lip.
+  expect colors_near(tab, 0, 5).count(it => is_near(it, :hollow)) > 15
+  expect colors_near(tab, 0, 5).any(it => not is_near(it, :hollow))
+  expect colors_near(tab, 6, 6).any(it => is_earth(it) and it.r > 95)
+  for x in -6..=11 { expect is_green(color_aloft(tab, F64(x), -0.4)) }
 
   tab.click("Plant another")
   wait(100ms)

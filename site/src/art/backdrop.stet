@@ -4,6 +4,7 @@ import shading {
 }
 import ../land { Land }
 import ../plot
+import ./pits
 import ./stage { Stage }
 
 // The turf and all that's under it.
@@ -13,7 +14,8 @@ pub fn ground(stage: Stage, at: Vec2) -> Rgba {
   rest = stage.land.rest_of(at)
   depth = rest.y - plot.ground_at(rest.x)
   blade = abs(fract(rest.x * 1.3 + depth * sin(rest.x * 0.7) * 0.5) - 0.5)
-  soil(stage, rest).with_alpha(stage.coverage(-depth - blade * noise(vec2(rest.x, 0)) * 3.4))
+  grass = blade * noise(vec2(rest.x, 0)) * 3.4 * (1 - stage.tear_at(rest.x))
+  soil(stage, rest).with_alpha(stage.coverage(pits.dip(stage, rest.x) - depth - grass))
 }
 
 // The sky is a watercolor wash, so it's a little uneven.

@@ -6,7 +6,7 @@ import ../tug { landed_has_just_what_has_landed }
 import ../world { World }
 import ./curios
 import ./relatives
-import ./shapes { Shape, block, line, oval, placed }
+import ./shapes { Shape, placed }
 import ./turnip
 
 pub fn things(world: World) -> List<Shape> {
@@ -46,17 +46,11 @@ pub fn bulb(world: World) -> List<Shape> {
   placed(drawing, tail, angle: sin(age * 1.3) * smoothstep(0, 1, age) * 0.12)
 }
 
-// Whatever has come up leaves a hole of its own shape.
+// Whatever has come up leaves a hole of its own shape. The turnip's crater is in pits.stet.
 pub fn holes(world: World) -> List<Shape> {
   if world.flight.age <= 0 { return [] }
 
-  width = world.plant.bulb_radius()
-  crater = [
-    block(:ink, 0, -11.8, width, 2.4),
-    oval(:ink, 0, -9.4, width, 4.8),
-    line(:ink, 0, -8, 0, 0, 4).tapered(0.8),
-  ]
-  var parts = placed(crater, world.land.moved(plot.tail_tip))
+  var parts = List<Shape>()
   for id in world.harvest {
     thing = world.plant.things[id]
     parts += placed(

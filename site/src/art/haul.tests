@@ -22,6 +22,6 @@ test "what has come up is drawn whole in the sky, and it alone leaves a hole" {
   world = after_losing_the_submarine()
   landed_shapes = shape_count([:chest, :stone])
   expect things(world).count(shape => shape.center.y < -10) == landed_shapes
-  expect holes(world).size == landed_shapes + 3  // The turnip's crater has three.
+  expect holes(world).size == landed_shapes
   expect holes(World(usual, 1)).is_empty()
 }

@@ -13,6 +13,7 @@ import ./haul
 import ./label
 import ./paints { Paints }
 import ./perches
+import ./pits
 import ./relatives
 import ./scenery
 import ./shapes
@@ -62,6 +63,7 @@ pub fn Picture.draw(self, world: World, paints: Paints, blankness: F32, canvas: 
     burrow: world.mouse.burrow,
     land: world.land,
     flight: world.flight,
+    crater: pits.crater(world),
   }
 
   perched = perches.of(world.camera, F32(max(canvas.client_width, 1)))
@@ -69,8 +71,10 @@ pub fn Picture.draw(self, world: World, paints: Paints, blankness: F32, canvas: 
     pass.camera = view
     draw_country(edit pass, stage, world)
     crumbs.draw(edit pass, stage, @soil)
-    shapes.draw(edit pass, stage, scenery.foreground(world) + haul.holes(world))
+    shapes.draw(edit pass, stage, haul.holes(world))
     strands.draw_channels(edit pass, stage, @roots)
+    pits.draw(edit pass, stage)
+    shapes.draw(edit pass, stage, scenery.foreground(world))
     clods.draw(edit pass, stage, @roots)
     hairs.draw(edit pass, stage, @roots)
     shapes.draw(edit pass, stage, haul.things(world))

@@ -4,6 +4,7 @@ import ../field { Field }
 import ../flight { Flight }
 import ../land { Land }
 import ./paints { Paint, Paints }
+import ./pits { Pit }
 
 // `pixel` is the size of one of the screen's pixels, in the world's units.
 pub data Stage {
@@ -14,6 +15,7 @@ pub data Stage {
   burrow: Field,
   land: Land,
   flight: Flight,
+  crater: Pit = Pit {},
 }
 
 pub fn Stage.paint(self, paint: Paint) -> Rgb { @paints.of(paint) }
@@ -23,6 +25,8 @@ pub fn Stage.tightness(self) -> F32 { smoothstep(0, 0.6, @land.pull) }
 
 // How far the beard has shaken off its earth and fluffed out, from 0 to 1.
 pub fn Stage.airiness(self) -> F32 { smoothstep(0.5, 4, @flight.age) }
+
+pub fn Stage.tear_at(self, x: F32) -> F32 { @crater.tear_at(x) }
 
 // How much of a pixel a shape covers, if the pixel is this far outside its edge.
 pub fn Stage.coverage(self, distance: F32) -> F32 { saturate(0.5 - distance / @pixel) }
