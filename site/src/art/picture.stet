@@ -64,6 +64,7 @@ pub fn Picture.draw(self, world: World, paints: Paints, blankness: F32, canvas: 
     land: world.land,
     flight: world.flight,
     crater: pits.crater(world),
+    cave_in: pits.cave_in(world),
   }
 
   perched = perches.of(world.camera, F32(max(canvas.client_width, 1)))

@@ -3,6 +3,7 @@ import shading { Vec2, abs, fract, random, saturate, sin, vec2 }
 import ../land { Land }
 import ../world { World }
 import ./backdrop
+import ./pits
 import ./shapes { Shape, block, dot, line, oval, placed, scratch, stroke }
 
 // What stands on one line of hills. It's drawn before them, so that it can sink behind them.
@@ -107,13 +108,9 @@ fn fence(land: Land, from: F32, to: F32) -> List<Shape> {
   rails.map(rail => rail.shaded(-0.25)) + posts
 }
 
-const house: List<Shape> = [
-  block(:stone, 4.6, -17.5, 1.2, 2.6),
+const walls: List<Shape> = [
   block(:paper, 0, -5, 8.6, 5.2),
   block(:stone, 0, 0.6, 9, 1.2).rounded(0.5),
-  block(:red, 0, -13.4, 10.8, 3.9).tapered(0.5).rounded(0.6).shaded(0.2),
-  scratch(-8.5, -12, 8.5, -12).faded(0.4),
-  scratch(-6.8, -14.6, 6.8, -14.6).faded(0.4),
   block(:blue, 4.2, -3.9, 1.9, 3.3).rounded(0.6),
   dot(:yellow, 3.2, -3.6, 0.3),
   block(:leaf, -3.4, -5.4, 3.3, 1.9),
@@ -121,6 +118,20 @@ const house: List<Shape> = [
   scratch(-3.4, -7.2, -3.4, -3.6),
   scratch(-5.2, -5.4, -1.6, -5.4),
 ]
+
+// As the cottage sags, its roof slips, its chimney keels over and its wall cracks.
+fn house(sag: F32) -> List<Shape> {
+  roof = [
+    block(:stone, 4.6 + sag, -17.5, 1.2, 2.6).turned(sag * 0.7),
+    block(:red, 0, -13.4, 10.8, 3.9).tapered(0.5).rounded(0.6).shaded(0.2),
+    scratch(-8.5, -12, 8.5, -12).bowed(sag * 1.4).faded(0.4),
+    scratch(-6.8, -14.6, 6.8, -14.6).bowed(sag * 1.4).faded(0.4),
+  ]
+  cracks = [scratch(0.6, -8.5, 1.6, -6), scratch(1.6, -6, 0.5, -3.6), scratch(0.5, -3.6, 1.3, -0.6)]
+  walls
+    + cracks.map(crack => crack.faded(sag))
+    + placed(roof, vec2(1.4, 1.5) * sag, angle: sag * -0.13)
+}
 
 fn cottage(world: World) -> List<Shape> {
   smoke = List.filled_by(6, puff => {
@@ -131,5 +142,10 @@ fn cottage(world: World) -> List<Shape> {
 
   (left, right) =
     (world.land.on_ground(world.cottage_x - 7), world.land.on_ground(world.cottage_x + 7))
-  placed(smoke + house, left.mix(right, 0.5), angle: (right.y - left.y) / 14)
+  sag = pits.collapse(world)
+  placed(
+    smoke + house(sag),
+    left.mix(right, 0.5) + vec2(1.5, 7.5) * sag,
+    angle: (right.y - left.y) / 14 * (1 - sag) - sag * 0.27,
+  )
 }

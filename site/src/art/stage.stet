@@ -16,6 +16,7 @@ pub data Stage {
   land: Land,
   flight: Flight,
   crater: Pit = Pit {},
+  cave_in: Pit = Pit {},
 }
 
 pub fn Stage.paint(self, paint: Paint) -> Rgb { @paints.of(paint) }
@@ -26,7 +27,7 @@ pub fn Stage.tightness(self) -> F32 { smoothstep(0, 0.6, @land.pull) }
 // How far the beard has shaken off its earth and fluffed out, from 0 to 1.
 pub fn Stage.airiness(self) -> F32 { smoothstep(0.5, 4, @flight.age) }
 
-pub fn Stage.tear_at(self, x: F32) -> F32 { @crater.tear_at(x) }
+pub fn Stage.tear_at(self, x: F32) -> F32 { max(@crater.tear_at(x), @cave_in.tear_at(x)) }
 
 // How much of a pixel a shape covers, if the pixel is this far outside its edge.
 pub fn Stage.coverage(self, distance: F32) -> F32 { saturate(0.5 - distance / @pixel) }
