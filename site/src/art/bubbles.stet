@@ -1,6 +1,6 @@
 // The family's thought bubbles, and the marks on what they're thinking of.
 import math { tau }
-import shading { Vec2, cos, direction, mix, smoothstep, vec2 }
+import shading { Vec2, clamp, cos, direction, mix, smoothstep, vec2 }
 import ../family { Relative }
 import ../hopes { Hope }
 import ../things { Kind, Thing }
@@ -62,13 +62,13 @@ const burst: List<Shape> = List.filled_by(14, spike => {
 // Each thing that's wanted or dreaded wears its emblem on its upper edge. The marks grow with the
 // bubbles, so they show on a phone.
 pub fn marks(world: World, perched: [Perch]) -> List<Shape> {
-  scale = max(0.9, perched[0].radius * 0.075)
+  scale = clamp(perched[0].radius * 0.075, 0.9, 1.6)
   var parts = List<Shape>()
   for id, thing in world.plant.things {
     hope = world.hopes.first_where(it => it.kind == thing.kind) else continue
     (at, angle) = haul.place_of(world, id)
     upward = vec2(0, if cos(thing.angle) < 0 { 1 } else { -1 }).rotate(direction(angle))
-    parts += placed(emblem(hope), at + upward * (thing.kind.height + scale * 1.6), scale: scale)
+    parts += placed(emblem(hope), at + upward * (thing.kind.height + scale * 2), scale: scale)
   }
 
   parts
