@@ -741,6 +741,20 @@ test "a rosette that's won by hand outlasts later tales, another tab's choices a
   expect first.stored_keys(:local) == ["choices", "rosette/734", "rosette/983"]
 }
 
+test "a prize turnip wears its rosette, and the cottage has sagged without its cellar" {
+  set_time_limit(10m)
+  tab = open_book()
+  choose_seed(tab, 734)
+  triumph_on_734(tab)
+  wait(6s)
+  look(tab)
+  expect colors_near(tab, -10, -98).any(it => is_near(it, :yellow))
+
+  // The door is under the ground, and the hills show where the ridge of the roof was.
+  expect colors_near(tab, things.cottage_x(734) + 4, 3).any(it => is_near(it, :blue))
+  expect not colors_near(tab, things.cottage_x(734), -17).any(it => it.r > it.g + 60)
+}
+
 test "with the storage full, a rosette lasts for the visit" {
   set_time_limit(10m)
   tab = open_book()

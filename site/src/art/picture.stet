@@ -14,6 +14,7 @@ import ./label
 import ./paints { Paints }
 import ./perches
 import ./pits
+import ./prize
 import ./relatives
 import ./scenery
 import ./shapes
@@ -87,6 +88,7 @@ pub fn Picture.draw(self, world: World, paints: Paints, blankness: F32, canvas: 
       bubbles.marks(world, perched)
         + haul.bulb(world)
         + relatives.drawing(world)
+        + prize.drawing(world)
         + bubbles.drawing(world, perched),
     )
     if @lettering is some(lettering) { label.draw_in_bubble(edit pass, world, perched, lettering) }
