@@ -2,6 +2,7 @@
 import shading { Vec2, vec2 }
 import ./camera { Pinch }
 import ./choices { Choices }
+import ./hopes
 import ./pointer { Pointer, Trail }
 import ./story
 import ./storyteller { Storyteller }
@@ -55,6 +56,11 @@ pub type Book {
 }
   // A reload needs only the list and the seed to bury the same things in the same places.
   claim identical(@world.plant.things, things.bury(@buried, @seed))
+  claim @world.hopes == hopes.deal(@world.plant.things, @seed)
+  // No rosette is ever taken away.
+  claim every method {
+    every seed in old @rosettes { @rosettes.has(seed) }
+  }
 
 // The book tells itself until the reader takes a hand.
 pub fn Book.new(chosen: Choices = choices.defaults) -> Book {
@@ -63,16 +69,26 @@ pub fn Book.new(chosen: Choices = choices.defaults) -> Book {
 
   (buried, seed) = (chosen.buried(), chosen.seed)
   first = World(buried, seed)
-  Book {
-    teller: Storyteller(first, seed),
-    world: first,
-    seed,
-    buried,
-    parcel_label: chosen.parcel_label,
-  }
+  Book { teller: Storyteller(seed), world: first, seed, buried, parcel_label: chosen.parcel_label }
 }
 
 pub fn Book.obey(edit self, order: Order) {
+  claim every seed in @rosettes {
+    old @rosettes.has(seed) or (order is :recall(seeds) and seeds.has(seed))
+  }
+
+  claim if order is :relabel(_) {
+    identical(@world, old @world) and identical(@teller, old @teller)
+  }
+
+  claim if order is :try_again {
+    @seed == old @seed
+      and @buried == old @buried
+      and @teller is none
+      and @world.tool == :can
+      and every root in @world.plant.tug.roots.all { not root.is_bitten }
+  }
+
   match order {
     :point(some(now)) => @point(now)
     :point(none) => @withdraw()
@@ -138,7 +154,7 @@ fn Book.plant(edit self, take buried: List<Kind>, seed: u32) {
 }
 
 fn Book.watch(edit self, is_on: Bool) {
-  @teller = if is_on { Storyteller(@world, @seed) } else { none }
+  @teller = if is_on { Storyteller(@seed) } else { none }
   @world.point(none)
 }
 
@@ -151,6 +167,11 @@ pub fn Book.pass_time(edit self, seconds: F64, is_panel_open: Bool = false) {
   // The storyteller may finish a tale while the panel is open, but doesn't turn the page.
   claim if is_panel_open {
     @seed == old @seed and identical(@world.plant.things, old @world.plant.things)
+  }
+
+  claim every seed in @rosettes { old @rosettes.has(seed) or seed == old @seed }
+  claim if @seed == old @seed {
+    @rosettes.has(@seed) == (old @rosettes.has(@seed) or @world.earns_rosette())
   }
 
   @unspent += seconds
@@ -167,6 +188,15 @@ pub fn Book.pass_time(edit self, seconds: F64, is_panel_open: Bool = false) {
 }
 
 fn Book.award_rosette(edit self) {
+  spec tale = old @world
+  spec is_deserved = tale.is_won()
+    and tale.is_unaided
+    and tale.hopes.size == 7
+    and every hope in tale.hopes { tale.pleases(hope) }
+  claim every seed: u32 {
+    @rosettes.has(seed) == (old @rosettes.has(seed) or (seed == @seed and is_deserved))
+  }
+
   if @rosettes.has(@seed) or not @world.earns_rosette() { return }
   @rosettes.add(@seed)
   @is_rosette_new = true

@@ -41,6 +41,8 @@ table hauling(percent: Int) -> Str {
 }
 
 fn foretelling(world: World, aim: Aim, parcel: Str) -> Text {
+  proved require world.aim == aim
+
   outcome = if aim.after.is_free() { "This bite will be enough!" } else { "This bite would help." }
   feelings = match (
     names(swayed(world, aim, to_pleased: true)),
@@ -57,6 +59,16 @@ fn foretelling(world: World, aim: Aim, parcel: Str) -> Text {
 
 // Those whom the bite would newly please, or newly disappoint.
 fn swayed(world: World, aim: Aim, to_pleased: Bool) -> List<Relative> {
+  proved require world.aim == aim
+  spec after = world.plant.tug.after_bite(aim.root).roots
+  claim every relative: Relative {
+    result.has(relative) == any hope in world.hopes {
+      hope.relative == relative
+        and world.pleases(hope) != to_pleased
+        and hope.is_met(after, world.plant.things) == to_pleased
+    }
+  }
+
   world.hopes
     .filter(
       hope => world.pleases(hope) != to_pleased
@@ -88,6 +100,13 @@ pub table praise(earns_rosette: Bool, is_new: Bool) -> Str {
 
 // Those with a hope who are pleased, or who aren't.
 fn those(world: World, are_pleased: Bool) -> List<Relative> {
+  claim result.size == world.hopes.count(hope => world.pleases(hope) == are_pleased)
+  claim every relative: Relative {
+    result.has(relative) == any hope in world.hopes {
+      hope.relative == relative and world.pleases(hope) == are_pleased
+    }
+  }
+
   world.hopes.filter(hope => world.pleases(hope) == are_pleased).map(hope => hope.relative)
 }
 

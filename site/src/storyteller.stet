@@ -23,14 +23,11 @@ const one_side: [Vec2; 7] = [
   vec2(25, 46),
 ]
 
-// If the reader has got as far as the mouse, the storyteller goes on from there.
-pub fn Storyteller.new(world: World, seed: Int) -> Storyteller {
+pub fn Storyteller.new(seed: Int) -> Storyteller {
   var dice = Dice(seed), route = List<Vec2>()
   first: F32 = if dice.chance(0.5) { 1 } else { -1 }
-  if world.tool == :can {
-    for side in [first, -first] {
-      for place in one_side { route.push(place * vec2(side, 1) + dice.in_circle(6)) }
-    }
+  for side in [first, -first] {
+    for place in one_side { route.push(place * vec2(side, 1) + dice.in_circle(6)) }
   }
 
   Storyteller { can_at: vec2(first * 18, -32), route }
@@ -38,11 +35,21 @@ pub fn Storyteller.new(world: World, seed: Int) -> Storyteller {
 
 pub fn has_finished(world: World) -> Bool { world.flight.age > seconds_to_admire }
 
+// If the reader has got as far as the mouse, the storyteller goes on from there.
 pub fn Storyteller.step(edit self, edit world: World) {
+  // She never passes a bite of hers off as the reader's, or takes one of the reader's for her own.
+  claim if old world.mouse.is_busy() {
+    identical(world, old world)
+  } else {
+    not world.mouse.is_busy() or world.sender == :storyteller
+  }
+
+  claim world.is_unaided == old world.is_unaided
+
   if world.is_won() or world.mouse.is_busy() { return }
 
   @pause -= step_seconds
-  if not @route.is_empty() { return @water(edit world) }
+  if world.tool == :can and not @route.is_empty() { return @water(edit world) }
   if @pause > 0 { return }
   if world.tool == :can {
     world.choose(:mouse)
@@ -132,7 +139,7 @@ fn can_spare(world: World, root: RootId) -> Bool {
 test "the storyteller grows tens of thousands of hairs, and lands the cellar in several bites" {
   set_time_limit(2m)
   seed = each(1..=6)
-  var world = World(things.Kind.all, seed), teller = Storyteller(world, seed)
+  var world = World(things.Kind.all, seed), teller = Storyteller(seed)
   while not has_finished(world) and world.time < 180 {
     teller.step(edit world)
     world.step()

@@ -16,7 +16,7 @@ fn bite(edit world: World, root: RootId) {
 }
 
 fn hand_over(edit world: World) {
-  var teller = Storyteller(world, 1)
+  var teller = Storyteller(1)
   deadline = world.time + 60
   while not world.is_won() and world.time < deadline {
     teller.step(edit world)
@@ -60,7 +60,7 @@ test "on the first twelve seeds she always lands the cellar, and mostly pleases 
   set_time_limit(4m)
   var triumphs = 0
   for seed in 1..=12 {
-    var world = World(things.usual, seed), teller = Storyteller(world, seed)
+    var world = World(things.usual, seed), teller = Storyteller(seed)
     while not world.is_won() and world.time < 120 {
       teller.step(edit world)
       world.step()

@@ -3,7 +3,7 @@ import shading { Vec2, mix, smoothstep, vec2 }
 import ./aim { Aim }
 import ./camera { Camera }
 import ./dice { Dice }
-import ./family { Family, Task }
+import ./family { Family, Relative, Task }
 import ./flight { Flight }
 import ./hopes { Hope }
 import ./land { Land }
@@ -54,6 +54,7 @@ pub type World {
 }
   claim @harvest == @plant.tug.landed(@plant.things.size)
   claim @strain.is_true_of(@plant.tug)
+  claim @hopes.all_distinct(hope => hope.relative)
   // The preview is never out of date.
   claim if @aim is some(shown) { shown.is_true_of(@plant.tug, @plant.things) }
   claim if @aim is some(shown) { @plant.tug.can_bite(shown.root) }
@@ -70,6 +71,17 @@ pub type World {
     @mouse.target() is none or @mouse.target() == old @mouse.target()
   }
   claim every pub method except [point] { @primed is none or @primed == old @primed }
+  claim every pub method {
+    @hopes == old @hopes and identical(@plant.things, old @plant.things)
+  }
+  // A bite counts against the reader just if the storyteller sent the mouse, and is never
+  // forgotten.
+  claim every pub method except [point] {
+    @is_unaided
+      == (old @is_unaided
+        and not (old @sender == :storyteller and old @mouse.is_busy() and not @mouse.is_busy()))
+  }
+  claim every pub method except [point, nibble] { @sender == old @sender }
   // The picture keeps its strands until the revision changes.
   claim every pub method {
     @revision > old @revision
@@ -80,6 +92,8 @@ pub type World {
   }
 
 pub fn World.new(buried: [Kind], seed: Int) -> World {
+  claim result.hopes == hopes.deal(result.plant.things, seed)
+  claim result.is_unaided and result.tool == :can
   claim identical(result.plant.things, things.bury(buried, seed))
   claim not result.is_won() and not result.mouse.is_busy()
   claim every root in result.plant.tug.roots.all { not root.is_bitten }
@@ -101,6 +115,8 @@ pub fn World.new(buried: [Kind], seed: Int) -> World {
 // A new telling, for the same window.
 pub fn World.replanted(self, buried: [Kind], seed: Int) -> World {
   claim result.revision > @revision
+  claim result.hopes == hopes.deal(result.plant.things, seed)
+  claim result.is_unaided and result.tool == :can
   claim identical(result.plant.things, things.bury(buried, seed))
   claim not result.is_won() and not result.mouse.is_busy()
   claim every root in result.plant.tug.roots.all { not root.is_bitten }
@@ -135,10 +151,29 @@ fn seedling(take buried: List<Thing>, edit dice: Dice) -> Plant {
 pub fn World.is_won(self) -> Bool { @plant.tug.is_free() }
 
 // The bubbles, the tally, the words and the family's faces all go by this.
-pub fn World.pleases(self, hope: Hope) -> Bool { hope.is_met(@plant.tug.roots, @plant.things) }
+pub fn World.pleases(self, hope: Hope) -> Bool {
+  spec has_come_up = any id, thing in @plant.things {
+    thing.kind == hope.kind and @plant.tug.has_landed(id)
+  }
+
+  claim if @is_won() {
+    result == if hope.is_dread { not has_come_up } else { has_come_up }
+  }
+
+  prove every id in 0..@plant.things.size {
+    @plant.tug.has_landed(id) == (@is_won() and @plant.tug.roots.holds(id))
+  } by {
+    roots.comes_up_exactly_when_joined(@plant.tug.roots, id)
+  }
+
+  hope.is_met(@plant.tug.roots, @plant.things)
+}
 
 pub fn World.earns_rosette(self) -> Bool {
-  @is_won() and @is_unaided and @hopes.count(hope => @pleases(hope)) == 7
+  @is_won()
+    and @is_unaided
+    and @hopes.size == Relative.all.size
+    and @hopes.all(hope => @pleases(hope))
 }
 
 pub fn World.choose(edit self, tool: Tool) {
@@ -167,7 +202,8 @@ pub fn World.point(edit self, hand: Hand?) {
     @mouse.target() == old @mouse.target()
   }
 
-  claim identical(@plant, old @plant)
+  claim identical(@plant, old @plant) and @is_unaided == old @is_unaided
+  claim @sender == if is_click and @mouse.is_busy() { :reader } else { old @sender }
 
   // A hand that stays where it is keeps its preview, through a press and a release.
   claim if stays and old @aim is not none { @aim == old @aim }

@@ -45,6 +45,9 @@ fn aftermath(world: World) -> List<Shape> {
 
 // How this relative would take it if the turnip came up now.
 pub fn feeling(world: World, relative: Relative) -> Mood {
+  claim (result == :overjoyed)
+    == every hope in world.hopes { hope.relative != relative or world.pleases(hope) }
+
   hope = world.hopes.first_where(it => it.relative == relative) else return :overjoyed
   if world.pleases(hope) { return :overjoyed }
   if hope.is_dread { :frightened } else { :sulking }
