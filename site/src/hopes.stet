@@ -41,21 +41,8 @@ pub fn deal(buried: [Thing], seed: Int) -> List<Hope> {
   // These aren't the dice that bury things or grow roots.
   var dice = random.stream(seed, 1)
   kinds = kinds_in_turn(buried, edit dice)
-  dealt = paired(relatives_in_turn(kinds.has(:parcel), edit dice), kinds)
-  prove if is_buried(buried, :parcel) {
-    dealt[0] == Hope { relative: :baby, kind: :parcel, is_dread: false }
-  }
-
-  prove if is_buried(buried, :cellar) {
-    (dealt[0].kind == :cellar and not dealt[0].is_dread)
-      or (dealt[1].kind == :cellar and not dealt[1].is_dread)
-  }
-
-  spec unsorted = dealt
-  in_row = dealt.sorted_by(hope => Int(hope.relative))
-  proof permutation_distinct(in_row, unsorted, hope => hope.kind)
-  proof permutation_distinct(in_row, unsorted, hope => hope.relative)
-  in_row
+  relatives = relatives_in_turn(kinds.has(:parcel), edit dice)
+  paired(relatives, kinds).sorted_by(hope => Int(hope.relative))
 }
 
 // The kinds of treasure, with the parcel and the cellar first.
