@@ -76,7 +76,7 @@ pub fn Picture.draw(self, world: World, paints: Paints, blankness: F32, canvas: 
     shapes.draw(edit pass, stage, haul.holes(world))
     strands.draw_channels(edit pass, stage, @roots)
     pits.draw(edit pass, stage)
-    shapes.draw(edit pass, stage, scenery.foreground(world))
+    shapes.draw(edit pass, stage, scenery.fences(world))
     clods.draw(edit pass, stage, @roots)
     hairs.draw(edit pass, stage, @roots)
     shapes.draw(edit pass, stage, haul.things(world))
@@ -85,7 +85,8 @@ pub fn Picture.draw(self, world: World, paints: Paints, blankness: F32, canvas: 
     shapes.draw(
       edit pass,
       stage,
-      bubbles.marks(world, perched)
+      scenery.cottage(world)
+        + bubbles.marks(world, perched)
         + haul.bulb(world)
         + relatives.drawing(world)
         + prize.drawing(world)

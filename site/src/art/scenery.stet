@@ -78,11 +78,10 @@ fn apple_tree(world: World) -> List<Shape> {
   placed(parts, backdrop.on_crest(world.land, 88, 1) + vec2(0, sunk * 10.5), angle: sunk * -0.12)
 }
 
-pub fn foreground(world: World) -> List<Shape> {
+pub fn fences(world: World) -> List<Shape> {
   fence(world.land, -176, world.cottage_x - 12)
     + fence(world.land, world.cottage_x + 13, -15)
     + fence(world.land, 76, 176)
-    + cottage(world)
 }
 
 // The rails keep their length, so they bow as the posts are drawn together.
@@ -133,7 +132,7 @@ fn house(sag: F32) -> List<Shape> {
     + placed(roof, vec2(1.4, 1.5) * sag, angle: sag * -0.13)
 }
 
-fn cottage(world: World) -> List<Shape> {
+pub fn cottage(world: World) -> List<Shape> {
   smoke = List.filled_by(6, puff => {
     age = fract(world.time * 0.12 + F32(puff) / 6)
     dot(:paper, 4.6 + age * age * 7 + sin(age * 9), -20 - age * 11, 0.6 + age * 1.6)
