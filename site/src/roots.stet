@@ -64,6 +64,25 @@ pub fn Roots.bite(edit self, bitten: RootId) {
   }
 }
 
+// Makes a bitten root whole again. What hangs from it lives, as far as any other bite.
+pub fn Roots.mend(edit self, mended: RootId) {
+  require mended < @all.size
+  claim @all.size == old @all.size
+  claim every id, root in old @all {
+    @all[id].parent == root.parent
+      and @all[id].clasps == root.clasps
+      and @all[id].is_bitten == (root.is_bitten and id != mended)
+  }
+
+  // Mending never kills a root.
+  claim every id, root in old @all { @all[id].is_living or not root.is_living }
+
+  @all[mended].is_bitten = false
+  for id in mended..@all.size {
+    @all[id].is_living = not @all[id].is_bitten and (id == tail or @all[@all[id].parent].is_living)
+  }
+}
+
 // Whether the thing would come up with the turnip.
 pub fn Roots.holds(self, thing: ThingId) -> Bool {
   @all.any(root => root.is_living and root.clasps == thing)

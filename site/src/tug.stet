@@ -13,7 +13,13 @@ pub fn living_grip_of(root: Root) -> Int {
 }
 
 // `grown` is the grip of every root that ever grew, and `hold` is that of those still living.
-pub type Tug { pub readonly roots: Roots, pub readonly grown: Int, pub readonly hold: Int }
+// `bites` has the bitten roots, in the order that they were bitten.
+pub type Tug {
+  pub readonly roots: Roots,
+  pub readonly grown: Int,
+  pub readonly hold: Int,
+  pub readonly bites: List<RootId> = [],
+}
   claim @grown == @roots.all.sum(grip_of) and @grown > 0
   claim @hold == @roots.all.sum(living_grip_of)
 
@@ -79,7 +85,7 @@ pub spec fn Tug.has_only_grown(self, before: Tug) -> Bool {
     }
 }
 
-// Once the turnip is out, what it holds is settled, and a bite changes nothing.
+// While the turnip is out, what it holds is settled, and a bite changes nothing.
 pub fn Tug.bite(edit self, bitten: RootId) {
   require bitten < @roots.all.size
   claim if old @is_free() { identical(self, old self) } else { @roots.all[bitten].is_bitten }
@@ -107,6 +113,7 @@ pub fn Tug.bite(edit self, bitten: RootId) {
   claim every id, root in old @roots.all { root.is_living or not @roots.is_living(id) }
 
   if @is_free() { return }
+  if not @roots.all[bitten].is_bitten { @bites.push(bitten) }
   @roots.bite(bitten)
   @hold = @roots.all.sum(living_grip_of)
   proof a_bite_takes_its_load(old @roots.all, @roots.all, bitten, @roots.all.size)
@@ -116,6 +123,13 @@ pub fn Tug.after_bite(self, bitten: RootId) -> Tug {
   var after = self
   after.bite(bitten)
   after
+}
+
+// Mends the latest bite, if there is one.
+pub fn Tug.take_back(edit self) {
+  latest = @bites.pop() else return
+  @roots.mend(latest)
+  @hold = @roots.all.sum(living_grip_of)
 }
 
 // The brief's rule: the turnip is out, and an unbroken strand joins the thing to it.
