@@ -24,7 +24,8 @@ pub data Joint { at: Vec2, heading: Vec2, anchor: Vec2, born: F32, from_tail: F3
 // than `patience` spurts of growth.
 pub data Bead { at: Vec2, root: RootId, heading: Vec2, patience: Int = 170 }
 
-// A root that winds round a thing, whether or not there's water.
+// A root that winds round a thing, whether or not there's water. One that's cut off waits, in case
+// the bite is taken back.
 type Tendril { root: RootId, thing: ThingId, length_left: Int }
 
 // `tenants` has the latest root in each small square of soil.
@@ -48,7 +49,7 @@ pub type Plant {
     @joints.size >= old @joints.size
       and every id, joint in old @joints { identical(@joints[id], joint) }
   }
-  claim every method except [bite] { @tug.has_only_grown(old @tug) }
+  claim every method except [bite, take_back] { @tug.has_only_grown(old @tug) }
 
 pub fn Plant.new(take things: List<Thing>) -> Plant {
   claim identical(result.things, old things) and result.tug == Tug()
@@ -92,13 +93,14 @@ pub fn Plant.bite(edit self, root: RootId) {
   claim @tug == old @tug.after_bite(root)
 
   @tug.bite(root)
-  @tendrils.retain(tendril => @tug.roots.is_living(tendril.root))
 
   // Water that a dead root was making for is left to the living.
   for bead in replace(edit @beads, []) {
     if @tug.roots.is_living(bead.root) { @beads.push(bead) } else { @water(bead.at) }
   }
 }
+
+pub fn Plant.take_back(edit self) { @tug.take_back() }
 
 // Lengthens each growing strand by one root.
 pub fn Plant.spurt(edit self, time: F32) {
@@ -172,7 +174,7 @@ fn along_edge(outward: Vec2, heading: Vec2) -> Vec2 {
 // A tendril follows its thing's edge, and weaves in and out across it.
 fn Plant.wind(edit self, index: Size, time: F32) {
   tendril = copy @tendrils[index]
-  if tendril.length_left == 0 { return }
+  if tendril.length_left == 0 or not @tug.roots.is_living(tendril.root) { return }
 
   (thing, joint) = (@things[tendril.thing], @joints[tendril.root])
   outward = thing.outward(joint.at)
@@ -207,7 +209,7 @@ fn touched(buried: [Thing], at: Vec2) -> ThingId? {
 }
 
 fn Plant.start_tendril(edit self, root: RootId, thing: ThingId) {
-  others = @tendrils.count(tendril => tendril.thing == thing)
+  others = @tendrils.count(tendril => tendril.thing == thing and @tug.roots.is_living(tendril.root))
   is_first_touch = @tug.roots.all[@tug.roots.all[root].parent].clasps != thing
   if others >= tendrils_per_thing or not is_first_touch { return }
 

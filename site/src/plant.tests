@@ -96,3 +96,47 @@ test "on any seed, a root reaches a single bead wherever it's left" (seed: u32) 
     expect reaches(plant, at)
   }
 }
+
+// Grows a root toward the far side of the cellar, until it takes hold.
+fn reach_cellar(edit plant: Plant) {
+  plant.water(vec2(-70, 20))
+  for _ in 0..60 {
+    if not plant.tug.roots.holds(0) { plant.spurt(0) }
+  }
+
+  expect plant.tug.roots.holds(0)
+}
+
+// A root has just begun to wind round the cellar. Others keep the turnip in.
+fn winding() -> Plant {
+  var plant = Plant([Thing { kind: :cellar, at: vec2(-40, 20) }])
+  for y in [10, 30, 50] { plant.water(vec2(100, F32(y))) }
+  grow(edit plant)
+  reach_cellar(edit plant)
+  plant
+}
+
+test "a root that was winding round the cellar winds on once its bite is taken back" {
+  var plant = winding()
+  before = copy plant.tug
+  plant.bite(tail)
+  grow(edit plant)
+  plant.take_back()
+  expect plant.tug == before and plant.beads.is_empty()
+
+  grow(edit plant)
+  expect plant.tug.roots.all.count(root => root.clasps == 0) > 30
+}
+
+test "however many tendrils have been bitten off, a fresh root winds round the cellar" {
+  var plant = winding()
+  for _ in 0..tendrils_per_thing {
+    while plant.tug.roots.all.find_where(it => it.is_living and it.clasps == 0) is some(root) {
+      plant.bite(root)
+      expect not plant.tug.is_free()
+    }
+
+    reach_cellar(edit plant)
+    expect plant.tendrils.any(it => it.length_left > 0 and plant.tug.roots.is_living(it.root))
+  }
+}
