@@ -190,7 +190,7 @@ pub fn Book.pass_time(edit self, seconds: F64, is_panel_open: Bool = false) {
 fn Book.award_rosette(edit self) {
   spec tale = old @world
   spec is_deserved = tale.is_won()
-    and tale.is_unaided
+    and tale.is_unaided()
     and tale.hopes.size == 7
     and every hope in tale.hopes { tale.pleases(hope) }
   claim every seed: u32 {

@@ -494,5 +494,5 @@ test "a click's bite is the reader's, even if the storyteller takes over before 
   point(edit book, on_tail)
   click(edit book, on_tail)
   book.obey(:watch(true))
-  expect wait_for_bites(edit book) == [roots.tail] and book.world.is_unaided
+  expect wait_for_bites(edit book) == [roots.tail] and book.world.is_unaided()
 }

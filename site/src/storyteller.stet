@@ -44,7 +44,7 @@ pub fn Storyteller.step(edit self, edit world: World) {
     not world.mouse.is_busy() or world.sender == :storyteller
   }
 
-  claim world.is_unaided == old world.is_unaided
+  claim world.biters == old world.biters
 
   if world.is_won() or world.mouse.is_busy() { return }
 

@@ -6,6 +6,7 @@ import ./roots { RootId, tail }
 import ./tug { Tug }
 
 const shiver_speed = 75.0
+const long_ago = -10.0
 
 // Each list has an item for each root. `girths` has the most load that it has ever carried, and
 // `shivers_at` the time when the latest bite's shiver reaches it.
@@ -36,7 +37,7 @@ pub fn Strain.update(edit self, grown: Plant) {
   @tautness = loads.map(load => tautness_of(load, shortfall))
   @taut_places = straightened(grown, loads)
   @girths.grow_by(loads.size - @girths.size, 0)
-  @shivers_at.grow_by(loads.size - @shivers_at.size, -10)
+  @shivers_at.grow_by(loads.size - @shivers_at.size, long_ago)
   for id, load in loads { @girths[id] = max(@girths[id], load) }
 }
 
@@ -57,6 +58,9 @@ pub fn Strain.pluck(edit self, grown: Plant, bitten: RootId, time: F32) {
     }
   }
 }
+
+// Stops the latest bite's shiver.
+pub fn Strain.calm(edit self) { @shivers_at.fill(long_ago) }
 
 // Where a root is seen while the family hauls.
 pub fn Strain.place_of(self, root: RootId, grown: Plant, ground: Land) -> Vec2 {

@@ -27,7 +27,7 @@ pub type Player = reader | storyteller
 
 // `harvest` is what has come up, and `revision` changes whenever the roots or the aim do. `primed`
 // is the root that the hand was previewing as it pressed, until it moves or lets go. `sender` is
-// who last sent the mouse, and `is_unaided` says that every bite so far has been the reader's.
+// who last sent the mouse, and `biters` has who sent her to each bite that hasn't been taken back.
 pub type World {
   pub readonly plant: Plant,
   pub readonly strain: Strain,
@@ -45,7 +45,7 @@ pub type World {
   pub readonly aim: Aim? = none,
   pub readonly primed: RootId? = none,
   pub readonly sender: Player = :reader,
-  pub readonly is_unaided: Bool = true,
+  pub readonly biters: List<Player> = [],
   pub camera: Camera = Camera {},
   pub readonly revision: Int = 0,
   pub readonly time: F32 = 0,
@@ -59,8 +59,8 @@ pub type World {
   claim if @aim is some(shown) { shown.is_true_of(@plant.tug, @plant.things) }
   claim if @aim is some(shown) { @plant.tug.can_bite(shown.root) }
   // Once the mouse has been sent, nothing changes the roots but her bite. Until then they only
-  // grow. Only `point` can call her off, and it never changes the roots.
-  claim every pub method except [point] {
+  // grow. Only `point` and `take_back` can call her off, and `point` never changes the roots.
+  claim every pub method except [point, take_back] {
     match old @mouse.target() {
       some(root) => @plant.tug
         == if @mouse.is_busy() { old @plant.tug } else { old @plant.tug.after_bite(root) }
@@ -74,12 +74,15 @@ pub type World {
   claim every pub method {
     @hopes == old @hopes and identical(@plant.things, old @plant.things)
   }
-  // A bite counts against the reader just if the storyteller sent the mouse, and is never
-  // forgotten.
-  claim every pub method except [point] {
-    @is_unaided
-      == (old @is_unaided
-        and not (old @sender == :storyteller and old @mouse.is_busy() and not @mouse.is_busy()))
+  // A bite belongs to whoever sent the mouse, until it's taken back.
+  claim @biters.size == @plant.tug.bites.size
+  claim every pub method except [take_back] {
+    @biters
+      == if @plant.tug.bites.size > old @plant.tug.bites.size {
+        old @biters + [old @sender]
+      } else {
+        old @biters
+      }
   }
   claim every pub method except [point, nibble] { @sender == old @sender }
   // The picture keeps its strands until the revision changes.
@@ -93,7 +96,7 @@ pub type World {
 
 pub fn World.new(buried: [Kind], seed: Int) -> World {
   claim result.hopes == hopes.deal(result.plant.things, seed)
-  claim result.is_unaided and result.tool == :can
+  claim result.biters.is_empty() and result.tool == :can
   claim identical(result.plant.things, things.bury(buried, seed))
   claim not result.is_won() and not result.mouse.is_busy()
   claim every root in result.plant.tug.roots.all { not root.is_bitten }
@@ -116,7 +119,7 @@ pub fn World.new(buried: [Kind], seed: Int) -> World {
 pub fn World.replanted(self, buried: [Kind], seed: Int) -> World {
   claim result.revision > @revision
   claim result.hopes == hopes.deal(result.plant.things, seed)
-  claim result.is_unaided and result.tool == :can
+  claim result.biters.is_empty() and result.tool == :can
   claim identical(result.plant.things, things.bury(buried, seed))
   claim not result.is_won() and not result.mouse.is_busy()
   claim every root in result.plant.tug.roots.all { not root.is_bitten }
@@ -150,6 +153,11 @@ fn seedling(take buried: List<Thing>, edit dice: Dice) -> Plant {
 
 pub fn World.is_won(self) -> Bool { @plant.tug.is_free() }
 
+pub fn World.can_take_back(self) -> Bool { not @plant.tug.bites.is_empty() }
+
+// Whether every bite that hasn't been taken back is the reader's.
+pub fn World.is_unaided(self) -> Bool { not @biters.has(:storyteller) }
+
 // The bubbles, the tally, the words and the family's faces all go by this.
 pub fn World.pleases(self, hope: Hope) -> Bool {
   spec has_come_up = any id, thing in @plant.things {
@@ -171,7 +179,7 @@ pub fn World.pleases(self, hope: Hope) -> Bool {
 
 pub fn World.earns_rosette(self) -> Bool {
   @is_won()
-    and @is_unaided
+    and @is_unaided()
     and @hopes.size == Relative.all.size
     and @hopes.all(hope => @pleases(hope))
 }
@@ -202,7 +210,7 @@ pub fn World.point(edit self, hand: Hand?) {
     @mouse.target() == old @mouse.target()
   }
 
-  claim identical(@plant, old @plant) and @is_unaided == old @is_unaided
+  claim identical(@plant, old @plant) and @biters == old @biters
   claim @sender == if is_click and @mouse.is_busy() { :reader } else { old @sender }
 
   // A hand that stays where it is keeps its preview, through a press and a release.
@@ -244,6 +252,25 @@ pub fn World.nibble(edit self, root: RootId, sender: Player) {
 
   @sender = sender
   @mouse.send(root, @land.rest_of(@strain.place_of(root, @plant, @land)))
+}
+
+// Mends the latest bite. One that the mouse is on her way to is called off, since it might no
+// longer do what its preview said.
+pub fn World.take_back(edit self) {
+  if not @can_take_back() { return }
+
+  @choose(if @is_won() { :mouse } else { @tool })
+  if @is_won() {
+    (@flight, @mouse, @camera) = (Flight(), Mouse(), Camera { aspect: @camera.aspect })
+  }
+
+  @mouse.call_off()
+  @plant.take_back()
+  _ = @biters.pop()
+  @harvest = []
+  @strain.update(@plant)
+  @strain.calm()
+  @follow_the_roots()
 }
 
 pub fn World.step(edit self) {
@@ -295,7 +322,7 @@ fn World.grow(edit self) {
 fn World.bite(edit self, root: RootId) {
   @land.recoil(@mouse.at, 10 + @strain.tautness[root] * 25)
   @plant.bite(root)
-  if @sender == :storyteller { @is_unaided = false }
+  if @plant.tug.bites.size > @biters.size { @biters.push(@sender) }
   @harvest = @plant.tug.harvest(@plant.things.size)
   @aim = aim.foretell(@plant, @aim?.root)
   @strain.update(@plant)

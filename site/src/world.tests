@@ -1,3 +1,4 @@
+import ./playing
 import ./plot
 import ./story
 
@@ -206,4 +207,90 @@ test "roots get past a tusk, a submarine or a fish that lies across their way" {
   pour(edit world, at, 1)
   run(edit world, 20)
   expect world.plant.joints.any(joint => (joint.at - plot.within_soil(at)).length() < 3)
+}
+
+// The roots, the tally, the bubbles, the progress bar and the strain that lights the strands.
+fn outlook(world: World) -> (List<roots.Root>, Text, List<Bool>, Int, List<F32>) {
+  (
+    world.plant.tug.roots.all,
+    story.tally(world),
+    world.hopes.map(hope => world.pleases(hope)),
+    story.percent_loosened(world.plant.tug),
+    world.strain.tautness,
+  )
+}
+
+test "each of three bites is taken back in turn, and leaves all as it was before that bite" {
+  var world = hauling(things.usual)
+  run(edit world, 15)
+  var earlier = [outlook(world)].list()
+  for _ in 0..3 {
+    root = world.strain.tautness.find_where(it => 0.2 < it < 0.5) else panic("nothing is taut")
+    bite_and_wait(edit world, root)
+    earlier.push(outlook(world))
+  }
+
+  expect not world.is_won() and earlier[3].3 > earlier[2].3 > earlier[1].3 > 0
+  for bite in reverse 0..3 {
+    expect world.can_take_back()
+    world.take_back()
+    expect outlook(world) == earlier[bite] and world.tool == :mouse
+    expect world.strain.shivers_at.all(time => time < 0)
+    run(edit world, 1)
+  }
+
+  expect not world.can_take_back() and outlook(world) == earlier[0]
+}
+
+test "taking back the bite that let go of the cellar keeps every root that has grown since" {
+  // The other roots make the mouse's eighth larger than the cellar's grip.
+  var world = World(things.usual, 1)
+  for x in [-15, 5, 20, 35, 50, 65] { pour(edit world, vec2(F32(x), -20), 4) }
+  playing.water(edit world, :cellar)
+  cellar = playing.first_of(world, :cellar)
+  uncle = copy (world.hopes.first_where(it => it.relative == :uncle) else panic("he has no hope"))
+  while world.plant.tug.roots.all.find_where(it => it.is_living and it.clasps == cellar)
+      is some(root) {
+    playing.bite(edit world, root)
+    expect not world.is_won()
+  }
+
+  expect not world.pleases(uncle)
+  first_new = world.plant.joints.size
+  world.choose(:can)
+  pour(edit world, vec2(95, 45), 2)
+  run(edit world, 20)
+  joints = copy world.plant.joints
+  expect joints.size > first_new + 50 and not world.pleases(uncle)
+
+  world.take_back()
+  expect world.plant.tug.roots.holds(cellar) and world.pleases(uncle) and world.tool == :can
+  expect world.plant.joints == joints
+  expect world.plant.tug.roots.all[first_new..].all(root => root.is_living)
+}
+
+test "taking a bite back calls the mouse off the next, and clears the preview" {
+  var world = hauling([])
+  bite_and_wait(edit world, world.plant.joints.size - 1)
+  click_on(edit world, roots.tail)
+  expect world.mouse.is_busy() and world.aim is not none
+  world.take_back()
+  run(edit world, 6)
+  expect world.aim is none and world.plant.tug.hold == world.plant.tug.grown
+}
+
+test "at any moment of the ending, taking back leaves the family hauling at the whole plot" {
+  var world = World(things.usual, 1)
+  run(edit world, 10)
+  (before, view) = (outlook(world), world.camera.view())
+  playing.bite(edit world, world.strain.tautness.find_last_where(it => it == 1) else roots.tail)
+  run(edit world, each(0, 1, 10))
+  world.camera.follow(camera.Pinch { from: vec2(0.5, 0), to: vec2(0.5, 0), scale: 3 })
+  expect world.is_won() and not world.harvest.is_empty() and world.tool == :can
+
+  world.take_back()
+  expect outlook(world) == before and world.tool == :mouse and world.harvest.is_empty()
+  run(edit world, 2)
+  expect world.flight == Flight() and world.camera.view() == view
+  expect world.family.effort > 0.55 and world.mouse.at.y > 0
 }
