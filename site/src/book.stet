@@ -13,6 +13,7 @@ pub type Order =
   | point(Pointer?)
   | leave
   | choose(Tool)
+  | take_back
   | try_again
   | plant_another
   | zoom(Pinch)
@@ -30,6 +31,7 @@ pub data Report {
   percent_loosened: Int = 0,
   tool: Tool = :can,
   is_won: Bool = false,
+  can_take_back: Bool = false,
   seed: u32 = 1,
   is_watching: Bool = false,
   is_awaiting_tap: Bool = false,
@@ -40,7 +42,7 @@ pub data Report {
 
 // `unspent` is time that has passed, but was too little for another step. `blankness` fades from 1
 // to 0 as a new page is turned. `size` is the picture's, in CSS pixels. `rosettes` has the seeds
-// that have won one, and `is_rosette_new` says that this very tale won its seed's.
+// that have won one, and `is_rosette_new` says that this very ending won its seed's.
 pub type Book {
   pub readonly world: World,
   seed: u32,
@@ -100,6 +102,10 @@ pub fn Book.obey(edit self, order: Order) {
     }
     :zoom(pinch) => @world.camera.follow(pinch)
     :watch(is_on) => @watch(is_on)
+    :take_back => if @world.can_take_back() {
+      (@teller, @is_rosette_new) = (none, false)
+      @world.take_back()
+    }
     :try_again => {
       @teller = none
       @plant(@buried, @seed)
@@ -212,6 +218,7 @@ pub fn Book.report(self) -> Report {
     percent_loosened: story.percent_loosened(@world.plant.tug),
     tool: @world.tool,
     is_won: @world.is_won(),
+    can_take_back: @world.can_take_back(),
     seed: @seed,
     is_watching: @teller is not none,
     is_awaiting_tap: @has_tapped_preview() and not @world.mouse.is_busy(),

@@ -1,3 +1,5 @@
+import ./art/haul
+import ./art/pits
 import ./dice { Dice }
 import ./playing
 import ./pointer { Device }
@@ -495,4 +497,116 @@ test "a click's bite is the reader's, even if the storyteller takes over before 
   click(edit book, on_tail)
   book.obey(:watch(true))
   expect wait_for_bites(edit book) == [roots.tail] and book.world.is_unaided()
+}
+
+test "a careless last bite can be taken back, and the tale still wins its rosette" {
+  var book = Book()
+  book.obey(:watch(false))
+  playing.please_all(edit book.world)
+  all = copy book.world.plant.tug.roots.all
+  careless = List.filled_by(all.size, id => id).last_where(id => {
+    if book.world.strain.tautness[id] < 1 { return false }
+    after = book.world.plant.tug.after_bite(id).roots
+    book.world.hopes.count(hope => hope.is_met(after, book.world.plant.things)) == 6
+  })
+
+  playing.bite(edit book.world, careless else panic("no bite disappoints just one"))
+  book.pass_time(5)
+  expect book.report().is_won and book.report().tally.ends_with("pleasing 6 of 7")
+  expect rosettes_of(book) == (0, false)
+
+  book.obey(:take_back)
+  triumph(edit book)
+  expect rosettes_of(book) == (1, true) and book.report().caption.ends_with("That wins a rosette!")
+
+  // Taking back the winning bite leaves the rosette won.
+  book.obey(:take_back)
+  book.pass_time(1)
+  expect not book.report().is_won and rosettes_of(book) == (1, true)
+  triumph(edit book)
+  expect rosettes_of(book) == (1, true) and book.report().caption.ends_with("its rosette already.")
+}
+
+test "taking back the storyteller's last bite stops her, and leaves her others bitten" {
+  var book = Book()
+  while book.world.flight.age < 4 { book.pass_time(1) }
+  expect pits.cave_in(book.world).mouth > 9
+  bites = copy book.world.plant.tug.bites
+  expect bites.size >= 4
+
+  book.obey(:take_back)
+  expect not book.report().is_watching and book.report().tool == :mouse
+  expect pits.cave_in(book.world).mouth == 0 and pits.crater(book.world).mouth == 0
+  expect haul.holes(book.world).is_empty()
+  for _ in 0..60 { book.pass_time(1) }
+  all = book.world.plant.tug.roots.all
+  expect book.seed == 1 and not book.report().is_won
+  expect List.filled_by(all.size, id => id).filter(id => all[id].is_bitten)
+    == bites[..bites.size - 1].sorted()
+}
+
+test "the storyteller's bites forfeit the rosette until the last of them is taken back" {
+  set_time_limit(4m)
+  var book = Book()
+  book.obey(:reseed(9))
+  while book.world.plant.tug.bites.size < 2 or not book.world.mouse.is_busy() {
+    book.pass_time(step_seconds)
+  }
+
+  presses = each(1, 2)
+  for _ in 0..presses { book.obey(:take_back) }
+  expect wait_for_bites(edit book) == [] and book.report().can_take_back == (presses == 1)
+  triumph(edit book)
+  expect book.report().rosette_count == presses - 1
+}
+
+test "with nothing bitten, taking back does nothing, even to a bite that's on its way" {
+  var book = Book()
+  while not book.world.mouse.is_busy() { book.pass_time(step_seconds) }
+  before = book.report()
+  book.obey(:take_back)
+  expect book.report() == before and not before.can_take_back and book.world.mouse.is_busy()
+}
+
+test "a bite can be taken back after a new word for the parcel, but not in a fresh tale" {
+  var book = Book(chosen: Choices { ..choices.defaults, parcel_label: "cake" })
+  playing.bite(edit book.world, each(roots.tail, 400))
+  book.obey(:relabel("pie"))
+  expect book.report().can_take_back
+  book.obey(each(Order.try_again, :plant_another, :reseed(7), :bury(things.usual)))
+  expect not book.report().can_take_back
+}
+
+test "whatever a reader does, taking back mends just the latest bite, and removes no root" {
+  set_time_limit(4m)
+  seed = each(19..=24)
+  var book = Book(), dice = Dice(seed), pile = List<Int>(), presses = 0
+  book.obey(:reseed(u32(seed)))
+  while presses < 12 and book.world.time < 1200 {
+    act_at_random(edit book, edit dice)
+    for _ in 0..4 {
+      book.pass_time(dice.between(0, 0.5))
+      for id, root in book.world.plant.tug.roots.all {
+        if root.is_bitten and not pile.has(id) { pile.push(id) }
+      }
+    }
+
+    expect book.report().can_take_back == not pile.is_empty()
+    if pile.is_empty() or not (book.world.is_won() or dice.chance(0.1)) { continue }
+    (joints, tool) = (copy book.world.plant.joints, book.report().tool)
+    was_won = book.world.is_won()
+    book.obey(:take_back)
+    _ = pile.pop()
+    presses += 1
+    all = book.world.plant.tug.roots.all
+    for id, root in all {
+      expect root.is_bitten == pile.has(id) and root.is_living == is_joined(all, id)
+    }
+
+    expect book.world.plant.joints == joints and not book.world.mouse.is_busy()
+    expect not book.report().is_won and not book.report().is_watching
+    expect book.report().tool == if was_won { :mouse } else { tool }
+  }
+
+  expect presses == 12
 }
