@@ -30,8 +30,9 @@ main > footer { display: flex; align-items: center; gap: 0.25rem 1.5rem; padding
 .rosettes.won svg { fill: #f3b935; }
 .tally progress { width: 8rem;  background: #dcc89c; }
 
-.buttons { display: flex; flex-wrap: wrap; justify-content: center; align-items: center; gap: 0.4rem; max-width: 24rem; }
-.buttons .segmented, .buttons > button:not(.primary, [aria-pressed="true"]) { background: #eadbb8; }
+.buttons, .shelf { display: flex; flex-wrap: wrap; justify-content: center; align-items: center; gap: 0.4rem; }
+.buttons { flex-direction: column; }
+.buttons .segmented, .shelf > button:not(.primary, [aria-pressed="true"]) { background: #eadbb8; }
 .buttons [aria-pressed="true"]:enabled { color: var(--paper); background: var(--ink); }
 
 .settings fieldset ~ label { margin-bottom: 0.5rem; }
@@ -40,7 +41,7 @@ main > footer { display: flex; align-items: center; gap: 0.25rem 1.5rem; padding
 
 @media (max-width: 1100px) and (min-height: 500px) {
   main { --footer: 160px; }
-  .buttons { max-width: none; }
+  .buttons { flex-direction: row; }
   main > footer { flex-direction: column; padding: 0.5rem 0.75rem; text-align: center; }
   .scores, .tally { justify-content: center; }
 }
@@ -49,10 +50,15 @@ main > footer { display: flex; align-items: center; gap: 0.25rem 1.5rem; padding
   .caption { font-size: 1rem; }
 }
 
+/* Without their icons, the buttons still leave a narrow window room for the longest words. */
+@media (max-width: 860px) {
+  .buttons svg { display: none; }
+}
+
 @media (max-width: 760px) and (min-height: 500px) {
   main { --footer: clamp(204px, 37dvh, 288px); }
   .caption.long { font-size: 0.9rem; }
-  .buttons button { padding-inline: 0.5rem; }
+  .buttons button { padding-inline: 0.4rem; }
 }
 
 @media (orientation: portrait) {

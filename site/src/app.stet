@@ -54,32 +54,39 @@ view Rosettes() {
 
 view Buttons() {
   <div class="buttons">
-    <div class="segmented">
-      <button
-        aria-pressed={reader.report.tool == :can}
-        disabled={reader.report.is_won}
-        on.click={reader.ask(:choose(:can))}
-      >
-        <Icon name={icons.droplets}/>"Water"
+    <div class="shelf">
+      <div class="segmented">
+        <button
+          aria-pressed={reader.report.tool == :can}
+          disabled={reader.report.is_won}
+          on.click={reader.ask(:choose(:can))}
+        >
+          <Icon name={icons.droplets}/>"Water"
+        </button>
+        <button
+          aria-pressed={reader.report.tool == :mouse}
+          disabled={reader.report.is_won}
+          on.click={reader.ask(:choose(:mouse))}
+        >
+          <Icon name={icons.rat}/>"Heave and nibble"
+        </button>
+      </div>
+      <button disabled={not reader.report.can_take_back} on.click={reader.ask(:take_back)}>
+        <Icon name={icons.undo_2}/>"Take it back"
       </button>
       <button
-        aria-pressed={reader.report.tool == :mouse}
-        disabled={reader.report.is_won}
-        on.click={reader.ask(:choose(:mouse))}
+        aria-pressed={reader.report.is_watching}
+        on.click={reader.ask(:watch(not reader.report.is_watching))}
       >
-        <Icon name={icons.rat}/>"Heave and nibble"
+        <Icon name={icons.book_open}/>"Just watch"
       </button>
     </div>
-    <button
-      aria-pressed={reader.report.is_watching}
-      on.click={reader.ask(:watch(not reader.report.is_watching))}
-    >
-      <Icon name={icons.book_open}/>"Just watch"
-    </button>
-    <button on.click={reader.ask(:try_again)}><Icon name={icons.rotate_ccw}/>"Try again"</button>
-    <button class.primary={reader.report.is_won} on.click={reader.ask(:plant_another)}>
-      <Icon name={icons.sprout}/>"Plant another"
-    </button>
-    <Settings/>
+    <div class="shelf">
+      <button on.click={reader.ask(:try_again)}><Icon name={icons.rotate_ccw}/>"Try again"</button>
+      <button class.primary={reader.report.is_won} on.click={reader.ask(:plant_another)}>
+        <Icon name={icons.sprout}/>"Plant another"
+      </button>
+      <Settings/>
+    </div>
   </div>
 }

@@ -809,9 +809,15 @@ fn is_within(inner: BoundingBox, outer: BoundingBox) -> Bool {
 }
 
 fn expect_all_readable(tab: BrowserTab) {
-  for (width, height) in [(390, 780), (1280, 768), (864, 432 + 160)] {
+  for (width, height, picture_height) in [
+    (390, 780, 492),
+    (1280, 768, 664),
+    (864, 432 + 160, 432),
+  ] {
     tab.resize(width, height)
     wait(100ms)
+    expect tab.bounding_box(css("canvas"))
+      == BoundingBox { x: 0, y: 0, width: F64(width), height: F64(picture_height) }
     (footer, words) = (tab.bounding_box(css("main > footer")), tab.bounding_box(css(".words")))
     (lines, buttons) =
       (tab.bounding_boxes(css(".words p")), tab.bounding_boxes(css(".buttons button")))
@@ -819,7 +825,7 @@ fn expect_all_readable(tab: BrowserTab) {
     expect is_within(words, footer)
       and lines.size == 3
       and lines.all(line => is_within(line, words))
-    expect buttons.size == 6
+    expect buttons.size == 7
       and buttons.all(button => is_within(button, footer) and not button.overlaps(words))
     expect not tab.overflows_horizontally(css(".words, .buttons button"))
   }
@@ -843,4 +849,92 @@ test "the longest words and every button can be read in full, on a phone and on 
   expect becomes_true(4s, () => caption(tab).starts_with("And up came the turnip"))
   expect caption(tab).size > 300
   expect_all_readable(tab)
+}
+
+const take_it_back = "Take it back"
+
+fn bite_at(tab: BrowserTab, x: F64, y: F64) {
+  point(tab, x, y)
+  wait(100ms)
+  click(tab)
+  wait(time_to_bite)
+}
+
+test "taking back the bite that freed a bare turnip puts everything back as it was" {
+  set_time_limit(10m)
+  tab = open_and_watch()
+  tab.click("Try again")
+  tab.click("Heave and nibble")
+  wait(4s)
+  as_it_was: List<Text> = ["4,416 root hairs, holding 2 of 14 treasures, pleasing 4 of 7"]
+  expect tab.is_disabled(take_it_back) and tab.texts(css(".tally")) == as_it_was
+  bite_at(tab, 0, 11)
+  wait(3s)
+  expect caption(tab) == bare_ending and not tab.is_disabled(take_it_back)
+
+  tab.click(take_it_back)
+  wait(100ms)
+  expect tab.texts(css(".tally")) == as_it_was and is_unbitten(tab)
+  expect tab.is_disabled(take_it_back)
+  expect tab.attribute("Heave and nibble", "aria-pressed") == "true"
+  wait(1s)
+  look(tab)
+  expect is_near(color(tab, 0, 0), :turnip) and is_earth(color(tab, 104, 20))
+  expect colors_below(tab, 0, 10).any(is_white)
+  expect not is_near(color(tab, 5, 9), :hollow)  // The crater was here.
+  expect ticked(tab) == [:grandfather, :grandmother, :brother, :baby]
+
+  bite_at(tab, 0, 11)
+  expect caption(tab) == bare_ending
+}
+
+test "taking back a prize turnip stands the cottage on its cellar, and stops the storyteller" {
+  set_time_limit(10m)
+  tab = open_book()
+  choose_seed(tab, 734)
+  triumph_on_734(tab)
+  tab.click("Just watch")
+  wait(4s)
+  tab.click(take_it_back)
+  tab.click("Water")  // The family lets go, so that all is where it rests.
+  wait(3s)
+  look(tab)
+  expect tab.attribute("Just watch", "aria-pressed") == "false"
+  expect rosettes_shown(tab) == one_rosette and tab.stored(:local, "rosette/734") == "won"
+  expect is_near(color(tab, things.cottage_x(734) + 4, -6), :blue)      // The cottage's door.
+  expect is_near(color(tab, things.cottage_x(734) - 4, 21.3), :yellow)  // In the cellar.
+}
+
+type Sequel = try_again | plant_another | reseed | rebury | reload
+
+test "a bite can be taken back after new colours or a new word, but not in a fresh tale" {
+  set_time_limit(10m)
+  tab = open_book()
+  tab.click("Bury and paint")
+  tab.type("And a parcel of", "cake")
+  tab.click(css(".caption"))
+  for sequel in Sequel.all {
+    tab.click("Heave and nibble")
+    wait(100ms)
+    bite_at(tab, 0, 11)
+    for control in ["Bury and paint", "Bedtime"] { tab.click(control) }
+    tab.type("And a parcel of", sequel.name)
+    tab.click(css(".caption"))
+    wait(100ms)
+    expect not tab.is_disabled(take_it_back)
+
+    match sequel {
+      :try_again => tab.click("Try again")
+      :plant_another => tab.click("Plant another")
+      :reseed => choose_seed(tab, 1)
+      :rebury => for control in ["Bury and paint", "piano", css(".caption")] { tab.click(control) }
+      :reload => {
+        tab.reload()
+        tab.set_gpu_drawing(false)
+      }
+    }
+
+    wait(100ms)
+    expect tab.is_disabled(take_it_back)
+  }
 }
