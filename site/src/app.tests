@@ -3,7 +3,7 @@ import shading
 import test_tabs {
   BoundingBox, BrowserTab, TestColor, becomes_true, css, open_blank_tab, open_tab, role, wait,
 }
-import ./art/paints { Paint }
+import ./art/paints { Edition, Paint }
 import ./art/perches
 import ./camera { Camera }
 import ./family { Relative }
@@ -799,6 +799,19 @@ test "each bubble has a heart or a warning, and a tick for just those whom the t
   look(tab)
   expect ticked(tab) == [:grandfather, :brother, :baby]
   expect tab.has_text(css(".tally"), "pleasing 3 of 7")
+}
+
+test "a dreaded tusk is pale on dark in its bubble, in every set of colours" {
+  set_time_limit(10m)
+  tab = open_book()
+  choose_seed(tab, 2)
+  tab.click("Bury and paint")
+  for edition in Edition.all {
+    tab.click(edition.title)
+    look(tab)
+    expect color_in_bubble(tab, :grandmother, 0, 1.1).g > 190
+    for y in [-1.5, 3.5] { expect color_in_bubble(tab, :grandmother, 0, F32(y)).g < 60 }
+  }
 }
 
 fn is_within(inner: BoundingBox, outer: BoundingBox) -> Bool {

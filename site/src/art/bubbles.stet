@@ -26,10 +26,10 @@ pub fn drawing(world: World, perched: [Perch]) -> List<Shape> {
 // The thinker's face is on it too, so it's plain whose it is, however far off they stand.
 fn bubble(world: World, hope: Hope) -> List<Shape> {
   face = costumes.head(hope.relative, relatives.feeling(world, hope.relative))
-  (if hope.is_dread { burst } else { cloud })
+  background(hope)
     + placed(
       curios.drawing(hope.kind, world.time),
-      picture_at,
+      if hope.kind == :tusk { tusk_at } else { picture_at },
       angle: if hope.kind == :spoon { -0.6 } else { 0 },
       scale: picture_scale(hope.kind),
     )
@@ -38,7 +38,16 @@ fn bubble(world: World, hope: Hope) -> List<Shape> {
     + placed(if world.pleases(hope) { tick } else { cross }, vec2(3.6, 6.2))
 }
 
+// A tusk is as pale as the burst, so it lies on dark earth.
+fn background(hope: Hope) -> List<Shape> {
+  if not hope.is_dread { return cloud }
+  if hope.kind == :tusk { burst + [dot(:topsoil, 0, 0, 7.1)] } else { burst }
+}
+
 const picture_at: Vec2 = vec2(0.3, -1)
+
+// A tusk's ends curl up, so it lies lower, clear of the emblem.
+const tusk_at: Vec2 = vec2(0, 1.2)
 
 fn picture_scale(kind: Kind) -> F32 { 6.6 / Thing { kind, at: Vec2.zero() }.reach() }
 
