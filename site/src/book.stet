@@ -91,6 +91,17 @@ pub fn Book.obey(edit self, order: Order) {
       and every root in @world.plant.tug.roots.all { not root.is_bitten }
   }
 
+  claim if order is :take_back {
+    @seed == old @seed
+      and @world.plant.tug == old @world.plant.tug.after_taking_back()
+      and (@teller is none or not old @world.can_take_back())
+  }
+
+  // A fresh tale has no bite to take back.
+  claim if order is :try_again | :plant_another | :reseed(_) | :bury(_) {
+    not @world.can_take_back()
+  }
+
   match order {
     :point(some(now)) => @point(now)
     :point(none) => @withdraw()
@@ -196,7 +207,7 @@ pub fn Book.pass_time(edit self, seconds: F64, is_panel_open: Bool = false) {
 fn Book.award_rosette(edit self) {
   spec tale = old @world
   spec is_deserved = tale.is_won()
-    and tale.is_unaided()
+    and tale.biters.all(biter => biter == :reader)
     and tale.hopes.size == 7
     and every hope in tale.hopes { tale.pleases(hope) }
   claim every seed: u32 {

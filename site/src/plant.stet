@@ -43,7 +43,7 @@ pub type Plant {
   claim every id in 1..@joints.size {
     @tug.roots.all[id].clasps == touched(@things, @joints[id].at)
   }
-  // Nothing is dug up or moved, and only a bite cuts a root or frees the turnip.
+  // Nothing is dug up or moved, and only a bite or its mending changes a root that has grown.
   claim every method { identical(@things, old @things) }
   claim every method {
     @joints.size >= old @joints.size
@@ -100,7 +100,11 @@ pub fn Plant.bite(edit self, root: RootId) {
   }
 }
 
-pub fn Plant.take_back(edit self) { @tug.take_back() }
+pub fn Plant.take_back(edit self) {
+  claim @tug == old @tug.after_taking_back()
+
+  @tug.take_back()
+}
 
 // Lengthens each growing strand by one root.
 pub fn Plant.spurt(edit self, time: F32) {

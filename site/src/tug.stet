@@ -22,9 +22,19 @@ pub type Tug {
 }
   claim @grown == @roots.all.sum(grip_of) and @grown > 0
   claim @hold == @roots.all.sum(living_grip_of)
+  claim @bites.all_distinct(id => id) and every id in @bites { id < @roots.all.size }
+  claim every id, root in @roots.all { root.is_bitten == @bites.has(id) }
+  // So there's always room in the list for another bite, and `after_bite` is known to return.
+  claim @bites.size == @roots.all.count(root => root.is_bitten)
+  // If the turnip is out, it's the latest bite that freed it.
+  claim if @hold <= @grown * 7 / 8 {
+    @bites.last() is some(latest)
+      and @roots.after_mending(latest).all.sum(living_grip_of) > @grown * 7 / 8
+  }
 
 pub fn Tug.new() -> Tug {
   claim not result.is_free() and every root in result.roots.all { not root.is_bitten }
+  claim result.bites.is_empty()
 
   Tug { roots: Roots(), grown: 1, hold: 1 }
 }
@@ -61,6 +71,7 @@ pub fn Tug.grow(edit self, parent: RootId, clasps: ThingId?) -> Bool {
   claim result == (old @roots.is_living(parent) and not old @is_free())
   claim if result { @roots.all == old @roots.all + [Root { parent, clasps }] }
   claim if not result { identical(self, old self) }
+  claim @bites == old @bites
 
   // No amount of watering gets the turnip out.
   claim @is_free() == old @is_free()
@@ -75,6 +86,7 @@ pub fn Tug.grow(edit self, parent: RootId, clasps: ThingId?) -> Bool {
 // Whether the roots are as they were `before`, but for new ones at the ends of living ones.
 pub spec fn Tug.has_only_grown(self, before: Tug) -> Bool {
   @is_free() == before.is_free()
+    and @bites == before.bites
     and @roots.all.size >= before.roots.all.size
     and every id, root in @roots.all {
       if id < before.roots.all.size {
@@ -103,6 +115,8 @@ pub fn Tug.bite(edit self, bitten: RootId) {
     }
   }
 
+  claim @bites
+    == if old @is_free() or old @bites.has(bitten) { old @bites } else { old @bites + [bitten] }
   claim @grown == old @grown
   claim if not old @is_free() { @hold == old @hold - load_on(old @roots.all, bitten) }
   claim @is_free() == old @is_enough(bitten)
@@ -117,9 +131,17 @@ pub fn Tug.bite(edit self, bitten: RootId) {
   @roots.bite(bitten)
   @hold = @roots.all.sum(living_grip_of)
   proof a_bite_takes_its_load(old @roots.all, @roots.all, bitten, @roots.all.size)
+  proof if old @roots.all[bitten].is_bitten {
+    roots.the_same_bites_leave_the_same_roots(@roots, old @roots)
+  } else {
+    roots.the_same_bites_leave_the_same_roots(@roots.after_mending(bitten), old @roots)
+  }
 }
 
 pub fn Tug.after_bite(self, bitten: RootId) -> Tug {
+  require bitten < @roots.all.size
+  claim never panics
+
   var after = self
   after.bite(bitten)
   after
@@ -127,9 +149,38 @@ pub fn Tug.after_bite(self, bitten: RootId) -> Tug {
 
 // Mends the latest bite, if there is one.
 pub fn Tug.take_back(edit self) {
+  claim if old @bites.last() is some(latest) {
+    @bites + [latest] == old @bites
+  } else {
+    identical(self, old self)
+  }
+
+  claim not @is_free() and @grown == old @grown
+
+  // No root is removed or killed, and each holds what it held.
+  claim @roots.all.size == old @roots.all.size
+  claim every id, root in old @roots.all {
+    @roots.all[id].parent == root.parent
+      and @roots.all[id].clasps == root.clasps
+      and (@roots.all[id].is_living or not root.is_living)
+  }
+
+  // Every root lives, but for those that an earlier bite cut off.
+  claim every id, root in @roots.all {
+    root.is_living == every earlier in @bites { not hangs_from(@roots.all, id, earlier) }
+  }
+
   latest = @bites.pop() else return
   @roots.mend(latest)
   @hold = @roots.all.sum(living_grip_of)
+}
+
+pub fn Tug.after_taking_back(self) -> Tug {
+  claim never panics
+
+  var after = self
+  after.take_back()
+  after
 }
 
 // The brief's rule: the turnip is out, and an unbroken strand joins the thing to it.
@@ -209,6 +260,17 @@ pub proof fn one_bite_at_the_tail_is_enough(tug: Tug) {
   claim tug.is_free()
 
   prove every id in 0..tug.roots.all.size { not tug.roots.all[id].is_living }
+}
+
+// The tally, the bubbles, the progress bar and the white strands all follow from the Tug.
+pub proof fn taking_back_undoes_a_bite(tug: Tug, root: RootId) {
+  require tug.can_bite(root)
+  claim tug.after_bite(root).after_taking_back() == tug
+
+  roots.the_same_bites_leave_the_same_roots(
+    tug.after_bite(root).after_taking_back().roots,
+    tug.roots,
+  )
 }
 
 pub proof fn landed_has_just_what_has_landed(tug: Tug, thing_count: Size, thing: ThingId) {

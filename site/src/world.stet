@@ -257,6 +257,16 @@ pub fn World.nibble(edit self, root: RootId, sender: Player) {
 // Mends the latest bite. One that the mouse is on her way to is called off, since it might no
 // longer do what its preview said.
 pub fn World.take_back(edit self) {
+  claim @plant.tug == old @plant.tug.after_taking_back() and not @is_won()
+  claim if old @can_take_back() {
+    @biters == (old @biters)[..old @biters.size - 1]
+      and @tool == (if old @is_won() { :mouse } else { old @tool })
+      and not @mouse.is_busy()
+      and @aim is none
+  } else {
+    identical(self, old self)
+  }
+
   if not @can_take_back() { return }
 
   @choose(if @is_won() { :mouse } else { @tool })
