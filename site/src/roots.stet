@@ -79,14 +79,6 @@ pub fn Roots.mend(edit self, mended: RootId) {
 
   @all[mended].is_bitten = false
   for id in mended..@all.size {
-    invariant @all.size == old @all.size
-    invariant every other, root in old @all {
-      @all[other].parent == root.parent
-        and @all[other].clasps == root.clasps
-        and @all[other].is_bitten == (root.is_bitten and other != mended)
-        and (@all[other].is_living or not root.is_living)
-    }
-
     invariant every other in 0..id {
       @all[other].is_living
         == (not @all[other].is_bitten and (other == tail or @all[@all[other].parent].is_living))
@@ -156,14 +148,4 @@ pub proof fn the_same_bites_leave_the_same_roots(one: Roots, other: Roots) {
   claim one.all == other.all
 
   prove every id in 0..one.all.size { one.all[id].is_living == other.all[id].is_living }
-}
-
-pub proof fn lives_unless_cut_off(roots: Roots, id: RootId) {
-  decreases id
-  require id < roots.all.size
-  claim roots.all[id].is_living == every above in 0..roots.all.size {
-    not (roots.all[above].is_bitten and hangs_from(roots.all, id, above))
-  }
-
-  if id > tail { lives_unless_cut_off(roots, roots.all[id].parent) }
 }

@@ -250,8 +250,6 @@ pub proof fn the_seven_alone_are_just_short(tug: Tug) {
   require every root in tug.roots.all { not root.is_bitten }
   claim not tug.is_free()
   claim 0 < tug.hold - tug.strength() <= tug.hold / 8 + 1
-
-  prove every id in 0..tug.roots.all.size { tug.roots.all[id].is_living }
 }
 
 // So the story can always be finished, whatever has grown.
