@@ -152,3 +152,17 @@ test "a hope's words follow the roots, and then say how it ended" {
   bite(edit world, roots.tail)
   expect thought(world, hope, "") == "{wish}, and is disappointed."
 }
+
+test "a parcel of a pony isn't called the a pony" {
+  world = World([:parcel], 1)
+  (label, name) = each(
+    ("a pony", "a pony"),
+    ("The Moon", "The Moon"),
+    ("my sister", "my sister"),
+    ("cake", "the cake"),
+    ("antelope", "the antelope"),
+    ("apple pie", "the apple pie"),
+    ("a", "the a"),
+  )
+  expect thought(world, world.hopes[0], label).starts_with("Baby wants {name} (")
+}
