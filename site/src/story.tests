@@ -166,3 +166,52 @@ test "a parcel of a pony isn't called the a pony" {
   )
   expect thought(world, world.hopes[0], label).starts_with("Baby wants {name} (")
 }
+
+const little_words: List<Text> = [
+  "a", "an", "the", "some", "my", "your", "his", "her", "our", "their",
+]
+
+const other_words: List<Text> = ["apple", "antelope", "hers", "them", "my-oh-my", "no", "à", "🎂"]
+
+type Lettering = small | capitals | first_capital
+type Gap = space | two_spaces | no_break | ideographic
+type Sequel = nothing | noun | little_word | two_nouns
+
+test "wherever a parcel is named, it gets a the unless it starts with a little word of its own" (
+  lettering: Lettering,
+  gap: Gap,
+  sequel: Sequel,
+) {
+  set_time_limit(2m)
+  var world = World([:parcel], 1)
+  water(edit world, :parcel)
+  playing.aim(edit world, roots.tail)
+  var ended = copy world
+  land_all(edit ended)
+  space = match gap {
+    :space => " "
+    :two_spaces => "  "
+    :no_break => "\u{a0}"
+    :ideographic => "\u{3000}"
+  }
+
+  rest = match sequel {
+    :nothing => ""
+    :noun => "{space}Moon"
+    :little_word => "{space}the"
+    :two_nouns => "{space}red{space}hat"
+  }
+
+  for word in little_words + other_words {
+    label = match lettering {
+      :small => word + rest
+      :capitals => word.upper_ascii() + rest
+      :first_capital => word.first_bytes(1).upper_ascii() + word[word.first_bytes(1).size..] + rest
+    }
+
+    name = if little_words.has(word) and sequel != :nothing { label } else { "the {label}" }
+    expect thought(world, world.hopes[0], label).starts_with("Baby wants {name} (")
+    expect caption(world, parcel: label).contains(" It lets go of {name}.")
+    expect caption(ended, parcel: label).starts_with("And up came the turnip, with {name}!")
+  }
+}
