@@ -186,6 +186,14 @@ test "the baby wants the parcel by its latest word, and a new word doesn't resta
   expect thoughts(tab)[1].starts_with("Baby wants the pie ")
 }
 
+test "a screen reader gets a pony as it was typed, and the field keeps it" {
+  tab = open_panel()
+  label = each("a pony", "The Moon", "my sister")
+  enter(tab, "And a parcel of", label)
+  expect thoughts(tab)[6].starts_with("Baby wants {label} (")
+  expect tab.value("And a parcel of") == label
+}
+
 fn rosettes_shown(tab: BrowserTab) -> Text {
   wait(100ms)
   tab.texts(css(".rosettes")).join("")

@@ -1,5 +1,6 @@
 // The words under the picture.
 import shading { Vec2 }
+import unicode
 import ./aim { Aim }
 import ./family { Relative }
 import ./hopes { Hope }
@@ -7,6 +8,10 @@ import ./plant { hairs_per_root }
 import ./things { Kind }
 import ./tug { Tug }
 import ./world { World }
+
+const determiners: List<Text> = [
+  "a", "an", "the", "some", "my", "your", "his", "her", "our", "their",
+]
 
 // `parcel` is the word on the parcel's label.
 pub fn caption(world: World, parcel: Str = "") -> Text {
@@ -133,9 +138,15 @@ fn joined(take words: List<Text>) -> Text? {
 }
 
 fn named(kind: Kind, count: Int, parcel: Str) -> Text {
-  if kind == :parcel and not parcel.is_blank() { return "the {parcel}" }
+  if kind == :parcel and not parcel.is_blank() { return parcel_name(parcel) }
   if kind.count == 1 { return "the {kind.noun}" }
   if count == 1 { "a {kind.noun}" } else { "{count} {kind.noun}s" }
+}
+
+// A label such as "a pony" or "my sister" needs no "the".
+fn parcel_name(label: Str) -> Text {
+  words = unicode.words(label)
+  if words.size > 1 and determiners.has(words[0].lower_ascii()) { label } else { "the {label}" }
 }
 
 pub fn tally(world: World) -> Text {
