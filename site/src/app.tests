@@ -951,3 +951,52 @@ test "a bite can be taken back after new colours or a new word, but not in a fre
     expect tab.is_disabled(take_it_back)
   }
 }
+
+const settled_tally = "4,416 root hairs, holding 2 of 14 treasures, pleasing 4 of 7"
+
+fn tally(tab: BrowserTab) -> Text { tab.texts(css(".tally")).join("") }
+
+fn hairs(tab: BrowserTab) -> Int {
+  tally(tab).cut(' ').0.replace(",", "").to_int() else panic("the tally has no count")
+}
+
+// The first seedling has finished growing, and the reader has the can.
+fn open_settled() -> BrowserTab {
+  tab = open_and_watch()
+  tab.click("Try again")
+  wait(4s)
+  expect tally(tab) == settled_tally
+  tab
+}
+
+type QuickPress = click | tap | space | click_that_closes_the_panel
+
+test "a press that falls between two frames pours a little, unless it closes the panel" {
+  set_time_limit(10m)
+  tab = open_settled()
+  press = each(QuickPress.all)
+  if press == :click_that_closes_the_panel { tab.click("Bury and paint") }
+
+  // No time passes in these steps. The place is just left of the piano.
+  match press {
+    :click | :click_that_closes_the_panel => {
+      point(tab, 66, 18)
+      tab.pointer_down()
+      tab.pointer_up()
+    }
+    :tap => {
+      touch(tab, 66, 18)
+      tab.finger_up()
+    }
+    :space => {
+      point(tab, 66, 18)
+      tab.press_in(css("canvas"), "space")
+    }
+  }
+
+  wait(12s)
+  grown = hairs(tab)
+  expect (grown > 4416) == (press != :click_that_closes_the_panel)
+  look(tab)
+  expect not is_can_tipped(tab, 66, 18) and hairs(tab) == grown
+}
