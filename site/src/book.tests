@@ -610,3 +610,42 @@ test "whatever a reader does, taking back mends just the latest bite, and remove
 
   expect presses == 12
 }
+
+type Parting = lift | leave | withdraw | choose_the_mouse
+type Milliseconds = u8 where it <= 20
+
+// A press is `held` for less than a step or a little more, and may slide, before it's over.
+data Dribble { device: Device, x: u8, y: u8, held: Milliseconds, slides: Bool, parting: Parting }
+
+test "with the can, each press pours where it is, however short it is and however it ends" (
+  is_watching: Bool,
+  start: Milliseconds,
+  dribbles: [Dribble; 4],
+) {
+  set_time_limit(2m)
+  var book = Book()
+  book.obey(:watch(is_watching))
+  book.pass_time(F64(start) / 1000)
+  for dribble in dribbles {
+    if book.world.tool == :mouse { book.obey(:choose(:can)) }
+    (before, at) = (book.world.water.drops.size, vec2(F32(dribble.x) * 3, F32(dribble.y) * 1.5))
+    point(edit book, at, is_pressed: true, device: dribble.device)
+    book.pass_time(F64(dribble.held) / 1000)
+    last = if dribble.slides { at + vec2(30, 0) } else { at }
+    point(edit book, last, is_pressed: true, device: dribble.device)
+    match dribble.parting {
+      :lift => point(edit book, last, device: dribble.device)
+      :leave => book.obey(:leave)
+      :withdraw => book.obey(:point(none))
+      :choose_the_mouse => book.obey(:choose(:mouse))
+    }
+
+    // The whole test is over too soon for a drop to settle.
+    spout = book.world.camera.to_world(at / vec2(864, 432))
+    expect book.world.water.drops[before..].any(drop => (drop.at - spout).length() < 2)
+  }
+
+  poured = book.world.water.drops.size
+  book.pass_time(0.05)
+  expect book.world.water.drops.size == poured
+}

@@ -1,5 +1,5 @@
-// Why the reader never bites blind. The page doesn't call this: it's one whole press, written out
-// so that there can be a claim about it from beginning to end.
+// Why the reader never bites blind, or presses for nothing. The page doesn't call these: each is
+// one whole press, written out so that there can be a claim about it from beginning to end.
 import shading { Vec2 }
 import ./world { Hand, World }
 
@@ -26,4 +26,14 @@ pub fn press(edit world: World, down: Vec2, meanwhile: [Meanwhile], up: Vec2) {
   }
 
   world.point(Hand { at: up })
+}
+
+// This press is over before the tale takes a step. It's let go, or the pointer is taken away.
+pub fn dribble(edit world: World, down: Vec2, moves: [Vec2], up: Vec2?) {
+  require world.tool == :can and not world.is_won() and world.hand?.is_pressed != true
+  claim world.water.drops.size > old world.water.drops.size
+
+  world.point(Hand { at: down, is_pressed: true })
+  for at in moves { world.point(Hand { at, is_pressed: true }) }
+  world.point(up.map(at => Hand { at }))
 }
