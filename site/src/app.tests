@@ -977,10 +977,11 @@ test "a press that falls between two frames pours a little, unless it closes the
   press = each(QuickPress.all)
   if press == :click_that_closes_the_panel { tab.click("Bury and paint") }
 
-  // No time passes in these steps. The place is just left of the piano.
+  // No time passes in these steps. The place is just left of the piano, unless the panel hides
+  // that.
   match press {
     :click | :click_that_closes_the_panel => {
-      point(tab, 66, 18)
+      point(tab, if press == :click { 66 } else { -66 }, 18)
       tab.pointer_down()
       tab.pointer_up()
     }
@@ -999,4 +1000,18 @@ test "a press that falls between two frames pours a little, unless it closes the
   expect (grown > 4416) == (press != :click_that_closes_the_panel)
   look(tab)
   expect not is_can_tipped(tab, 66, 18) and hairs(tab) == grown
+}
+
+test "of two clicks between two frames, the first closes the panel and the second pours" {
+  set_time_limit(10m)
+  tab = open_settled()
+  tab.click("Bury and paint")
+  point(tab, -66, 18)
+  for _ in 0..2 {
+    tab.pointer_down()
+    tab.pointer_up()
+  }
+
+  wait(6s)
+  expect hairs(tab) > 4416
 }

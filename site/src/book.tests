@@ -133,7 +133,7 @@ test "whatever a reader does, just the things that an unbroken strand touches co
   seed = each(1..=12)
   var book = Book(), dice = Dice(seed)
   book.obey(:reseed(u32(seed)))
-  while not book.report().is_won and book.world.time < 1200 {
+  while not book.report().is_won and book.world.time < 1500 {
     expect book.world.harvest.is_empty()
     act_at_random(edit book, edit dice)
     book.pass_time(dice.between(0, 2))

@@ -54,7 +54,7 @@ fn press(event: PointerEvent) {
   if @pointers.count() > 1 { return withdraw() }
 
   // The press that closes the panel does nothing else.
-  if not reader.was_panel_open {
+  if not reader.take_closing_press() {
     point(share(event.x, event.y, event), true, device_of(event))
   }
 }

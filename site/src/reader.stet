@@ -31,7 +31,7 @@ var is_panel_open = false
 
 // Whether "Bury and paint" has been open since the last frame. A press outside the panel closes it
 // before the picture hears of that press, so the picture has to go by this.
-pub var was_panel_open = false
+var was_panel_open = false
 
 pub fn show_on(canvas: HTMLCanvasElement) { @screen = canvas }
 
@@ -39,6 +39,10 @@ pub fn note_panel(is_open: Bool) {
   @is_panel_open = is_open
   if is_open { @was_panel_open = true }
 }
+
+// Returns whether a press on the picture is the one that closed the panel. The next one isn't, even
+// if it comes in the same frame.
+pub fn take_closing_press() -> Bool { replace(edit @was_panel_open, @is_panel_open) }
 
 pub fn paint_in(edition: Edition) { keep(Choices { ..@chosen, edition }) }
 

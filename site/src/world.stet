@@ -28,6 +28,7 @@ pub type Player = reader | storyteller
 // `harvest` is what has come up, and `revision` changes whenever the roots or the aim do. `primed`
 // is the root that the hand was previewing as it pressed, until it moves or lets go. `sender` is
 // who last sent the mouse, and `biters` has who sent her to each bite that hasn't been taken back.
+// `unwatered` is where a press of the can came down, until it has poured.
 pub type World {
   pub readonly plant: Plant,
   pub readonly strain: Strain,
@@ -49,6 +50,7 @@ pub type World {
   pub camera: Camera = Camera {},
   pub readonly revision: Int = 0,
   pub readonly time: F32 = 0,
+  unwatered: Vec2? = none,
   steps: Int = 0,
   dice: Dice,
 }
@@ -216,6 +218,7 @@ pub fn World.point(edit self, hand: Hand?) {
   // A hand that stays where it is keeps its preview, through a press and a release.
   claim if stays and old @aim is not none { @aim == old @aim }
 
+  @follow_the_press(hand)
   (before, primed) = (replace(edit @hand, hand), @primed.take())
   now = hand else return @aim_at(none)
   (was_down, is_still) = (before?.is_pressed == true, before?.at == now.at)
@@ -237,6 +240,23 @@ pub fn World.point(edit self, hand: Hand?) {
     @mouse.call(@land.rest_of(now.at))
     @aim_at(aim.root_near(now.at, @plant, @strain, @land))
   }
+}
+
+// The can pours at each step. A press that's over before the next one pours as it ends.
+fn World.follow_the_press(edit self, hand: Hand?) {
+  if hand is some(now) and now.is_pressed {
+    if @hand?.is_pressed != true and @can_water() { @unwatered = now.at }
+  } else if @unwatered is some(at) {
+    @pour(at)
+  }
+}
+
+fn World.can_water(self) -> Bool { @tool == :can and not @is_won() }
+
+// Pours one step's worth of water.
+fn World.pour(edit self, at: Vec2) {
+  for _ in 0..2 { @water.pour(@land.rest_of(at), edit @dice) }
+  @unwatered = none
 }
 
 pub fn World.aim_at(edit self, root: RootId?) {
@@ -306,12 +326,9 @@ fn World.task(self) -> Task {
 }
 
 fn World.water_the_plot(edit self) {
-  is_pouring = @tool == :can and @hand?.is_pressed == true and not @is_won()
+  is_pouring = @can_water() and @hand?.is_pressed == true
   @can_tilt = mix(@can_tilt, if is_pouring { 1 } else { 0 }, 0.2)
-  if is_pouring and @hand is some(hand) {
-    for _ in 0..2 { @water.pour(@land.rest_of(hand.at), edit @dice) }
-  }
-
+  if is_pouring and @hand is some(hand) { @pour(hand.at) }
   for place in @water.step(@plant.things, step_seconds) { @plant.water(place) }
 }
 
