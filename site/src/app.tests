@@ -1015,3 +1015,77 @@ test "of two clicks between two frames, the first closes the panel and the secon
   wait(6s)
   expect hairs(tab) > 4416
 }
+
+// Puts two fingers down, `gap` apart, and spreads them to three times as far. They stay down.
+fn spread_fingers(tab: BrowserTab, x: F64, y: F64, gap: Duration) {
+  (left, top) = ((x + 108) * 4, (y + 48) * 4)
+  tab.finger_down(css("canvas"), left, top)
+  if gap > 0ms { wait(gap) }
+  tab.finger_down(css("canvas"), left + 52, top, finger: 2)
+  tab.finger_move(css("canvas"), left - 52, top)
+  tab.finger_move(css("canvas"), left + 104, top, finger: 2)
+}
+
+// Checks that a pinch has put something other than sky at the top of the picture, and undoes it.
+fn expect_zoomed_in(tab: BrowserTab) {
+  look(tab)
+  expect not is_blue(color(tab, -20, -46))
+  tab.focus(css("canvas"))
+  for _ in 0..20 { tab.press("-") }
+}
+
+fn is_watching(tab: BrowserTab) -> Bool { tab.attribute("Just watch", "aria-pressed") == "true" }
+
+test "a pinch by the alarm clock zooms and pours nothing, but one finger that's held there pours" {
+  set_time_limit(10m)
+  tab = open_settled()
+  for gap in [20ms, 120ms] {
+    spread_fingers(tab, -26, 15, gap)
+    tab.finger_up()
+    wait(1s)
+    tab.finger_up(finger: 2)
+    wait(12s)
+    expect tally(tab) == settled_tally
+    expect_zoomed_in(tab)
+  }
+
+  touch(tab, -26, 15)
+  wait(1s)
+  tab.finger_up()
+  expect becomes_true(12s, () => tally(tab).ends_with("pleasing 3 of 7"))
+}
+
+test "a pinch zooms while the storyteller waters or bites, and she finishes the tale" {
+  set_time_limit(15m)
+  tab = open_and_watch()
+  wait(3s)
+  for is_biting in [false, true] {
+    if is_biting {
+      expect becomes_true(60s, () => caption(tab).starts_with("This bite"))
+    }
+
+    for gap in [0ms, 120ms] {
+      spread_fingers(tab, -6.5, 23, gap)
+      for finger in [1, 2] { tab.finger_up(finger: finger) }
+      wait(300ms)
+      expect is_watching(tab)
+      expect_zoomed_in(tab)
+    }
+  }
+
+  expect becomes_true(60s, () => caption(tab).starts_with("And up came the turnip"))
+  expect is_watching(tab) and tally(tab).ends_with("pleasing 7 of 7")
+}
+
+test "a tap takes over from the storyteller, and pours if she was watering" {
+  set_time_limit(10m)
+  is_watering = each(true, false)
+  tab = if is_watering { open_settled() } else { open_hauling() }
+  tab.click("Just watch")
+  wait(100ms)
+  expect is_watching(tab)
+  tap(tab, 66, 18)
+  expect not is_watching(tab)
+  wait(6s)
+  expect if is_watering { hairs(tab) > 4416 } else { hairs(tab) == 4416 and is_unbitten(tab) }
+}
