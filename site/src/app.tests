@@ -1089,3 +1089,40 @@ test "a tap takes over from the storyteller, and pours if she was watering" {
   wait(6s)
   expect if is_watering { hairs(tab) > 4416 } else { hairs(tab) == 4416 and is_unbitten(tab) }
 }
+
+type Release = first_finger_first | second_finger_first | interrupted
+
+test "however it's made, a pinch leaves the tale just as it is in a tab that isn't touched" {
+  set_time_limit(15m)
+  (pinched, untouched) = (open_and_watch(), open_and_watch())
+  controls: List<Text> = each(["Try again"], [], ["Heave and nibble", "Just watch"])
+  for control in controls {
+    for tab in [pinched, untouched] { tab.click(control) }
+  }
+
+  for gap in [0ms, 10ms, 80ms, 150ms, 199ms] {
+    for release in Release.all {
+      // The first finger may already be moving as the second lands.
+      pinched.finger_down(css("canvas"), 696, 264)
+      if release == :second_finger_first { pinched.finger_move(css("canvas"), 670, 264) }
+      wait(gap)
+      pinched.finger_down(css("canvas"), 740, 264, finger: 2)
+      pinched.finger_move(css("canvas"), 750, 264, finger: 2)
+      if release == :interrupted {
+        pinched.cancel_touch()
+      } else {
+        (first, last) = if release == :first_finger_first { (1, 2) } else { (2, 1) }
+        pinched.finger_up(finger: first)
+        wait(250ms)
+        pinched.finger_move(css("canvas"), 700, 280, finger: last)
+        pinched.finger_up(finger: last)
+      }
+
+      wait(100ms)
+      expect pinched.screen() == untouched.screen()
+    }
+  }
+
+  wait(4s)
+  expect pinched.screen() == untouched.screen()
+}
