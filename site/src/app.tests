@@ -1126,3 +1126,13 @@ test "however it's made, a pinch leaves the tale just as it is in a tab that isn
   wait(4s)
   expect pinched.screen() == untouched.screen()
 }
+
+test "a finger that's been alone for over 200 ms is a press, though a second one then zooms" {
+  set_time_limit(10m)
+  tab = open_settled()
+  tab.click("Just watch")
+  spread_fingers(tab, -26, 15, 201ms)
+  for finger in [1, 2] { tab.finger_up(finger: finger) }
+  expect becomes_true(12s, () => tally(tab).ends_with("pleasing 3 of 7")) and not is_watching(tab)
+  expect_zoomed_in(tab)
+}

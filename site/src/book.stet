@@ -9,8 +9,11 @@ import ./storyteller { Storyteller }
 import ./things { Kind }
 import ./world { Hand, Tool, World, step_seconds }
 
+// `touch` is a finger that may yet be the first of a pinch. It's a press unless `pinch` follows.
 pub type Order =
   | point(Pointer?)
+  | touch(Vec2)
+  | pinch
   | leave
   | choose(Tool)
   | take_back
@@ -40,6 +43,10 @@ pub data Report {
   earns_rosette: Bool = false,
 }
 
+// A finger whose press is held back. `spots` has where it landed, and where it was at each step
+// since, so that none of its water is lost.
+data Touch { at: Vec2, spots: List<Vec2> }
+
 // `unspent` is time that has passed, but was too little for another step. `blankness` fades from 1
 // to 0 as a new page is turned. `size` is the picture's, in CSS pixels. `rosettes` has the seeds
 // that have won one, and `is_rosette_new` says that this very ending won its seed's.
@@ -52,6 +59,7 @@ pub type Book {
   rosettes: Set<u32> = Set(),
   is_rosette_new: Bool = false,
   trail: Trail = Trail(),
+  touch: Touch? = none,
   size: Vec2 = vec2(864, 432),
   pub readonly blankness: F32 = 0,
   unspent: F64 = step_seconds / 4,
@@ -102,9 +110,20 @@ pub fn Book.obey(edit self, order: Order) {
     not @world.can_take_back()
   }
 
+  // Until a finger is known to be a press, it can't pour, send the mouse or stop the storyteller.
+  claim if order is :touch(_) | :pinch {
+    identical(@teller, old @teller) and is_undisturbed(@world, old @world)
+  }
+
+  if order is :point(_) | :leave | :choose(_) { @press_with_touch() }
   match order {
     :point(some(now)) => @point(now)
     :point(none) => @withdraw()
+    :touch(at) => @hold_back(at)
+    :pinch => {
+      @touch = none
+      @withdraw()
+    }
     // A finger leaves the picture whenever it lifts, and its preview has to stay for the next tap.
     :leave => if not @has_tapped_preview() { @withdraw() }
     :choose(tool) => {
@@ -130,11 +149,19 @@ pub fn Book.obey(edit self, order: Order) {
   }
 }
 
+// The mouse is neither sent nor called off, and only a press that was already down has poured.
+spec fn is_undisturbed(now: World, before: World) -> Bool {
+  now.mouse.target() == before.mouse.target()
+    and (identical(now.water, before.water) or before.hand?.is_pressed == true)
+}
+
 fn Book.point(edit self, now: Pointer) {
-  // The press that takes over is primed to bite nothing.
-  claim if old @teller is not none and now.is_pressed {
+  // The press that takes over is primed to bite nothing, and nor is one that follows no hand.
+  claim if (old @teller is not none or old @world.hand is none) and now.is_pressed {
     @teller is none and @world.hand?.is_pressed == true and @world.primed is none
   }
+
+  claim if now.is_pressed { is_undisturbed(@world, old @world) }
 
   has_stayed = @trail.follow(now, @size)
   if @teller is not none {
@@ -152,6 +179,35 @@ fn Book.point(edit self, now: Pointer) {
   if now.is_pressed and @world.hand?.is_pressed == false { @world.point(none) }
   @world.point(Hand { at: @world.camera.to_world(now.at), is_pressed: now.is_pressed })
 }
+
+fn Book.hold_back(edit self, at: Vec2) {
+  claim identical(@teller, old @teller) and is_undisturbed(@world, old @world)
+
+  // A press that only aims does no harm, so it needn't wait.
+  if @touch is none and @teller is none and @world.tool == :mouse { return @point(finger_on(at)) }
+
+  if edit @touch is some(touch) { touch.at = at } else { @touch = Touch { at, spots: [at] } }
+  if @teller is none and @world.tool == :can {
+    @world.point(Hand { at: @world.camera.to_world(at) })
+  }
+}
+
+// The finger that was held back is a press after all.
+fn Book.press_with_touch(edit self) {
+  // It begins with no preview, so it can't bite.
+  claim if old @touch is not none { @teller is none and @world.primed is none }
+
+  touch = @touch.take() else return
+  @watch(false)
+  @point(finger_on(touch.at))
+  for spot in touch.spots {
+    invariant @teller is none and @world.primed is none
+
+    @world.pour(@world.camera.to_world(spot))
+  }
+}
+
+fn finger_on(at: Vec2) -> Pointer { Pointer { at, is_pressed: true, device: :finger } }
 
 fn Book.withdraw(edit self) {
   @trail = Trail()
@@ -195,6 +251,7 @@ pub fn Book.pass_time(edit self, seconds: F64, is_panel_open: Bool = false) {
   @blankness = max(@blankness - F32(seconds), 0)
   while @unspent >= step_seconds {
     if edit @teller is some(teller) { teller.step(edit @world) }
+    if edit @touch is some(touch) { touch.spots.push(touch.at) }
     @world.step()
     @unspent -= step_seconds
   }

@@ -649,3 +649,31 @@ test "with the can, each press pours where it is, however short it is and howeve
   book.pass_time(0.05)
   expect book.world.water.drops.size == poured
 }
+
+test "a finger that's held back loses none of its water, all along its path" {
+  var book = Book()
+  book.obey(:watch(each(false, true)))
+  path = [vec2(0.2, 0.6), vec2(0.5, 0.6), vec2(0.8, 0.6)]
+  for at in path {
+    book.obey(:touch(at))
+    book.pass_time(3 * step_seconds)
+  }
+
+  expect book.world.water.drops.is_empty()
+  parting: Order = each(
+    :point(Pointer { at: path[2], is_pressed: false, device: :finger }),
+    :point(none),
+    :leave,
+    :choose(:mouse),
+  )
+  book.obey(parting)
+  book.pass_time(step_seconds)
+  near = path.map(
+    at => book.world.water.drops.count(
+      drop => (drop.at - book.world.camera.to_world(at)).length() < 2
+    )
+  )
+
+  // That's two drops for each step, and two as it lands.
+  expect near == [8, 6, 6] and not book.report().is_watching
+}

@@ -6,6 +6,9 @@ import ./camera { Pinch }
 import ./pointer { Device, Pointer }
 import ./reader
 
+// Two fingers that land within this time of each other are a pinch. A slower one begins as a press.
+const pinch_limit = 200ms
+
 var pointers = gestures.Pointers()
 var pointer = Pointer { at: vec2(0.5, 0.75), is_pressed: false }
 
@@ -40,7 +43,15 @@ pub view Plate() {
 
 fn point(at: Vec2, is_pressed: Bool, device: Device) {
   @pointer = Pointer { at, is_pressed, device }
-  reader.ask(:point(@pointer))
+  if not is_pressed { wait_for_pinch.stop() }
+  reader.ask(if wait_for_pinch.running { :touch(at) } else { :point(@pointer) })
+}
+
+action wait_for_pinch() {
+  restart if running
+
+  await sleep(pinch_limit)
+  if @pointer.is_pressed { reader.ask(:point(@pointer)) }
 }
 
 // Takes the pointer away without letting go of it, so that nothing is bitten.
@@ -51,12 +62,15 @@ fn withdraw() {
 
 fn press(event: PointerEvent) {
   @pointers.press(event)
-  if @pointers.count() > 1 { return withdraw() }
+  if @pointers.count() > 1 {
+    @pointer.is_pressed = false
+    return reader.ask(:pinch)
+  }
 
   // The press that closes the panel does nothing else.
-  if not reader.take_closing_press() {
-    point(share(event.x, event.y, event), true, device_of(event))
-  }
+  if reader.take_closing_press() { return }
+  if event.touch { wait_for_pinch() }
+  point(share(event.x, event.y, event), true, device_of(event))
 }
 
 fn move(event: PointerEvent) {

@@ -75,7 +75,9 @@ fn keep(next: Choices) {
 // Orders wait for the next frame, so that even the quickest tap isn't missed. While there's no
 // picture to aim at, the pointer is taken away.
 pub fn ask(order: Order) {
-  @orders.push(if @has_gpu == false and order is :point(_) { :point(none) } else { order })
+  @orders.push(
+    if @has_gpu == false and order is :point(_) | :touch(_) { :point(none) } else { order }
+  )
 }
 
 // A browser may take its GPU away, as after a long sleep, and then have none for a while.

@@ -57,6 +57,7 @@ pub type World {
   claim @harvest == @plant.tug.landed(@plant.things.size)
   claim @strain.is_true_of(@plant.tug)
   claim @hopes.all_distinct(hope => hope.relative)
+  claim @unwatered is none or @hand?.is_pressed == true
   // The preview is never out of date.
   claim if @aim is some(shown) { shown.is_true_of(@plant.tug, @plant.things) }
   claim if @aim is some(shown) { @plant.tug.can_bite(shown.root) }
@@ -187,8 +188,8 @@ pub fn World.earns_rosette(self) -> Bool {
 }
 
 pub fn World.choose(edit self, tool: Tool) {
-  @tool = tool
   @point(none)
+  @tool = tool
 }
 
 // The mouse is sent as the hand lets go, and only to a root that it was previewing before it
@@ -213,15 +214,19 @@ pub fn World.point(edit self, hand: Hand?) {
   }
 
   claim identical(@plant, old @plant) and @biters == old @biters
+  claim was_pressed or identical(@water, old @water)
   claim @sender == if is_click and @mouse.is_busy() { :reader } else { old @sender }
 
   // A hand that stays where it is keeps its preview, through a press and a release.
   claim if stays and old @aim is not none { @aim == old @aim }
 
-  @follow_the_press(hand)
+  // The can pours at each step. A press that's over before the next one pours as it ends.
+  if hand?.is_pressed != true and @unwatered.take() is some(at) { @pour(at) }
+
   (before, primed) = (replace(edit @hand, hand), @primed.take())
   now = hand else return @aim_at(none)
   (was_down, is_still) = (before?.is_pressed == true, before?.at == now.at)
+  if now.is_pressed and not was_down and @can_water() { @unwatered = now.at }
   if is_still and now.is_pressed {
     @primed = if was_down { primed } else { @aim?.root }
   }
@@ -242,19 +247,13 @@ pub fn World.point(edit self, hand: Hand?) {
   }
 }
 
-// The can pours at each step. A press that's over before the next one pours as it ends.
-fn World.follow_the_press(edit self, hand: Hand?) {
-  if hand is some(now) and now.is_pressed {
-    if @hand?.is_pressed != true and @can_water() { @unwatered = now.at }
-  } else if @unwatered is some(at) {
-    @pour(at)
-  }
-}
-
 fn World.can_water(self) -> Bool { @tool == :can and not @is_won() }
 
-// Pours one step's worth of water.
-fn World.pour(edit self, at: Vec2) {
+// Pours one step's worth of water, if the can is in use.
+pub fn World.pour(edit self, at: Vec2) {
+  claim @primed == old @primed
+
+  if not @can_water() { return }
   for _ in 0..2 { @water.pour(@land.rest_of(at), edit @dice) }
   @unwatered = none
 }
