@@ -1,0 +1,154 @@
+// Whether the words can be read and the buttons pressed, in windows of all sizes.
+import shading { vec2 }
+import test_tabs { BoundingBox, BrowserTab, becomes_true, css, open_blank_tab, wait }
+import ./camera { Camera }
+import ./pointer { Device }
+
+with test_tabs
+
+const picture = css("canvas")
+const words = css(".words")
+const buttons = css(".buttons button")
+
+// A finger has a touch screen.
+fn open_for(device: Device, width: Int, height: Int) -> BrowserTab {
+  tab = open_blank_tab()
+  tab.add_gpu()
+  if device == :finger { tab.add_touch_screen() }
+  tab.resize(width, height)
+  tab.set_frame_rate(15)
+  tab.visit("/")
+  tab.set_gpu_drawing(false)
+  tab
+}
+
+fn wrap_the_widest_parcel(tab: BrowserTab) {
+  tab.click("Bury and paint")
+  tab.type("And a parcel of", "W".repeat(16))
+  tab.press("enter")
+  tab.press("escape")
+}
+
+fn aim_at_the_tail(tab: BrowserTab, device: Device) {
+  box = tab.bounding_box(picture)
+  view = Camera { aspect: F32(box.width / box.height) }.view()
+  share = (vec2(0, 11) - view.top_left) / view.size
+  (x, y) = (F64(share.x) * box.width, F64(share.y) * box.height)
+  if device == :finger {
+    tab.finger_down(picture, x, y)
+    tab.finger_up()
+  } else {
+    tab.point_at(picture, x, y)
+  }
+
+  wait(100ms)
+  expect caption(tab).starts_with("This bite will be enough!")
+}
+
+// By now the storyteller has watered everything, and the tail's bite would let go of it all.
+fn call_up_the_long_preview(tab: BrowserTab, device: Device) {
+  wait(33s)
+  tab.click("Heave and nibble")
+  wait(2s)
+  aim_at_the_tail(tab, device)
+  expect caption(tab).size > 320
+}
+
+fn caption(tab: BrowserTab) -> Text { tab.texts(css(".caption")).join("") }
+
+fn is_within(inner: BoundingBox, outer: BoundingBox) -> Bool {
+  outer.x <= inner.x
+    and inner.x + inner.width <= outer.x + outer.width
+    and outer.y <= inner.y
+    and inner.y + inner.height <= outer.y + outer.height
+}
+
+fn is_in_view(tab: BrowserTab, selector: Str) -> Bool {
+  tab.bounding_boxes(css(selector)).all(box => is_within(box, tab.bounding_box(words)))
+}
+
+// The picture, the words, the prompt and all seven buttons are in the window, and nothing covers
+// a button or the words.
+fn expect_room_for_all(tab: BrowserTab, width: Int, height: Int) {
+  (controls, text, plate) =
+    (tab.bounding_boxes(buttons), tab.bounding_box(words), tab.bounding_box(picture))
+  parts = controls + [text, plate]
+  window = BoundingBox { x: 0, y: 0, width: F64(width), height: F64(height) }
+  expect controls.size == 7 and parts.all(part => is_within(part, window))
+  for place, part in parts { expect not parts[..place].any(other => other.overlaps(part)) }
+  expect text.width >= 290 and text.height >= 52 and plate.height >= 90
+  expect not tab.overflows_horizontally(css(".words, .buttons button"))
+  if tab.is_visible(css(".prompt")) { expect is_within(tab.bounding_box(css(".prompt")), plate) }
+}
+
+fn expect_all_in_view(tab: BrowserTab) {
+  for (width, height) in [(390, 780), (768, 1024), (1280, 768)] {
+    tab.resize(width, height)
+    wait(100ms)
+    expect_room_for_all(tab, width, height)
+    expect is_in_view(tab, ".caption, .tally, progress, .rosettes")
+  }
+}
+
+test "on a phone, a tablet and a desktop, the longest preview and ending are all in view" {
+  set_time_limit(15m)
+  device: Device = each(:finger, :mouse)
+  tab = open_for(device, 768, 1024)
+  wrap_the_widest_parcel(tab)
+  call_up_the_long_preview(tab, device)
+  expect tab.is_visible(css("progress"))
+  expect_all_in_view(tab)
+
+  tab.click("Just watch")
+  expect becomes_true(60s, () => caption(tab).starts_with("And up came the turnip"))
+  expect caption(tab).size > 280
+  expect_all_in_view(tab)
+}
+
+test "a small phone shows the tally, and all of a short preview, under a picture that stays put" {
+  set_time_limit(10m)
+  tab = open_for(:finger, 375, 553)
+  wait(100ms)
+  expect is_in_view(tab, ".tally")
+  at_first = tab.bounding_box(picture)
+
+  tab.click("Try again")
+  wait(4s)
+  tab.click("Heave and nibble")
+  wait(1s)
+  aim_at_the_tail(tab, :finger)
+  expect caption(tab).contains("It would disappoint Grandfather and Brother.")
+  expect is_in_view(tab, ".caption") and tab.bounding_box(picture) == at_first
+}
+
+test "in the smallest windows, the words can be scrolled to and each button can be pressed" {
+  set_time_limit(15m)
+  device: Device = each(:finger, :mouse)
+  tab = open_for(device, 390, 499)
+  for (width, height) in [(390, 499), (320, 454), (427, 256), (320, 256)] {
+    tab.resize(width, height)
+    for button in ["Try again", "Just watch", "Water", "Heave and nibble"] { tab.click(button) }
+    wait(1s)
+    expect is_in_view(tab, ".caption")
+    tab.scroll_by(words, 0, 1000)
+    wait(100ms)
+    expect is_in_view(tab, ".rosettes")
+    tab.scroll_by(words, 0, -1000)
+
+    aim_at_the_tail(tab, device)
+    expect tab.is_visible("Tap again to bite.") == (device == :finger)
+    expect_room_for_all(tab, width, height)
+    if device == :finger {
+      aim_at_the_tail(tab, device)
+    } else {
+      tab.pointer_down()
+      tab.pointer_up()
+    }
+
+    wait(2s)
+    for button in ["Take it back", "Plant another", "Bury and paint"] { tab.click(button) }
+    tab.type("Seed", "1")
+    tab.press("enter")
+    tab.press("escape")
+  }
+}
