@@ -2,6 +2,7 @@
 import shading { vec2 }
 import test_tabs { BoundingBox, BrowserTab, becomes_true, css, open_blank_tab, wait }
 import ./camera { Camera }
+import ./dice { Dice }
 import ./pointer { Device }
 
 with test_tabs
@@ -150,5 +151,50 @@ test "in the smallest windows, the words can be scrolled to and each button can 
     tab.type("Seed", "1")
     tab.press("enter")
     tab.press("escape")
+  }
+}
+
+// The smallest windows, those on each side of a change in the layout, and others at random.
+fn many_sizes() -> List<(Int, Int)> {
+  var sizes = List<(Int, Int)>(), dice = Dice(1)
+  for width in [320, 360, 599, 600, 640, 760, 761, 860, 861, 1100, 1101] {
+    for height in [256, 320, 499, 500, 550, 700] { sizes.push((width, height)) }
+  }
+
+  for _ in 0..40 {
+    (across, down) = (dice.between(0, 1), dice.between(0, 1))
+    sizes.push(
+      (
+        320 + (across * across * 1100).to_int_clamped(0, 1100),
+        256 + (down * down * 800).to_int_clamped(0, 800),
+      )
+    )
+  }
+
+  sizes
+}
+
+test "at any size there's room for the words and every button, and the picture never jumps" {
+  set_time_limit(15m)
+  device: Device = each(:finger, :mouse)
+  tab = open_for(device, 768, 1024)
+  wrap_the_widest_parcel(tab)
+  call_up_the_long_preview(tab, device)
+  var pictures = List<BoundingBox>()
+  for (width, height) in many_sizes() {
+    tab.resize(width, height)
+    expect_room_for_all(tab, width, height)
+    pictures.push(tab.bounding_box(picture))
+
+    // The first two are in a frame of their own, which is as tall as the others.
+    heights = tab.bounding_boxes(buttons).map(button => button.height)
+    if device == :finger { expect heights == [38, 38, 44, 44, 44, 44, 44] }
+  }
+
+  tab.click("Try again")
+  wait(100ms)
+  for place, (width, height) in many_sizes() {
+    tab.resize(width, height)
+    expect tab.bounding_box(picture) == pictures[place]
   }
 }
