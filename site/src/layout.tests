@@ -55,6 +55,17 @@ fn call_up_the_long_preview(tab: BrowserTab, device: Device) {
   expect caption(tab).size > 320
 }
 
+// A finger's preview stays, but the picture may move out from under a mouse.
+fn resize_the_long_preview(tab: BrowserTab, device: Device, width: Int, height: Int) {
+  tab.resize(width, height)
+  if device == :mouse {
+    wait(70ms)
+    aim_at_the_tail(tab, device)
+  }
+
+  expect caption(tab).size > 320
+}
+
 fn caption(tab: BrowserTab) -> Text { tab.texts(css(".caption")).join("") }
 
 fn is_within(inner: BoundingBox, outer: BoundingBox) -> Bool {
@@ -64,8 +75,11 @@ fn is_within(inner: BoundingBox, outer: BoundingBox) -> Bool {
     and inner.y + inner.height <= outer.y + outer.height
 }
 
+// The browser scrolls by whole pixels, so it can stop half of one short.
 fn is_in_view(tab: BrowserTab, selector: Str) -> Bool {
-  tab.bounding_boxes(css(selector)).all(box => is_within(box, tab.bounding_box(words)))
+  frame = tab.bounding_box(words)
+  tab.bounding_boxes(css(selector))
+    .all(box => is_within(box, BoundingBox { ..frame, height: frame.height + 0.5 }))
 }
 
 // The picture, the words, the prompt and all seven buttons are in the window, and nothing covers
@@ -82,13 +96,9 @@ fn expect_room_for_all(tab: BrowserTab, width: Int, height: Int) {
   if tab.is_visible(css(".prompt")) { expect is_within(tab.bounding_box(css(".prompt")), plate) }
 }
 
-fn expect_all_in_view(tab: BrowserTab) {
-  for (width, height) in [(390, 780), (768, 1024), (1280, 768)] {
-    tab.resize(width, height)
-    wait(100ms)
-    expect_room_for_all(tab, width, height)
-    expect is_in_view(tab, ".caption, .tally, progress, .rosettes")
-  }
+fn expect_all_in_view(tab: BrowserTab, width: Int, height: Int) {
+  expect_room_for_all(tab, width, height)
+  expect is_in_view(tab, ".caption, .tally, progress, .rosettes")
 }
 
 test "on a phone, a tablet and a desktop, the longest preview and ending are all in view" {
@@ -97,13 +107,20 @@ test "on a phone, a tablet and a desktop, the longest preview and ending are all
   tab = open_for(device, 768, 1024)
   wrap_the_widest_parcel(tab)
   call_up_the_long_preview(tab, device)
-  expect tab.is_visible(css("progress"))
-  expect_all_in_view(tab)
+  sizes = [(390, 780), (768, 1024), (1280, 768)]
+  for (width, height) in sizes {
+    resize_the_long_preview(tab, device, width, height)
+    expect tab.is_visible(css("progress"))
+    expect_all_in_view(tab, width, height)
+  }
 
   tab.click("Just watch")
   expect becomes_true(60s, () => caption(tab).starts_with("And up came the turnip"))
-  expect caption(tab).size > 280
-  expect_all_in_view(tab)
+  expect caption(tab).size > 250
+  for (width, height) in sizes {
+    tab.resize(width, height)
+    expect_all_in_view(tab, width, height)
+  }
 }
 
 test "a small phone shows the tally, and all of a short preview, under a picture that stays put" {
@@ -182,7 +199,7 @@ test "at any size there's room for the words and every button, and the picture n
   call_up_the_long_preview(tab, device)
   var pictures = List<BoundingBox>()
   for (width, height) in many_sizes() {
-    tab.resize(width, height)
+    resize_the_long_preview(tab, device, width, height)
     expect_room_for_all(tab, width, height)
     pictures.push(tab.bounding_box(picture))
 

@@ -4,8 +4,9 @@ import ../roots
 import ../things
 import ../world { Hand }
 
-// The sizes that the picture has at 390 by 780, and at 1280 by 768.
+// The sizes that the picture has at 390 by 780, with a mouse and with touch, and at 1280 by 768.
 const phone: Vec2 = vec2(390, 492)
+const touch_phone: Vec2 = vec2(390, 432)
 const desktop: Vec2 = vec2(1280, 664)
 
 test "at any size, and all through the flight, the bubbles are apart and in view" (
@@ -13,7 +14,7 @@ test "at any size, and all through the flight, the bubbles are apart and in view
   height: u8,
   rise: u8,
 ) {
-  size = each(phone, desktop, vec2(280 + F32(width) * 12, 200 + F32(height) * 6))
+  size = each(phone, touch_phone, desktop, vec2(280 + F32(width) * 12, 200 + F32(height) * 6))
   camera = Camera { aspect: size.x / size.y, skyward: F32(rise) / 255 }
   (perched, view) = (perches.of(camera, size.x), camera.view())
   for place, perch in perched {
@@ -26,7 +27,7 @@ test "at any size, and all through the flight, the bubbles are apart and in view
 }
 
 test "a bubble is over 74 pixels wide on an upright phone, as it is on a desktop" {
-  size = each(phone, desktop)
+  size = each(phone, touch_phone, desktop)
   camera = Camera { aspect: size.x / size.y, skyward: each(0, 1) }
   expect perches.of(camera, size.x).all(it => it.radius * 2 * size.x / camera.view().size.x > 74)
 }
@@ -42,7 +43,7 @@ test "through a heave, no bubble covers a face or the soil, and each trail leads
   world.choose(:mouse)
   for _ in 0..240 {
     world.step()
-    for size in [phone, desktop] {
+    for size in [phone, touch_phone, desktop] {
       perched = perches.of(Camera { aspect: size.x / size.y }, size.x)
       heads = Relative.all.map(relative => relatives.over_head(world, relative))
       for relative in Relative.all {
