@@ -215,3 +215,28 @@ test "at any size there's room for the words and every button, and the picture n
     expect tab.bounding_box(picture) == pictures[place]
   }
 }
+
+fn has_reached_the_end(tab: BrowserTab) -> Bool {
+  (text, frame) = (tab.bounding_box(css(".caption")), tab.bounding_box(words))
+  frame.y < text.y + text.height <= frame.y + frame.height + 0.5
+}
+
+fn expect_nothing_bitten(tab: BrowserTab) {
+  wait(3s)
+  expect tab.attribute(css("progress"), "value") == "0" and tab.is_disabled("Take it back")
+}
+
+test "with a mouse, the long preview can be read to its last stone in a small window" {
+  set_time_limit(15m)
+  tab = open_for(:mouse, 640, 384)
+  call_up_the_long_preview(tab, :mouse)
+  preview = caption(tab)
+  expect is_in_view(tab, ".caption")
+
+  resize_the_long_preview(tab, :mouse, 320, 256)
+  expect not has_reached_the_end(tab)
+  for _ in 0..4 { tab.scroll_by(picture, 0, 100) }
+  expect caption(tab) == preview and has_reached_the_end(tab)
+  expect preview.contains(" stones.")
+  expect_nothing_bitten(tab)
+}
