@@ -35,11 +35,18 @@ fn aim_at_the_tail(tab: BrowserTab, device: Device) {
   view = Camera { aspect: F32(box.width / box.height) }.view()
   share = (vec2(0, 11) - view.top_left) / view.size
   (x, y) = (F64(share.x) * box.width, F64(share.y) * box.height)
-  if device == :finger {
-    tab.finger_down(picture, x, y)
-    tab.finger_up()
-  } else {
-    tab.point_at(picture, x, y)
+  match device {
+    :mouse => tab.point_at(picture, x, y)
+    :finger => {
+      tab.finger_down(picture, x, y)
+      tab.finger_up()
+    }
+    // It's fifty presses from the bottom of the picture to the top.
+    :keys => {
+      tab.focus(picture)
+      for _ in 0..50 { tab.press("down") }
+      for _ in 0..((1 - share.y) * 50).round().to_int_clamped(0, 50) { tab.press("up") }
+    }
   }
 
   wait(100ms)
@@ -55,7 +62,7 @@ fn call_up_the_long_preview(tab: BrowserTab, device: Device) {
   expect caption(tab).size > 320
 }
 
-// A finger's preview stays, but the picture may move out from under a mouse.
+// A finger's or a key's preview stays, but the picture may move out from under a mouse.
 fn resize_the_long_preview(tab: BrowserTab, device: Device, width: Int, height: Int) {
   tab.resize(width, height)
   if device == :mouse {
@@ -202,6 +209,9 @@ test "at any size there's room for the words and every button, and the picture n
     resize_the_long_preview(tab, device, width, height)
     expect_room_for_all(tab, width, height)
     pictures.push(tab.bounding_box(picture))
+    if (width >= 360 and height >= 550) or (width >= 640 and height >= 320) {
+      expect is_in_view(tab, ".caption")
+    }
 
     // The first two are in a frame of their own, which is as tall as the others.
     heights = tab.bounding_boxes(buttons).map(button => button.height)
@@ -235,8 +245,59 @@ test "with a mouse, the long preview can be read to its last stone in a small wi
 
   resize_the_long_preview(tab, :mouse, 320, 256)
   expect not has_reached_the_end(tab)
-  for _ in 0..4 { tab.scroll_by(picture, 0, 100) }
+  for _ in 0..3 { tab.scroll_by(picture, 0, 100) }
   expect caption(tab) == preview and has_reached_the_end(tab)
   expect preview.contains(" stones.")
   expect_nothing_bitten(tab)
+}
+
+// One turn of the wheel, one press of a key or one short swipe. `way` is 1 for down, or -1 for up.
+fn scroll(tab: BrowserTab, device: Device, way: F64) {
+  match device {
+    :mouse => tab.scroll_by(picture, 0, 120 * way)
+    :keys => tab.press(if way > 0 { "pagedown" } else { "pageup" })
+    :finger => {
+      tab.finger_down(words, 100, 28)
+      tab.finger_move(words, 100, 28 - 45 * way)
+      tab.finger_up()
+    }
+  }
+
+  wait(70ms)
+}
+
+fn pixels_scrolled(tab: BrowserTab) -> F64 {
+  tab.bounding_box(words).y - tab.bounding_box(css(".caption")).y
+}
+
+test "with any device, every line of a preview can be read without biting, from its start" {
+  set_time_limit(15m)
+  device = each(Device.all)
+  tab = open_for(device, 667, 325)
+  wrap_the_widest_parcel(tab)
+  call_up_the_long_preview(tab, device)
+  expect is_in_view(tab, ".caption")
+  for (width, height) in [(320, 256), (427, 256), (640, 256), (320, 454), (390, 499), (320, 500)] {
+    resize_the_long_preview(tab, device, width, height)
+    (preview, frame) = (caption(tab), tab.bounding_box(words))
+    expect pixels_scrolled(tab) == 0 and not has_reached_the_end(tab)
+
+    // No step skips a line, which is 18 pixels tall.
+    while not has_reached_the_end(tab) {
+      before = pixels_scrolled(tab)
+      scroll(tab, device, 1)
+      expect 0 < pixels_scrolled(tab) - before <= frame.height - 18
+    }
+
+    furthest = pixels_scrolled(tab)
+    scroll(tab, device, -1)
+    expect pixels_scrolled(tab) < furthest and caption(tab) == preview
+    scroll(tab, device, 1)
+    expect_nothing_bitten(tab)
+
+    // This clears the preview, and the next one isn't left scrolled.
+    tab.click("Heave and nibble")
+    wait(100ms)
+    aim_at_the_tail(tab, device)
+  }
 }

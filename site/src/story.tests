@@ -136,6 +136,10 @@ test "each bite pleases and disappoints just those whom its preview named" (
     after = pleased_by_hand(world)
     expect named_after(preview, "please") == after.filter(it => not before.has(it))
     expect named_after(preview, "disappoint") == before.filter(it => not after.has(it))
+
+    // The names come before the list of things, which may be too long to be in view.
+    list = preview.cut_text(" It lets go of ").1 else panic("nothing is listed")
+    expect not Relative.all.any(relative => list.contains(relative.title))
     expect tally(world).ends_with("pleasing {after.size} of 7")
     if world.is_won() { break }
     run(edit world, 1)
