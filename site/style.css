@@ -55,11 +55,12 @@ main > footer { display: flex; align-items: center; gap: 0.25rem 1.5rem; padding
 /* Without their icons, the buttons fit in a narrow window. */
 @media (max-width: 860px) {
   .buttons svg { display: none; }
+  .buttons button { padding-inline: 0.4rem; }
 }
 
 @media (max-width: 760px) {
   .caption.long { font-size: 0.9rem; }
-  .buttons button { padding-inline: 0.4rem; font-size: 0.875rem; }
+  .buttons button { font-size: 0.875rem; }
 }
 
 @media (max-width: 599px) {
@@ -67,7 +68,7 @@ main > footer { display: flex; align-items: center; gap: 0.25rem 1.5rem; padding
 }
 
 @media (max-width: 760px) and (min-height: 500px) {
-  main { --words: clamp(111px, 25dvh, 195px); }
+  main { --words: clamp(140px, 25dvh, 195px); }
 }
 
 @media (max-height: 499px) {

@@ -3,53 +3,20 @@ import icons { Icon }
 import ./plate { Plate }
 import ./reader
 import ./settings { Settings }
+import ./words { Prompt, Words }
 
 view Page() {
-  <main class="light">
+  <main class="light" on.keydown={words.scroll_by_key(event)}>
     <Plate/>
     <ul class="sr-only thoughts" aria-label="What the family is hoping for" aria-live="polite">
       for place, thought in reader.report.thoughts key place { <li>{thought}</li> }
     </ul>
-    if reader.report.is_awaiting_tap { <p class="prompt" role="status">"Tap again to bite."</p> }
+    <Prompt/>
     <footer>
       <Words/>
       <Buttons/>
     </footer>
   </main>
-}
-
-view Words() {
-  <div class="words">
-    <p class="caption" class.long={reader.report.caption.size > 110}>
-      if reader.has_gpu == false { "This page needs WebGPU." } else { {reader.report.caption} }
-    </p>
-    <div class="scores">
-      <p class="tally">
-        <span>{reader.report.tally}</span>
-        if reader.report.tool == :mouse and not reader.report.is_won {
-          <progress
-            aria-label="How far the turnip is loosened"
-            max="100"
-            value={reader.report.percent_loosened}
-          ></progress>
-        }
-      </p>
-      <Rosettes/>
-    </div>
-  </div>
-}
-
-view Rosettes() {
-  count = reader.report.rosette_count.with_noun("rosette", "rosettes")
-
-  <p class="rosettes" class.won={reader.report.has_rosette} role="status">
-    <Icon name={icons.award}/>
-    if reader.report.has_rosette {
-      "{count}, and this seed has one"
-    } else {
-      "{count}, none for this seed"
-    }
-  </p>
 }
 
 view Buttons() {

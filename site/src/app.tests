@@ -241,7 +241,7 @@ test "the turnip flies up with its beard and the chest, and leaves the rest behi
   point(tab, -6.5, 23)  // The only strand that leads to the submarine.
   wait(100ms)
   expect caption(tab)
-    == "This bite will be enough! It lets go of the submarine. It would disappoint Brother."
+    == "This bite will be enough! It would disappoint Brother. It lets go of the submarine."
   click(tab)
   wait(5s)
   look(tab)
@@ -520,7 +520,7 @@ fn is_unbitten(tab: BrowserTab) -> Bool {
 
 const tap_again = "Tap again to bite."
 
-const tail_preview = "This bite will be enough! It lets go of the submarine, the treasure chest and a stone. It would disappoint Grandfather and Brother."
+const tail_preview = "This bite will be enough! It would disappoint Grandfather and Brother. It lets go of the submarine, the treasure chest and a stone."
 
 const bare_ending = "And up came the turnip, with nothing at all! Grandmother and Baby got their hope, but Grandfather, Uncle, Aunt, Sister and Brother didn't."
 

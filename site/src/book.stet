@@ -26,7 +26,8 @@ pub type Order =
   | relabel(Text)
   | recall(List<u32>)
 
-// What the page shows beside the picture.
+// What the page shows beside the picture. `is_pointing` says that a mouse or the keys have a
+// preview.
 pub data Report {
   caption: Text = "",
   tally: Text = "",
@@ -38,6 +39,7 @@ pub data Report {
   seed: u32 = 1,
   is_watching: Bool = false,
   is_awaiting_tap: Bool = false,
+  is_pointing: Bool = false,
   rosette_count: Int = 0,
   has_rosette: Bool = false,
   earns_rosette: Bool = false,
@@ -290,6 +292,7 @@ pub fn Book.report(self) -> Report {
     seed: @seed,
     is_watching: @teller is not none,
     is_awaiting_tap: @has_tapped_preview() and not @world.mouse.is_busy(),
+    is_pointing: @teller is none and @world.aim is not none and @trail.last?.device != :finger,
     rosette_count: @rosettes.size,
     has_rosette: @rosettes.has(@seed),
     earns_rosette,

@@ -226,7 +226,9 @@ test "a tap on the tail only aims, and a second within a fingertip bites that ve
   tap(edit book, on_tail)
   expect wait_for_bites(edit book) == [] and book.report().is_awaiting_tap
   expect book.report().tally.ends_with("holding 14 of 14 treasures, pleasing 5 of 7")
-  expect book.report().caption.starts_with("This bite will be enough! It lets go of the cellar, ")
+  expect book.report().caption.starts_with(
+    "This bite will be enough! It would please Grandmother and Baby, and disappoint Grandfather, Uncle, Aunt, Sister and Brother. It lets go of the cellar, "
+  )
 
   tap(edit book, on_tail + each(vec2(5, 0), vec2(0, 20)))
   expect not book.report().is_awaiting_tap
@@ -379,7 +381,7 @@ test "the story calls the parcel by its word, and another word restarts nothing"
   for kind in [Kind.cellar, :parcel] { playing.water(edit book.world, kind) }
   playing.aim(edit book.world, roots.tail)
   expect book.report().caption
-    == "This bite will be enough! It lets go of the cellar and the cake. It would disappoint Aunt and Baby."
+    == "This bite will be enough! It would disappoint Aunt and Baby. It lets go of the cellar and the cake."
 
   grown = copy book.world.plant.tug
   book.obey(:relabel("pie"))

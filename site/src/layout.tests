@@ -41,11 +41,16 @@ fn aim_at_the_tail(tab: BrowserTab, device: Device) {
       tab.finger_down(picture, x, y)
       tab.finger_up()
     }
-    // It's fifty presses from the bottom of the picture to the top.
+    // The pointer is in the picture's lower half, and goes to its bottom first. Each press is a
+    // fiftieth of the height. That's coarse, so the last few are made by eye.
     :keys => {
       tab.focus(picture)
-      for _ in 0..50 { tab.press("down") }
-      for _ in 0..((1 - share.y) * 50).round().to_int_clamped(0, 50) { tab.press("up") }
+      for _ in 0..25 { tab.press("down") }
+      for _ in 0..((1 - share.y) * 50).to_int_clamped(0, 50) { tab.press("up") }
+      for _ in 0..3 {
+        if becomes_true(70ms, () => caption(tab).size > 320) { break }
+        tab.press("up")
+      }
     }
   }
 
@@ -226,6 +231,8 @@ test "at any size there's room for the words and every button, and the picture n
   }
 }
 
+const read_on = "Scroll or Page Down to read on."
+
 fn has_reached_the_end(tab: BrowserTab) -> Bool {
   (text, frame) = (tab.bounding_box(css(".caption")), tab.bounding_box(words))
   frame.y < text.y + text.height <= frame.y + frame.height + 0.5
@@ -241,13 +248,13 @@ test "with a mouse, the long preview can be read to its last stone in a small wi
   tab = open_for(:mouse, 640, 384)
   call_up_the_long_preview(tab, :mouse)
   preview = caption(tab)
-  expect is_in_view(tab, ".caption")
+  expect is_in_view(tab, ".caption") and not tab.is_visible(read_on)
 
   resize_the_long_preview(tab, :mouse, 320, 256)
-  expect not has_reached_the_end(tab)
+  expect not has_reached_the_end(tab) and tab.is_visible(read_on)
   for _ in 0..3 { tab.scroll_by(picture, 0, 100) }
   expect caption(tab) == preview and has_reached_the_end(tab)
-  expect preview.contains(" stones.")
+  expect preview.ends_with(" stones.")
   expect_nothing_bitten(tab)
 }
 
@@ -300,4 +307,24 @@ test "with any device, every line of a preview can be read without biting, from 
     wait(100ms)
     aim_at_the_tail(tab, device)
   }
+}
+
+// Looks at the middle of the picture's top edge.
+fn is_sky_overhead(tab: BrowserTab) -> Bool {
+  tab.set_gpu_drawing(true)
+  wait(200ms)
+  tab.set_gpu_drawing(false)
+  color = tab.color_at(picture, tab.bounding_box(picture).width / 2, 1)
+  color.b > color.r + 40
+}
+
+test "the wheel zooms once a long preview is back at its start" {
+  set_time_limit(10m)
+  tab = open_for(:mouse, 320, 256)
+  call_up_the_long_preview(tab, :mouse)
+  for way in [1.0, 1.0, -1.0, -1.0] { scroll(tab, :mouse, way) }
+  expect pixels_scrolled(tab) == 0 and is_sky_overhead(tab)
+
+  for _ in 0..10 { scroll(tab, :mouse, -1) }
+  expect caption(tab).size > 320 and not is_sky_overhead(tab)
 }

@@ -5,6 +5,7 @@ import extra/gestures { Motion }
 import ./camera { Pinch }
 import ./pointer { Device, Pointer }
 import ./reader
+import ./words
 
 // Two fingers that land within this time of each other are a pinch. A slower one begins as a press.
 const pinch_limit = 200ms
@@ -15,7 +16,7 @@ var pointer = Pointer { at: vec2(0.5, 0.75), is_pressed: false }
 pub view Plate() {
   <canvas
     role="img"
-    aria-label="Seven relatives pull at a turnip, whose roots spread through a cutaway of the countryside. The arrow keys move the can or the mouse, Space pours, aims or bites, and plus and minus zoom."
+    aria-label="Seven relatives pull at a turnip, whose roots spread through a cutaway of the countryside. The arrow keys move the can or the mouse, Space pours, aims or bites, plus and minus zoom, and Page Down and Page Up scroll the story."
     tabindex="0"
     on.mount={reader.show_on(element)}
     on.pointerdown={if event.button == 0 { press(event) }}
@@ -30,7 +31,9 @@ pub view Plate() {
       reader.ask(:leave)
     }
     on.blur={withdraw()}
-    on.wheel.prevent={zoom(gestures.wheel(event, always_zooms: true), event)}
+    on.wheel.prevent={
+      if not words.scroll_by_wheel(event) { zoom(gestures.wheel(event, always_zooms: true), event) }
+    }
     on.keydown={zoom_by_key(event)}
     on.keydown.left.prevent={nudge(vec2(-0.01, 0))}
     on.keydown.right.prevent={nudge(vec2(0.01, 0))}

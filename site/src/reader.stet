@@ -27,7 +27,7 @@ pub var report = Report {}
 var was_gpu_lost = false
 var screen: HTMLCanvasElement? = none
 var orders: List<Order> = [:recall(rosettes.kept())]
-var is_panel_open = false
+pub var is_panel_open = false
 
 // Whether "Bury and paint" has been open since the last frame. A press outside the panel closes it
 // before the picture hears of that press, so the picture has to go by this.

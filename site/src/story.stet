@@ -59,7 +59,8 @@ fn foretelling(world: World, aim: Aim, parcel: Str) -> Text {
     (some(glad), some(sorry)) => " It would please {glad}, and disappoint {sorry}."
   }
 
-  "{outcome} It lets go of {listed(aim.dropped, parcel)}.{feelings}"
+  // The list comes last, since a small window may cut it off.
+  "{outcome}{feelings} It lets go of {listed(aim.dropped, parcel)}."
 }
 
 // Those whom the bite would newly please, or newly disappoint.

@@ -23,7 +23,7 @@ test "the tally counts only those with a hope" {
 
   playing.aim(edit world, roots.tail)
   expect caption(world)
-    == "This bite will be enough! It lets go of the cellar and the parcel. It would disappoint Aunt and Baby."
+    == "This bite will be enough! It would disappoint Aunt and Baby. It lets go of the cellar and the parcel."
   bite(edit world, roots.tail)
   expect caption(world)
     == "And up came the turnip, with nothing at all! Aunt and Baby didn't get their hope."
@@ -82,7 +82,7 @@ test "only the bite that lets go of a dreaded thing pleases, and watering change
 
   playing.aim(edit world, strands[0])
   expect caption(world)
-    == "This bite would help. It lets go of the alarm clock. It would please Grandmother."
+    == "This bite would help. It would please Grandmother. It lets go of the alarm clock."
   bite(edit world, strands[0])
   expect tally(world).ends_with("pleasing {before + 1} of 7")
 
