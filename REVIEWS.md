@@ -1,5 +1,7 @@
 # Reviews
 
+The bugs in the two reviews of 2027-01-08 have since been fixed, and the owner has settled their questions. README.md has the rules as they stand.
+
 ## 2027-01-08, after "Take back a bite"
 
 One bug was found, in the layout. None was found in the rules, in taking bites back, or in rosettes.
