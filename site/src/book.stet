@@ -202,11 +202,7 @@ fn Book.press_with_touch(edit self) {
   touch = @touch.take() else return
   @watch(false)
   @point(finger_on(touch.at))
-  for spot in touch.spots {
-    invariant @teller is none and @world.primed is none
-
-    @world.pour(@world.camera.to_world(spot))
-  }
+  for spot in touch.spots { @world.pour(@world.camera.to_world(spot)) }
 }
 
 fn finger_on(at: Vec2) -> Pointer { Pointer { at, is_pressed: true, device: :finger } }
