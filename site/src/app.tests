@@ -1,76 +1,22 @@
 // These tests run the shaders, and look at the picture. Places are in the world's units.
 import shading
-import test_tabs {
-  BoundingBox, BrowserTab, TestColor, becomes_true, css, open_blank_tab, open_tab, role, wait,
-}
-import ./art/paints { Edition, Paint }
-import ./art/perches
-import ./camera { Camera }
+import test_tabs { BoundingBox, BrowserTab, TestColor, becomes_true, css, open_tab, role, wait }
+import ./art/paints { Edition }
 import ./family { Relative }
+import ./looking {
+  color, color_aloft, color_in_bubble, color_on, colors_below, colors_near, is_blue, is_can_tipped,
+  is_cream, is_earth, is_glowing, is_green, is_near, is_white, look, ticked,
+}
 import ./plot
+import ./tabs {
+  bare_ending, bite_at, canvas, caption, choose_seed, click, enter, hairs, in_pixels, is_unbitten,
+  is_watching, one_rosette, open_and_watch, open_book, open_hauling, open_settled, play, point_at,
+  rosettes_shown, settled_hairs, settled_tally, tally, tap, tap_again, time_to_bite, touch,
+  triumph_on_734,
+}
 import ./things { Kind }
 
 with test_tabs
-
-fn open_and_watch() -> BrowserTab {
-  tab = open_blank_tab()
-  tab.add_gpu()
-  tab.resize(864, 432 + 160)
-  tab.set_frame_rate(15)
-  tab.visit("/")
-  tab.set_gpu_drawing(false)
-  tab
-}
-
-// This stops the storyteller, so that only the test does anything.
-fn open_book() -> BrowserTab {
-  tab = open_and_watch()
-  tab.click("Water")
-  tab
-}
-
-// Drawing is slow without a real GPU, so it's only turned on for a look.
-fn look(tab: BrowserTab) {
-  tab.set_gpu_drawing(true)
-  wait(200ms)
-  tab.set_gpu_drawing(false)
-}
-
-// The canvas shows four pixels to a unit, from (-108, -48) at its top left.
-fn color(tab: BrowserTab, x: F64, y: F64) -> TestColor {
-  tab.color_at(css("canvas"), (x + 108) * 4, (y + 48) * 4)
-}
-
-fn point(tab: BrowserTab, x: F64, y: F64) {
-  tab.point_at(css("canvas"), (x + 108) * 4, (y + 48) * 4)
-}
-
-fn click(tab: BrowserTab) {
-  tab.pointer_down()
-  wait(100ms)
-  tab.pointer_up()
-  wait(100ms)
-}
-
-fn caption(tab: BrowserTab) -> Text { tab.texts(css(".caption")).join("") }
-
-// Thirty colors from a line that runs down from a place, for things too fine to aim at.
-fn colors_below(tab: BrowserTab, x: F64, y: F64) -> List<TestColor> {
-  List.filled_by(30, step => color(tab, x, y + F64(step) * 0.25))
-}
-
-fn is_near(color: TestColor, paint: Paint) -> Bool {
-  hex = Int(paint.gouache)
-  (color.r - hex / 65536).abs() + (color.g - hex / 256 % 256).abs() + (color.b - hex % 256).abs()
-    < 30
-}
-
-fn is_blue(color: TestColor) -> Bool { color.b > color.r + 40 and color.b > color.g }
-fn is_green(color: TestColor) -> Bool { color.g > color.r + 15 and color.g > color.b + 15 }
-fn is_earth(color: TestColor) -> Bool { 150 > color.r > color.g > color.b }
-fn is_glowing(color: TestColor) -> Bool { color.r > 170 and color.r > color.b + 100 }
-fn is_cream(color: TestColor) -> Bool { color.r >= color.g >= color.b > 150 }
-fn is_white(color: TestColor) -> Bool { color.b > 235 and (color.r - color.b).abs() < 8 }
 
 test "without a GPU, the page says what it needs" {
   expect open_tab("/").is_visible("This page needs WebGPU.")
@@ -96,13 +42,6 @@ test "the first picture has a sky, turf, crumbly soil and hairy roots" {
   expect reds[29] - reds[0] > 35
 }
 
-// Looks at a spot in a thing's own drawing, wherever the first seed buries it.
-fn color_on(tab: BrowserTab, kind: Kind, x: F32, y: F32) -> TestColor {
-  thing = things.bury(things.usual, 1).first_where(it => it.kind == kind) else panic("not buried")
-  at = thing.at + shading.vec2(x, y).rotate(shading.direction(thing.angle)) * thing.scale
-  color(tab, at.x, at.y)
-}
-
 test "the turnip and each buried thing are drawn where they lie" {
   set_time_limit(10m)
   tab = open_book()
@@ -126,7 +65,7 @@ test "the turnip and each buried thing are drawn where they lie" {
 test "the can follows the pointer, and its water darkens the soil and draws roots" {
   set_time_limit(10m)
   tab = open_book()
-  point(tab, 55, 15)
+  point_at(tab, 55, 15)
   look(tab)
   dry = colors_below(tab, 50, 15)
   expect is_near(color(tab, 63, 17.3), :red) and dry.all(is_earth)
@@ -191,7 +130,7 @@ test "a heave bunches the hills and sinks the apple tree" {
   expect is_near(color(tab, 76, -3.3), :wood)     // A fence post.
   expect is_near(color(tab, 86.9, -25.3), :leaf)  // The top of the apple tree.
 
-  point(tab, 70, 22)
+  point_at(tab, 70, 22)
   tab.pointer_down()
   wait(13.5s)
   look(tab)
@@ -204,33 +143,23 @@ test "the mouse digs a burrow, marks what a bite would lose, and withers it" {
   set_time_limit(10m)
   tab = open_book()
   tab.click("Heave and nibble")
-  point(tab, 52, 8)
+  point_at(tab, 52, 8)
   wait(2s)
   look(tab)
   expect colors_below(tab, 44, 4).any(it => it.b > it.r > 130)  // Her gray back.
   expect color(tab, 20, 7).r < 45 and color(tab, 38, 14).r > 55
 
-  point(tab, -11, 18)
+  point_at(tab, -11, 18)
   wait(3s)
   look(tab)
   expect colors_below(tab, -17, 18).any(is_blue)
   expect caption(tab) == "This bite would help. It lets go of nothing at all."
 
   click(tab)
-  point(tab, 100, 8)
+  point_at(tab, 100, 8)
   wait(3s)
   look(tab)
   expect colors_below(tab, -17, 17).all(is_earth)
-}
-
-// Once the turnip is aloft, the canvas shows 2.7 pixels to a unit, from (-160, -134).
-fn color_aloft(tab: BrowserTab, x: F64, y: F64) -> TestColor {
-  tab.color_at(css("canvas"), (x + 160) * 2.7, (y + 134) * 2.7)
-}
-
-// What hangs in the sky sways, so this looks all round a place.
-fn colors_near(tab: BrowserTab, x: F64, y: F64) -> List<TestColor> {
-  List.filled_by(49, spot => color_aloft(tab, x - 3 + F64(spot % 7), y - 3 + F64(spot / 7)))
 }
 
 test "the turnip flies up with its beard and the chest, and leaves the rest behind" {
@@ -238,7 +167,7 @@ test "the turnip flies up with its beard and the chest, and leaves the rest behi
   tab = open_book()
   tab.click("Heave and nibble")
   wait(1s)
-  point(tab, -6.5, 23)  // The only strand that leads to the submarine.
+  point_at(tab, -6.5, 23)  // The only strand that leads to the submarine.
   wait(100ms)
   expect caption(tab)
     == "This bite will be enough! It would disappoint Brother. It lets go of the submarine."
@@ -278,7 +207,7 @@ test "the turnip flies up with its beard and the chest, and leaves the rest behi
 test "the roots are still there after the GPU is lost and found" {
   set_time_limit(10m)
   tab = open_book()
-  point(tab, 55, 15)
+  point_at(tab, 55, 15)
   tab.pointer_down()
   wait(2s)
   tab.pointer_up()
@@ -296,7 +225,7 @@ test "the book waters itself until it's asked to stop" {
   at_first = tab.texts(css(".tally"))
   wait(10s)
   expect tab.texts(css(".tally")) != at_first
-  expect tab.attribute("Just watch", "aria-pressed") == "true"
+  expect is_watching(tab)
   tab.click("Just watch")
   wait(100ms)
   expect tab.attribute("Just watch", "aria-pressed") == "false"
@@ -312,8 +241,7 @@ test "the reader chooses the colors, what's buried and the seed" {
   expect is_earth(color_on(tab, :cellar, -4, 5.8))
     and tab.has_text(css(".tally"), "of 13 treasures")
 
-  tab.type("Seed", "2")
-  tab.press("enter")
+  enter(tab, "Seed", "2")
   look(tab)
   expect is_near(color(tab, things.cottage_x(2) + 4, -6), :blue)  // The cottage's door.
 
@@ -327,8 +255,7 @@ test "whatever the reader writes is buried, on a parcel" {
   set_time_limit(10m)
   tab = open_book()
   tab.click("Bury and paint")
-  tab.type("And a parcel of", "I")
-  tab.press("enter")
+  enter(tab, "And a parcel of", "I")
   look(tab)
   parcel = things.bury(Kind.all, 1).first_where(it => it.kind == :parcel) else panic("not buried")
   margin = parcel.at + shading.direction(parcel.angle) * 3.4
@@ -343,7 +270,7 @@ test "a word is buried if the reader goes straight back to the picture" {
   tab = open_book()
   tab.click("Bury and paint")
   tab.type("And a parcel of", "cake")
-  point(tab, -100, 20)
+  point_at(tab, -100, 20)
   click(tab)
   expect tab.has_text(css(".tally"), "of 15 treasures")
 }
@@ -359,7 +286,7 @@ test "what's typed in a field is kept, however the reader leaves it, but for Esc
     :key("tab"),
     :key("shift+tab"),
     :key("escape"),
-    :click(css("canvas")),
+    :click(canvas),
     :click(css(".caption")),
     :click("Water"),
     :click(role(:button, "Bury and paint")),
@@ -404,8 +331,7 @@ test "a label of any kind of space buries no parcel, and the next word does" {
   tab.click("Bury and paint")
   space = each(" ", "\u{a0}", "\u{3000}", "\u{200b}")
   for (words, treasures) in [(space, 14), ("pie", 15), (space, 14), ("cake", 15)] {
-    tab.type("And a parcel of", words)
-    tab.press("enter")
+    enter(tab, "And a parcel of", words)
     wait(100ms)
     expect tab.has_text(css(".tally"), "of {treasures} treasures")
   }
@@ -418,21 +344,15 @@ test "a parcel that's wrapped while the GPU is away is buried" {
   tab.lose_gpu()
   wait(3s)
   tab.click("Bury and paint")
-  tab.type("And a parcel of", "pie")
-  tab.press("enter")
+  enter(tab, "And a parcel of", "pie")
   wait(4s)
   expect tab.has_text(css(".tally"), "of 15 treasures")
-}
-
-// The red spot on the can swings up above its rose as it pours.
-fn is_can_tipped(tab: BrowserTab, x: F64, y: F64) -> Bool {
-  colors_below(tab, x + 6.5, y - 7).any(it => is_near(it, :red))
 }
 
 test "every other order is kept while the GPU is away, and the can is put down" {
   set_time_limit(10m)
   tab = open_book()
-  point(tab, 55, 15)
+  point_at(tab, 55, 15)
   tab.pointer_down()
   wait(500ms)
   look(tab)
@@ -452,7 +372,7 @@ test "every other order is kept while the GPU is away, and the can is put down" 
   wait(4s)
   expect tab.value("Seed") == "2" and tab.has_text(css(".tally"), "of 13 treasures")
   expect tab.attribute("Heave and nibble", "aria-pressed") == "true"
-  expect tab.attribute("Just watch", "aria-pressed") == "true"
+  expect is_watching(tab)
 }
 
 test "a pinch zooms in and bites nothing, and the keyboard can bite" {
@@ -461,19 +381,19 @@ test "a pinch zooms in and bites nothing, and the keyboard can bite" {
   tab.click("Heave and nibble")
   tap(tab, -6.5, 23)  // So the pinch begins on a preview.
   expect tab.is_visible(tap_again)
-  tab.finger_down(css("canvas"), 406, 284)
-  tab.finger_down(css("canvas"), 458, 284, finger: 2)
-  tab.finger_move(css("canvas"), 354, 284)
-  tab.finger_move(css("canvas"), 510, 284, finger: 2)
+  tab.finger_down(canvas, 406, 284)
+  tab.finger_down(canvas, 458, 284, finger: 2)
+  tab.finger_move(canvas, 354, 284)
+  tab.finger_move(canvas, 510, 284, finger: 2)
   tab.finger_up(finger: 2)
-  tab.finger_move(css("canvas"), 356, 284)
+  tab.finger_move(canvas, 356, 284)
   tab.finger_up()
   wait(3s)
   look(tab)
   expect is_near(color(tab, 0, -47), :turnip)
   expect tab.attribute(css("progress"), "value") == "0" and not tab.is_visible(tap_again)
 
-  tab.focus(css("canvas"))
+  tab.focus(canvas)
   for _ in 0..6 { tab.press("left") }
   tab.press("space")
   wait(3s)
@@ -483,7 +403,7 @@ test "a pinch zooms in and bites nothing, and the keyboard can bite" {
 test "the keyboard can zoom in on its pointer, and out again, as a wheel can" {
   set_time_limit(10m)
   tab = open_book()
-  tab.focus(css("canvas"))
+  tab.focus(canvas)
   for _ in 0..15 { tab.press("up") }  // To the turnip.
   for _ in 0..10 { tab.press("+") }
   look(tab)
@@ -494,35 +414,7 @@ test "the keyboard can zoom in on its pointer, and out again, as a wheel can" {
   expect is_green(color(tab, -10, 0.5))
 }
 
-fn touch(tab: BrowserTab, x: F64, y: F64) {
-  tab.finger_down(css("canvas"), (x + 108) * 4, (y + 48) * 4)
-}
-
-fn tap(tab: BrowserTab, x: F64, y: F64) {
-  touch(tab, x, y)
-  tab.finger_up()
-  wait(100ms)
-}
-
-fn open_hauling() -> BrowserTab {
-  tab = open_and_watch()
-  tab.click("Heave and nibble")
-  wait(1s)
-  tab
-}
-
-// The mouse needs less than this to bite a root near the turnip.
-const time_to_bite = 2s
-
-fn is_unbitten(tab: BrowserTab) -> Bool {
-  tab.is_visible(css("progress")) and tab.attribute(css("progress"), "value") == "0"
-}
-
-const tap_again = "Tap again to bite."
-
 const tail_preview = "This bite will be enough! It would disappoint Grandfather and Brother. It lets go of the submarine, the treasure chest and a stone."
-
-const bare_ending = "And up came the turnip, with nothing at all! Grandmother and Baby got their hope, but Grandfather, Uncle, Aunt, Sister and Brother didn't."
 
 test "a finger's first tap only aims, and a second beside it bites" {
   set_time_limit(10m)
@@ -543,7 +435,7 @@ test "a finger's first tap only aims, and a second beside it bites" {
 test "Space with no preview only aims, and the next Space bites" {
   set_time_limit(10m)
   tab = open_hauling()
-  tab.focus(css("canvas"))
+  tab.focus(canvas)
   tab.key_down("space")
   tab.key_repeat("space")
   tab.key_up("space")
@@ -560,7 +452,7 @@ test "a click on the tail that closes the panel doesn't bite, and the next one d
   set_time_limit(10m)
   tab = open_hauling()
   tab.click("Bury and paint")
-  point(tab, 0, 11)
+  point_at(tab, 0, 11)
   click(tab)
   wait(time_to_bite)
   expect not tab.is_visible(css(".settings")) and is_unbitten(tab)
@@ -582,7 +474,7 @@ test "a press on the picture that closes the panel does nothing else, whatever i
   }
 
   if scene == :mouse_on_her_way {
-    point(tab, 0, 11)
+    point_at(tab, 0, 11)
     click(tab)
   }
 
@@ -592,13 +484,13 @@ test "a press on the picture that closes the panel does nothing else, whatever i
   is_finger = each(false, true)
   if is_finger {
     touch(tab, -20, 18)
-    tab.finger_move(css("canvas"), 355, 264)
+    tab.finger_move(canvas, 355, 264)
     wait(held_for)
     tab.finger_up()
   } else {
-    point(tab, -20, 18)
+    point_at(tab, -20, 18)
     tab.pointer_down()
-    point(tab, -19.5, 18)
+    point_at(tab, -19.5, 18)
     wait(held_for)
     tab.pointer_up()
   }
@@ -606,11 +498,9 @@ test "a press on the picture that closes the panel does nothing else, whatever i
   wait(time_to_bite)
   expect not tab.is_visible(css(".settings")) and not tab.is_visible(tap_again)
   match scene {
-    // This is what the first seedling grows to if it's left alone.
-    :watering | :hauling => expect tab.texts(css(".tally"))
-      == ["4,416 root hairs, holding 2 of 14 treasures, pleasing 4 of 7"]
+    :watering | :hauling => expect tally(tab) == settled_tally
     :mouse_on_her_way => expect caption(tab).starts_with("And up came the turnip")
-    :watching => expect tab.attribute("Just watch", "aria-pressed") == "true"
+    :watching => expect is_watching(tab)
   }
 }
 
@@ -618,7 +508,7 @@ test "a press on the picture that closes the panel does nothing else, whatever i
 // seconds.
 fn open_ending() -> BrowserTab {
   tab = open_hauling()
-  point(tab, 0, 11)
+  point_at(tab, 0, 11)
   click(tab)
   wait(time_to_bite)
   tab.click("Just watch")
@@ -633,11 +523,11 @@ test "the storyteller waits while a seed is being typed, and then tells that one
   wait(18s)
   expect tab.value("Seed") == "73" and caption(tab).starts_with("And up came the turnip")
 
-  point(tab, -100, 20)
+  point_at(tab, -100, 20)
   click(tab)
   expect not tab.is_visible(css(".settings"))
   expect caption(tab).starts_with("Grandfather planted a turnip.")
-  expect tab.attribute("Just watch", "aria-pressed") == "true"
+  expect is_watching(tab)
   tab.click("Bury and paint")
   expect tab.value("Seed") == "73"
 }
@@ -666,8 +556,7 @@ test "after a reload, the picture has the same things in the same places and col
   tab = open_book()
   for control in ["Bury and paint", "Bedtime", "piano"] { tab.click(control) }
   tab.type("And a parcel of", "I")
-  tab.type("Seed", "42")
-  tab.press("enter")
+  enter(tab, "Seed", "42")
   tab.reload()
   look(tab)
   buried = things.bury(Kind.all.filter(kind => kind != :piano), 42)
@@ -678,41 +567,6 @@ test "after a reload, the picture has the same things in the same places and col
   expect color(tab, -20, -46).g < 60  // The night sky.
   expect tab.has_text(css(".tally"), "of 14 treasures")
 }
-
-// Starts afresh, dribbles water at each place, and bites once.
-fn play(tab: BrowserTab, places: [(F64, F64)], bite: (F64, F64)) {
-  tab.click("Try again")
-  wait(100ms)
-  for (x, y) in places {
-    point(tab, x, y)
-    tab.pointer_down()
-    wait(200ms)
-    tab.pointer_up()
-  }
-
-  tab.click("Heave and nibble")
-  if not places.is_empty() { wait(6s) }
-  point(tab, bite.0, bite.1)
-  wait(100ms)
-  click(tab)
-  expect becomes_true(4s, () => caption(tab).starts_with("And up came the turnip"))
-}
-
-// On this seed, little is needed to please all seven.
-fn triumph_on_734(tab: BrowserTab) {
-  play(tab, [(21.0, 38.0), (-56.0, 16.0), (27.0, 15.0)], (15.0, 22.0))
-}
-
-fn choose_seed(tab: BrowserTab, seed: Int) {
-  tab.click("Bury and paint")
-  tab.type("Seed", "{seed}")
-  tab.press("enter")
-  tab.press("escape")
-}
-
-fn rosettes_shown(tab: BrowserTab) -> Text { tab.texts(css(".rosettes")).join("") }
-
-const one_rosette = "1 rosette, and this seed has one"
 
 test "a rosette that's won by hand outlasts later tales, another tab's choices and a reload" {
   set_time_limit(10m)
@@ -767,17 +621,6 @@ test "with the storage full, a rosette lasts for the visit" {
   expect rosettes_shown(tab) == one_rosette and tab.stored(:local, "rosette/734") is none
 }
 
-// Looks at a spot in a relative's bubble, which is drawn with a radius of 10.
-fn color_in_bubble(tab: BrowserTab, relative: Relative, x: F32, y: F32) -> TestColor {
-  perch = perches.of(Camera {}, 864)[Int(relative)]
-  at = perch.at + shading.vec2(x, y) * (perch.radius / 10)
-  color(tab, at.x, at.y)
-}
-
-fn ticked(tab: BrowserTab) -> List<Relative> {
-  Relative.all.filter(relative => is_near(color_in_bubble(tab, relative, 3, 5), :leaf))
-}
-
 test "each bubble has a heart or a warning, and a tick for just those whom the tally counts" {
   set_time_limit(10m)
   tab = open_book()
@@ -793,7 +636,7 @@ test "each bubble has a heart or a warning, and a tick for just those whom the t
   expect ticked(tab) == [:grandfather, :grandmother, :brother, :baby]
   expect tab.has_text(css(".tally"), "pleasing 4 of 7")
 
-  point(tab, -26, 19)  // Grandmother's dreaded clock.
+  point_at(tab, -26, 19)  // Grandmother's dreaded clock.
   click(tab)
   wait(4s)
   look(tab)
@@ -829,7 +672,7 @@ fn expect_all_readable(tab: BrowserTab) {
   ] {
     tab.resize(width, height)
     wait(100ms)
-    expect tab.bounding_box(css("canvas"))
+    expect tab.bounding_box(canvas)
       == BoundingBox { x: 0, y: 0, width: F64(width), height: F64(picture_height) }
     (footer, words) = (tab.bounding_box(css("main > footer")), tab.bounding_box(css(".words")))
     (lines, buttons) =
@@ -848,8 +691,7 @@ test "the longest words and every button can be read in full, on a phone and on 
   set_time_limit(15m)
   tab = open_and_watch()
   tab.click("Bury and paint")
-  tab.type("And a parcel of", "W".repeat(16))
-  tab.press("enter")
+  enter(tab, "And a parcel of", "W".repeat(16))
   tab.press("escape")
   wait(33s)
   tab.click("Heave and nibble")
@@ -866,28 +708,20 @@ test "the longest words and every button can be read in full, on a phone and on 
 
 const take_it_back = "Take it back"
 
-fn bite_at(tab: BrowserTab, x: F64, y: F64) {
-  point(tab, x, y)
-  wait(100ms)
-  click(tab)
-  wait(time_to_bite)
-}
-
 test "taking back the bite that freed a bare turnip puts everything back as it was" {
   set_time_limit(10m)
   tab = open_and_watch()
   tab.click("Try again")
   tab.click("Heave and nibble")
   wait(4s)
-  as_it_was: List<Text> = ["4,416 root hairs, holding 2 of 14 treasures, pleasing 4 of 7"]
-  expect tab.is_disabled(take_it_back) and tab.texts(css(".tally")) == as_it_was
+  expect tab.is_disabled(take_it_back) and tally(tab) == settled_tally
   bite_at(tab, 0, 11)
   wait(3s)
   expect caption(tab) == bare_ending and not tab.is_disabled(take_it_back)
 
   tab.click(take_it_back)
   wait(100ms)
-  expect tab.texts(css(".tally")) == as_it_was and is_unbitten(tab)
+  expect tally(tab) == settled_tally and is_unbitten(tab)
   expect tab.is_disabled(take_it_back)
   expect tab.attribute("Heave and nibble", "aria-pressed") == "true"
   wait(1s)
@@ -952,23 +786,6 @@ test "a bite can be taken back after new colours or a new word, but not in a fre
   }
 }
 
-const settled_tally = "4,416 root hairs, holding 2 of 14 treasures, pleasing 4 of 7"
-
-fn tally(tab: BrowserTab) -> Text { tab.texts(css(".tally")).join("") }
-
-fn hairs(tab: BrowserTab) -> Int {
-  tally(tab).cut(' ').0.replace(",", "").to_int() else panic("the tally has no count")
-}
-
-// The first seedling has finished growing, and the reader has the can.
-fn open_settled() -> BrowserTab {
-  tab = open_and_watch()
-  tab.click("Try again")
-  wait(4s)
-  expect tally(tab) == settled_tally
-  tab
-}
-
 type QuickPress = click | tap | space | click_that_closes_the_panel
 
 test "a press that falls between two frames pours a little, unless it closes the panel" {
@@ -981,7 +798,7 @@ test "a press that falls between two frames pours a little, unless it closes the
   // that.
   match press {
     :click | :click_that_closes_the_panel => {
-      point(tab, if press == :click { 66 } else { -66 }, 18)
+      point_at(tab, if press == :click { 66 } else { -66 }, 18)
       tab.pointer_down()
       tab.pointer_up()
     }
@@ -990,14 +807,14 @@ test "a press that falls between two frames pours a little, unless it closes the
       tab.finger_up()
     }
     :space => {
-      point(tab, 66, 18)
-      tab.press_in(css("canvas"), "space")
+      point_at(tab, 66, 18)
+      tab.press_in(canvas, "space")
     }
   }
 
   wait(12s)
   grown = hairs(tab)
-  expect (grown > 4416) == (press != :click_that_closes_the_panel)
+  expect (grown > settled_hairs) == (press != :click_that_closes_the_panel)
   look(tab)
   expect not is_can_tipped(tab, 66, 18) and hairs(tab) == grown
 }
@@ -1006,35 +823,33 @@ test "of two clicks between two frames, the first closes the panel and the secon
   set_time_limit(10m)
   tab = open_settled()
   tab.click("Bury and paint")
-  point(tab, -66, 18)
+  point_at(tab, -66, 18)
   for _ in 0..2 {
     tab.pointer_down()
     tab.pointer_up()
   }
 
   wait(6s)
-  expect hairs(tab) > 4416
+  expect hairs(tab) > settled_hairs
 }
 
 // Puts two fingers down, `gap` apart, and spreads them to three times as far. They stay down.
 fn spread_fingers(tab: BrowserTab, x: F64, y: F64, gap: Duration) {
-  (left, top) = ((x + 108) * 4, (y + 48) * 4)
-  tab.finger_down(css("canvas"), left, top)
+  (left, top) = in_pixels(x, y)
+  tab.finger_down(canvas, left, top)
   if gap > 0ms { wait(gap) }
-  tab.finger_down(css("canvas"), left + 52, top, finger: 2)
-  tab.finger_move(css("canvas"), left - 52, top)
-  tab.finger_move(css("canvas"), left + 104, top, finger: 2)
+  tab.finger_down(canvas, left + 52, top, finger: 2)
+  tab.finger_move(canvas, left - 52, top)
+  tab.finger_move(canvas, left + 104, top, finger: 2)
 }
 
 // Checks that a pinch has put something other than sky at the top of the picture, and undoes it.
 fn expect_zoomed_in(tab: BrowserTab) {
   look(tab)
   expect not is_blue(color(tab, -20, -46))
-  tab.focus(css("canvas"))
+  tab.focus(canvas)
   for _ in 0..20 { tab.press("-") }
 }
-
-fn is_watching(tab: BrowserTab) -> Bool { tab.attribute("Just watch", "aria-pressed") == "true" }
 
 test "a pinch by the alarm clock zooms and pours nothing, but one finger that's held there pours" {
   set_time_limit(10m)
@@ -1087,7 +902,11 @@ test "a tap takes over from the storyteller, and pours if she was watering" {
   tap(tab, 66, 18)
   expect not is_watching(tab)
   wait(6s)
-  expect if is_watering { hairs(tab) > 4416 } else { hairs(tab) == 4416 and is_unbitten(tab) }
+  expect if is_watering {
+    hairs(tab) > settled_hairs
+  } else {
+    hairs(tab) == settled_hairs and is_unbitten(tab)
+  }
 }
 
 type Release = first_finger_first | second_finger_first | interrupted
@@ -1103,18 +922,18 @@ test "however it's made, a pinch leaves the tale just as it is in a tab that isn
   for gap in [0ms, 10ms, 80ms, 150ms, 199ms] {
     for release in Release.all {
       // The first finger may already be moving as the second lands.
-      pinched.finger_down(css("canvas"), 696, 264)
-      if release == :second_finger_first { pinched.finger_move(css("canvas"), 670, 264) }
+      pinched.finger_down(canvas, 696, 264)
+      if release == :second_finger_first { pinched.finger_move(canvas, 670, 264) }
       wait(gap)
-      pinched.finger_down(css("canvas"), 740, 264, finger: 2)
-      pinched.finger_move(css("canvas"), 750, 264, finger: 2)
+      pinched.finger_down(canvas, 740, 264, finger: 2)
+      pinched.finger_move(canvas, 750, 264, finger: 2)
       if release == :interrupted {
         pinched.cancel_touch()
       } else {
         (first, last) = if release == :first_finger_first { (1, 2) } else { (2, 1) }
         pinched.finger_up(finger: first)
         wait(250ms)
-        pinched.finger_move(css("canvas"), 700, 280, finger: last)
+        pinched.finger_move(canvas, 700, 280, finger: last)
         pinched.finger_up(finger: last)
       }
 

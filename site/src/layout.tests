@@ -1,50 +1,38 @@
 // Whether the words can be read and the buttons pressed, in windows of all sizes.
 import shading { vec2 }
-import test_tabs { BoundingBox, BrowserTab, becomes_true, css, open_blank_tab, wait }
+import test_tabs { BoundingBox, BrowserTab, becomes_true, css, wait }
 import ./camera { Camera }
 import ./dice { Dice }
+import ./looking { look }
 import ./pointer { Device }
+import ./tabs { canvas, caption, enter, open_for }
 
 with test_tabs
 
-const picture = css("canvas")
 const words = css(".words")
 const buttons = css(".buttons button")
 
-// A finger has a touch screen.
-fn open_for(device: Device, width: Int, height: Int) -> BrowserTab {
-  tab = open_blank_tab()
-  tab.add_gpu()
-  if device == :finger { tab.add_touch_screen() }
-  tab.resize(width, height)
-  tab.set_frame_rate(15)
-  tab.visit("/")
-  tab.set_gpu_drawing(false)
-  tab
-}
-
 fn wrap_the_widest_parcel(tab: BrowserTab) {
   tab.click("Bury and paint")
-  tab.type("And a parcel of", "W".repeat(16))
-  tab.press("enter")
+  enter(tab, "And a parcel of", "W".repeat(16))
   tab.press("escape")
 }
 
 fn aim_at_the_tail(tab: BrowserTab, device: Device) {
-  box = tab.bounding_box(picture)
+  box = tab.bounding_box(canvas)
   view = Camera { aspect: F32(box.width / box.height) }.view()
   share = (vec2(0, 11) - view.top_left) / view.size
   (x, y) = (F64(share.x) * box.width, F64(share.y) * box.height)
   match device {
-    :mouse => tab.point_at(picture, x, y)
+    :mouse => tab.point_at(canvas, x, y)
     :finger => {
-      tab.finger_down(picture, x, y)
+      tab.finger_down(canvas, x, y)
       tab.finger_up()
     }
     // The pointer is in the picture's lower half, and goes to its bottom first. Each press is a
     // fiftieth of the height. That's coarse, so the last few are made by eye.
     :keys => {
-      tab.focus(picture)
+      tab.focus(canvas)
       for _ in 0..25 { tab.press("down") }
       for _ in 0..((1 - share.y) * 50).to_int_clamped(0, 50) { tab.press("up") }
       for _ in 0..3 {
@@ -78,8 +66,6 @@ fn resize_the_long_preview(tab: BrowserTab, device: Device, width: Int, height: 
   expect caption(tab).size > 320
 }
 
-fn caption(tab: BrowserTab) -> Text { tab.texts(css(".caption")).join("") }
-
 fn is_within(inner: BoundingBox, outer: BoundingBox) -> Bool {
   outer.x <= inner.x
     and inner.x + inner.width <= outer.x + outer.width
@@ -98,7 +84,7 @@ fn is_in_view(tab: BrowserTab, selector: Str) -> Bool {
 // a button or the words.
 fn expect_room_for_all(tab: BrowserTab, width: Int, height: Int) {
   (controls, text, plate) =
-    (tab.bounding_boxes(buttons), tab.bounding_box(words), tab.bounding_box(picture))
+    (tab.bounding_boxes(buttons), tab.bounding_box(words), tab.bounding_box(canvas))
   parts = controls + [text, plate]
   window = BoundingBox { x: 0, y: 0, width: F64(width), height: F64(height) }
   expect controls.size == 7 and parts.all(part => is_within(part, window))
@@ -140,7 +126,7 @@ test "a small phone shows the tally, and all of a short preview, under a picture
   tab = open_for(:finger, 375, 553)
   wait(100ms)
   expect is_in_view(tab, ".tally")
-  at_first = tab.bounding_box(picture)
+  at_first = tab.bounding_box(canvas)
 
   tab.click("Try again")
   wait(4s)
@@ -148,7 +134,7 @@ test "a small phone shows the tally, and all of a short preview, under a picture
   wait(1s)
   aim_at_the_tail(tab, :finger)
   expect caption(tab).contains("It would disappoint Grandfather and Brother.")
-  expect is_in_view(tab, ".caption") and tab.bounding_box(picture) == at_first
+  expect is_in_view(tab, ".caption") and tab.bounding_box(canvas) == at_first
 }
 
 test "in the smallest windows, the words can be scrolled to and each button can be pressed" {
@@ -177,8 +163,7 @@ test "in the smallest windows, the words can be scrolled to and each button can 
 
     wait(2s)
     for button in ["Take it back", "Plant another", "Bury and paint"] { tab.click(button) }
-    tab.type("Seed", "1")
-    tab.press("enter")
+    enter(tab, "Seed", "1")
     tab.press("escape")
   }
 }
@@ -213,7 +198,7 @@ test "at any size there's room for the words and every button, and the picture n
   for (width, height) in many_sizes() {
     resize_the_long_preview(tab, device, width, height)
     expect_room_for_all(tab, width, height)
-    pictures.push(tab.bounding_box(picture))
+    pictures.push(tab.bounding_box(canvas))
     if (width >= 360 and height >= 550) or (width >= 640 and height >= 320) {
       expect is_in_view(tab, ".caption")
     }
@@ -227,7 +212,7 @@ test "at any size there's room for the words and every button, and the picture n
   wait(100ms)
   for place, (width, height) in many_sizes() {
     tab.resize(width, height)
-    expect tab.bounding_box(picture) == pictures[place]
+    expect tab.bounding_box(canvas) == pictures[place]
   }
 }
 
@@ -252,7 +237,7 @@ test "with a mouse, the long preview can be read to its last stone in a small wi
 
   resize_the_long_preview(tab, :mouse, 320, 256)
   expect not has_reached_the_end(tab) and tab.is_visible(read_on)
-  for _ in 0..3 { tab.scroll_by(picture, 0, 100) }
+  for _ in 0..3 { tab.scroll_by(canvas, 0, 100) }
   expect caption(tab) == preview and has_reached_the_end(tab)
   expect preview.ends_with(" stones.")
   expect_nothing_bitten(tab)
@@ -261,7 +246,7 @@ test "with a mouse, the long preview can be read to its last stone in a small wi
 // One turn of the wheel, one press of a key or one short swipe. `way` is 1 for down, or -1 for up.
 fn scroll(tab: BrowserTab, device: Device, way: F64) {
   match device {
-    :mouse => tab.scroll_by(picture, 0, 120 * way)
+    :mouse => tab.scroll_by(canvas, 0, 120 * way)
     :keys => tab.press(if way > 0 { "pagedown" } else { "pageup" })
     :finger => {
       tab.finger_down(words, 100, 28)
@@ -311,10 +296,8 @@ test "with any device, every line of a preview can be read without biting, from 
 
 // Looks at the middle of the picture's top edge.
 fn is_sky_overhead(tab: BrowserTab) -> Bool {
-  tab.set_gpu_drawing(true)
-  wait(200ms)
-  tab.set_gpu_drawing(false)
-  color = tab.color_at(picture, tab.bounding_box(picture).width / 2, 1)
+  look(tab)
+  color = tab.color_at(canvas, tab.bounding_box(canvas).width / 2, 1)
   color.b > color.r + 40
 }
 

@@ -1,6 +1,7 @@
 // What the browser keeps. These tests need no GPU, since the book takes orders without one.
 import test_tabs { BrowserTab, css, open_blank_tab, open_tab, wait }
 import ./art/paints { Edition }
+import ./tabs { enter, is_watching, rosettes_shown }
 import ./things { Kind }
 
 with test_tabs
@@ -9,11 +10,6 @@ fn open_panel() -> BrowserTab {
   tab = open_tab("/")
   tab.click("Bury and paint")
   tab
-}
-
-fn enter(tab: BrowserTab, field: Str, words: Str) {
-  tab.type(field, words)
-  tab.press("enter")
 }
 
 fn choose_all_four(tab: BrowserTab) {
@@ -37,7 +33,7 @@ test "a reload keeps the colours, what's buried, the parcel's word and the seed"
   reload(tab)
   expect tab.is_checked("Bedtime") and not tab.is_checked("piano") and tab.is_checked("cellar")
   expect tab.value("And a parcel of") == "cake" and tab.value("Seed") == "42"
-  expect tab.attribute("Just watch", "aria-pressed") == "true"
+  expect is_watching(tab)
   expect tab.attribute("Water", "aria-pressed") == "true"
 }
 
@@ -194,17 +190,15 @@ test "a screen reader gets a pony as it was typed, and the field keeps it" {
   expect tab.value("And a parcel of") == label
 }
 
-fn rosettes_shown(tab: BrowserTab) -> Text {
-  wait(100ms)
-  tab.texts(css(".rosettes")).join("")
-}
-
 test "another tab's rosette shows at once, and outlasts this tab's choices and a reload" {
   tab = open_panel()
+  wait(100ms)
   expect rosettes_shown(tab) == "0 rosettes, none for this seed"
   tab.store(:local, "rosette/42", "won")
+  wait(100ms)
   expect rosettes_shown(tab) == "1 rosette, none for this seed"
   choose_all_four(tab)
+  wait(100ms)
   expect rosettes_shown(tab) == "1 rosette, and this seed has one"
   tab.store(:local, "rosette/4294967295", "won", is_heard: false)
   tab.click("Blue china")
@@ -227,6 +221,7 @@ test "damaged rosettes count as none, and choices from before there were any sti
   }
 
   tab.visit("/")
+  wait(100ms)
   expect rosettes_shown(tab) == "0 rosettes, none for this seed"
   tab.click("Bury and paint")
   expect shown(tab)[..4] == ["Bedtime", "cellar", "cake", "42"]
