@@ -1,35 +1,18 @@
-// These tests run the shaders, and look at the picture. Places are in the world's units.
-import shading
-import test_tabs { BoundingBox, BrowserTab, becomes_true, css, open_tab, wait }
-import ./looking {
-  color, colors_below, is_can_tipped, is_cream, is_earth, is_near, is_white, look, ticked,
-}
+// The buttons, and what a screen reader gets. Places are in the world's units.
+import test_tabs { BoundingBox, BrowserTab, becomes_true, css, wait }
+import ./looking { color, colors_below, is_earth, is_near, is_white, look, ticked }
 import ./tabs {
   bare_ending, bite_at, canvas, caption, choose_seed, enter, is_unbitten, is_watching, one_rosette,
-  open_and_watch, open_book, play, point_at, rosettes_shown, settled_tally, tally, tap,
+  open_and_watch, open_book, open_panel, reload_to_panel, rosettes_shown, settled_tally, tally, tap,
   triumph_on_734,
 }
-import ./things { Kind }
+import ./things
 
 with test_tabs
 
-test "without a GPU, the page says what it needs" {
-  expect open_tab("/").is_visible("This page needs WebGPU.")
-}
+const take_it_back = "Take it back"
 
-test "the roots are still there after the GPU is lost and found" {
-  set_time_limit(10m)
-  tab = open_book()
-  point_at(tab, 55, 15)
-  tab.pointer_down()
-  wait(2s)
-  tab.pointer_up()
-  wait(8s)
-  tab.lose_gpu()
-  wait(14s)
-  look(tab)
-  expect colors_below(tab, 50, 15).any(is_cream)
-}
+// The buttons
 
 test "the book waters itself until it's asked to stop" {
   set_time_limit(10m)
@@ -43,151 +26,6 @@ test "the book waters itself until it's asked to stop" {
   wait(100ms)
   expect tab.attribute("Just watch", "aria-pressed") == "false"
 }
-
-test "a parcel that's wrapped while the GPU is away is buried" {
-  set_time_limit(10m)
-  tab = open_book()
-  wait(100ms)
-  tab.lose_gpu()
-  wait(3s)
-  tab.click("Bury and paint")
-  enter(tab, "And a parcel of", "pie")
-  wait(4s)
-  expect tab.has_text(css(".tally"), "of 15 treasures")
-}
-
-test "every other order is kept while the GPU is away, and the can is put down" {
-  set_time_limit(10m)
-  tab = open_book()
-  point_at(tab, 55, 15)
-  tab.pointer_down()
-  wait(500ms)
-  look(tab)
-  expect is_can_tipped(tab, 55, 15)
-  tab.lose_gpu()
-  wait(3s)
-  tab.pointer_up()
-  wait(6s)
-  look(tab)
-  expect not is_can_tipped(tab, 55, 15)
-
-  tab.lose_gpu()
-  wait(3s)
-  for control in ["Plant another", "Bury and paint", "cellar"] { tab.click(control) }
-  tab.press("escape")
-  for control in ["Heave and nibble", "Just watch", "Bury and paint"] { tab.click(control) }
-  wait(4s)
-  expect tab.value("Seed") == "2" and tab.has_text(css(".tally"), "of 13 treasures")
-  expect tab.attribute("Heave and nibble", "aria-pressed") == "true"
-  expect is_watching(tab)
-}
-
-test "after a reload, the picture has the same things in the same places and colors" {
-  set_time_limit(10m)
-  tab = open_book()
-  for control in ["Bury and paint", "Bedtime", "piano"] { tab.click(control) }
-  tab.type("And a parcel of", "I")
-  enter(tab, "Seed", "42")
-  tab.reload()
-  look(tab)
-  buried = things.bury(Kind.all.filter(kind => kind != :piano), 42)
-  parcel = buried.first_where(it => it.kind == :parcel) else panic("not buried")
-  margin = parcel.at + shading.direction(parcel.angle) * 3.4
-  expect is_near(color(tab, parcel.at.x, parcel.at.y), :ink)
-    and color(tab, margin.x, margin.y).b > 200
-  expect color(tab, -20, -46).g < 60  // The night sky.
-  expect tab.has_text(css(".tally"), "of 14 treasures")
-}
-
-test "a rosette that's won by hand outlasts later tales, another tab's choices and a reload" {
-  set_time_limit(10m)
-  (first, second) = (open_book(), open_book())
-  for tab in [first, second] { choose_seed(tab, 734) }
-  second.hide()
-  triumph_on_734(first)
-  expect caption(first).ends_with("got their hope. That wins a rosette!")
-  expect rosettes_shown(first) == one_rosette
-  play(first, [], (0.0, 11.0))
-  expect first.has_text(css(".tally"), "pleasing 2 of 7") and rosettes_shown(first) == one_rosette
-
-  second.show()
-  for control in ["Bury and paint", "Bedtime"] { second.click(control) }
-  for tab in [first, second] {
-    tab.reload()
-    tab.set_gpu_drawing(false)
-    wait(200ms)
-    expect rosettes_shown(tab) == one_rosette
-  }
-
-  second.close()
-  choose_seed(first, 983)
-  play(first, [(-53.0, 16.0), (-25.0, 12.0), (55.0, 49.0)], (-30.0, 14.0))
-  expect rosettes_shown(first) == "2 rosettes, and this seed has one"
-  expect first.stored_keys(:local) == ["choices", "rosette/734", "rosette/983"]
-}
-
-test "with the storage full, a rosette lasts for the visit" {
-  set_time_limit(10m)
-  tab = open_book()
-  tab.set_storage_full(true)
-  choose_seed(tab, 734)
-  triumph_on_734(tab)
-  tab.click("Try again")
-  tab.store(:local, "rosette/5", none)
-  wait(200ms)
-  expect rosettes_shown(tab) == one_rosette and tab.stored(:local, "rosette/734") is none
-}
-
-fn is_within(inner: BoundingBox, outer: BoundingBox) -> Bool {
-  outer.x <= inner.x
-    and inner.x + inner.width <= outer.x + outer.width
-    and outer.y <= inner.y
-    and inner.y + inner.height <= outer.y + outer.height
-}
-
-fn expect_all_readable(tab: BrowserTab) {
-  for (width, height, picture_height) in [
-    (390, 780, 492),
-    (1280, 768, 664),
-    (864, 432 + 160, 432),
-  ] {
-    tab.resize(width, height)
-    wait(100ms)
-    expect tab.bounding_box(canvas)
-      == BoundingBox { x: 0, y: 0, width: F64(width), height: F64(picture_height) }
-    (footer, words) = (tab.bounding_box(css("main > footer")), tab.bounding_box(css(".words")))
-    (lines, buttons) =
-      (tab.bounding_boxes(css(".words p")), tab.bounding_boxes(css(".buttons button")))
-    expect is_within(footer, BoundingBox { x: 0, y: 0, width: F64(width), height: F64(height) })
-    expect is_within(words, footer)
-      and lines.size == 3
-      and lines.all(line => is_within(line, words))
-    expect buttons.size == 7
-      and buttons.all(button => is_within(button, footer) and not button.overlaps(words))
-    expect not tab.overflows_horizontally(css(".words, .buttons button"))
-  }
-}
-
-test "the longest words and every button can be read in full, on a phone and on a desktop" {
-  set_time_limit(15m)
-  tab = open_and_watch()
-  tab.click("Bury and paint")
-  enter(tab, "And a parcel of", "W".repeat(16))
-  tab.press("escape")
-  wait(33s)
-  tab.click("Heave and nibble")
-  wait(2s)
-  tap(tab, 0, 11)
-  expect tab.has_text(css(".tally"), "holding 15 of 15") and caption(tab).size > 340
-  expect_all_readable(tab)
-
-  for _ in 0..2 { tap(tab, -30, 7) }
-  expect becomes_true(4s, () => caption(tab).starts_with("And up came the turnip"))
-  expect caption(tab).size > 300
-  expect_all_readable(tab)
-}
-
-const take_it_back = "Take it back"
 
 test "taking back the bite that freed a bare turnip puts everything back as it was" {
   set_time_limit(10m)
@@ -265,4 +103,116 @@ test "a bite can be taken back after new colours or a new word, but not in a fre
     wait(100ms)
     expect tab.is_disabled(take_it_back)
   }
+}
+
+// What a screen reader gets
+
+fn thoughts(tab: BrowserTab) -> List<Text> {
+  wait(100ms)
+  tab.texts(css(".thoughts li"))
+}
+
+test "a screen reader gets the hopes, which a reload, Bedtime or trying again won't change" {
+  tab = open_panel()
+  (glad, sorry) = (
+    "would be pleased if the turnip came up now",
+    "would be disappointed if the turnip came up now",
+  )
+  first = thoughts(tab)
+  expect first == [
+    "Grandfather wants the treasure chest (buried halfway down, under the turnip), and {glad}.",
+    "Grandmother dreads the alarm clock (buried shallow, to the left), and {glad}.",
+    "Uncle wants the cellar (buried shallow, far to the left), and {sorry}.",
+    "Aunt wants any spoon (buried halfway down, far to the left; deep, far to the left; shallow, to the right), and {sorry}.",
+    "Sister wants the teapot (buried shallow, far to the left), and {sorry}.",
+    "Brother wants the submarine (buried deep, to the left), and {glad}.",
+    "Baby dreads the fossil fish (buried deep, far to the left), and {glad}.",
+  ]
+
+  tab.click("Bedtime")
+  expect thoughts(tab) == first
+  reload_to_panel(tab)
+  expect thoughts(tab) == first
+  tab.press("escape")
+  for control in ["Heave and nibble", "Just watch", "Try again"] { tab.click(control) }
+  expect thoughts(tab) == first
+  expect tab.attribute("Just watch", "aria-pressed") == "false"
+  expect tab.attribute("Water", "aria-pressed") == "true"
+  tab.click("Plant another")
+  expect thoughts(tab) != first
+}
+
+test "the baby wants the parcel by its latest word, and a new word doesn't restart the tale" {
+  tab = open_panel()
+  for kind in things.usual.filter(kind => kind != :cellar) { tab.click(kind.noun) }
+  enter(tab, "And a parcel of", "cake")
+  expect thoughts(tab).size == 2 and thoughts(tab)[1].starts_with("Baby wants the cake ")
+  expect tab.has_text(css(".tally"), "pleasing 0 of 2")
+
+  tab.press("escape")
+  for control in ["Heave and nibble", "Bury and paint"] { tab.click(control) }
+  enter(tab, "And a parcel of", "pie")
+  expect thoughts(tab)[1].starts_with("Baby wants the pie ")
+  expect tab.attribute("Heave and nibble", "aria-pressed") == "true"
+  reload_to_panel(tab)
+  expect thoughts(tab)[1].starts_with("Baby wants the pie ")
+}
+
+test "a screen reader gets a pony as it was typed, and the field keeps it" {
+  tab = open_panel()
+  label = each("a pony", "The Moon", "my sister")
+  enter(tab, "And a parcel of", label)
+  expect thoughts(tab)[6].starts_with("Baby wants {label} (")
+  expect tab.value("And a parcel of") == label
+}
+
+// The layout
+
+fn is_within(inner: BoundingBox, outer: BoundingBox) -> Bool {
+  outer.x <= inner.x
+    and inner.x + inner.width <= outer.x + outer.width
+    and outer.y <= inner.y
+    and inner.y + inner.height <= outer.y + outer.height
+}
+
+fn expect_all_readable(tab: BrowserTab) {
+  for (width, height, picture_height) in [
+    (390, 780, 492),
+    (1280, 768, 664),
+    (864, 432 + 160, 432),
+  ] {
+    tab.resize(width, height)
+    wait(100ms)
+    expect tab.bounding_box(canvas)
+      == BoundingBox { x: 0, y: 0, width: F64(width), height: F64(picture_height) }
+    (footer, words) = (tab.bounding_box(css("main > footer")), tab.bounding_box(css(".words")))
+    (lines, buttons) =
+      (tab.bounding_boxes(css(".words p")), tab.bounding_boxes(css(".buttons button")))
+    expect is_within(footer, BoundingBox { x: 0, y: 0, width: F64(width), height: F64(height) })
+    expect is_within(words, footer)
+      and lines.size == 3
+      and lines.all(line => is_within(line, words))
+    expect buttons.size == 7
+      and buttons.all(button => is_within(button, footer) and not button.overlaps(words))
+    expect not tab.overflows_horizontally(css(".words, .buttons button"))
+  }
+}
+
+test "the longest words and every button can be read in full, on a phone and on a desktop" {
+  set_time_limit(15m)
+  tab = open_and_watch()
+  tab.click("Bury and paint")
+  enter(tab, "And a parcel of", "W".repeat(16))
+  tab.press("escape")
+  wait(33s)
+  tab.click("Heave and nibble")
+  wait(2s)
+  tap(tab, 0, 11)
+  expect tab.has_text(css(".tally"), "holding 15 of 15") and caption(tab).size > 340
+  expect_all_readable(tab)
+
+  for _ in 0..2 { tap(tab, -30, 7) }
+  expect becomes_true(4s, () => caption(tab).starts_with("And up came the turnip"))
+  expect caption(tab).size > 300
+  expect_all_readable(tab)
 }

@@ -1,5 +1,5 @@
 // Ways for a page test to open the book, read it and play it. Places are in the world's units.
-import test_tabs { BrowserTab, becomes_true, css, open_blank_tab, wait }
+import test_tabs { BrowserTab, becomes_true, css, open_blank_tab, open_tab, wait }
 import ./pointer { Device }
 
 pub const canvas = css("canvas")
@@ -78,6 +78,19 @@ pub fn is_unbitten(tab: BrowserTab) -> Bool {
 }
 
 // Using the panel
+
+// This tab has no GPU, so it's quick. The book takes orders without one, but its time stands still.
+pub fn open_panel() -> BrowserTab {
+  tab = open_tab("/")
+  tab.click("Bury and paint")
+  tab
+}
+
+pub fn reload_to_panel(tab: BrowserTab) {
+  tab.reload()
+  wait(100ms)
+  tab.click("Bury and paint")
+}
 
 pub fn enter(tab: BrowserTab, field: Str, words: Str) {
   tab.type(field, words)
