@@ -1,9 +1,9 @@
 // The buttons, and what a screen reader gets. Places are in the world's units.
-import test_tabs { BoundingBox, BrowserTab, becomes_true, css, wait }
+import test_tabs { BrowserTab, css, wait }
 import ./looking { color, colors_below, is_earth, is_near, is_white, look, ticked }
 import ./tabs {
-  bare_ending, bite_at, canvas, caption, choose_seed, enter, is_unbitten, is_watching, one_rosette,
-  open_and_watch, open_book, open_panel, reload_to_panel, rosettes_shown, settled_tally, tally, tap,
+  bare_ending, bite_at, caption, choose_seed, enter, is_unbitten, is_watching, one_rosette,
+  open_and_watch, open_book, open_panel, reload_to_panel, rosettes_shown, settled_tally, tally,
   triumph_on_734,
 }
 import ./things
@@ -164,55 +164,4 @@ test "a screen reader gets a pony as it was typed, and the field keeps it" {
   enter(tab, "And a parcel of", label)
   expect thoughts(tab)[6].starts_with("Baby wants {label} (")
   expect tab.value("And a parcel of") == label
-}
-
-// The layout
-
-fn is_within(inner: BoundingBox, outer: BoundingBox) -> Bool {
-  outer.x <= inner.x
-    and inner.x + inner.width <= outer.x + outer.width
-    and outer.y <= inner.y
-    and inner.y + inner.height <= outer.y + outer.height
-}
-
-fn expect_all_readable(tab: BrowserTab) {
-  for (width, height, picture_height) in [
-    (390, 780, 492),
-    (1280, 768, 664),
-    (864, 432 + 160, 432),
-  ] {
-    tab.resize(width, height)
-    wait(100ms)
-    expect tab.bounding_box(canvas)
-      == BoundingBox { x: 0, y: 0, width: F64(width), height: F64(picture_height) }
-    (footer, words) = (tab.bounding_box(css("main > footer")), tab.bounding_box(css(".words")))
-    (lines, buttons) =
-      (tab.bounding_boxes(css(".words p")), tab.bounding_boxes(css(".buttons button")))
-    expect is_within(footer, BoundingBox { x: 0, y: 0, width: F64(width), height: F64(height) })
-    expect is_within(words, footer)
-      and lines.size == 3
-      and lines.all(line => is_within(line, words))
-    expect buttons.size == 7
-      and buttons.all(button => is_within(button, footer) and not button.overlaps(words))
-    expect not tab.overflows_horizontally(css(".words, .buttons button"))
-  }
-}
-
-test "the longest words and every button can be read in full, on a phone and on a desktop" {
-  set_time_limit(15m)
-  tab = open_and_watch()
-  tab.click("Bury and paint")
-  enter(tab, "And a parcel of", "W".repeat(16))
-  tab.press("escape")
-  wait(33s)
-  tab.click("Heave and nibble")
-  wait(2s)
-  tap(tab, 0, 11)
-  expect tab.has_text(css(".tally"), "holding 15 of 15") and caption(tab).size > 340
-  expect_all_readable(tab)
-
-  for _ in 0..2 { tap(tab, -30, 7) }
-  expect becomes_true(4s, () => caption(tab).starts_with("And up came the turnip"))
-  expect caption(tab).size > 300
-  expect_all_readable(tab)
 }

@@ -5,7 +5,7 @@ import ./camera { Camera }
 import ./dice { Dice }
 import ./looking { look }
 import ./pointer { Device }
-import ./tabs { canvas, caption, enter, open_for }
+import ./tabs { canvas, caption, enter, open_and_watch, open_for, tap }
 
 with test_tabs
 
@@ -81,13 +81,15 @@ fn is_in_view(tab: BrowserTab, selector: Str) -> Bool {
 }
 
 // The picture, the words, the prompt and all seven buttons are in the window, and nothing covers
-// a button or the words.
+// a button or the words. Those two are in the footer.
 fn expect_room_for_all(tab: BrowserTab, width: Int, height: Int) {
   (controls, text, plate) =
     (tab.bounding_boxes(buttons), tab.bounding_box(words), tab.bounding_box(canvas))
   parts = controls + [text, plate]
   window = BoundingBox { x: 0, y: 0, width: F64(width), height: F64(height) }
   expect controls.size == 7 and parts.all(part => is_within(part, window))
+  footer = tab.bounding_box(css("main > footer"))
+  expect is_within(footer, window) and (controls + [text]).all(part => is_within(part, footer))
   for place, part in parts { expect not parts[..place].any(other => other.overlaps(part)) }
   expect text.width >= 290 and text.height >= 52 and plate.height >= 90
   expect not tab.overflows_horizontally(css(".words, .buttons button"))
@@ -96,7 +98,34 @@ fn expect_room_for_all(tab: BrowserTab, width: Int, height: Int) {
 
 fn expect_all_in_view(tab: BrowserTab, width: Int, height: Int) {
   expect_room_for_all(tab, width, height)
+  (lines, frame) = (tab.bounding_boxes(css(".words p")), tab.bounding_box(words))
+  expect lines.size == 3 and lines.all(line => is_within(line, frame))
   expect is_in_view(tab, ".caption, .tally, progress, .rosettes")
+}
+
+// The last is the window that most page tests use.
+fn expect_picture_sizes(tab: BrowserTab) {
+  for (width, height, picture_height) in [(390, 780, 492), (1280, 768, 664), (864, 592, 432)] {
+    tab.resize(width, height)
+    wait(100ms)
+    expect tab.bounding_box(canvas)
+      == BoundingBox { x: 0, y: 0, width: F64(width), height: F64(picture_height) }
+    expect_all_in_view(tab, width, height)
+  }
+}
+
+test "the picture has its own size on a phone and a desktop, above the very longest words" {
+  set_time_limit(15m)
+  tab = open_and_watch()
+  wrap_the_widest_parcel(tab)
+  call_up_the_long_preview(tab, :finger)
+  expect tab.has_text(css(".tally"), "holding 15 of 15") and caption(tab).size > 340
+  expect_picture_sizes(tab)
+
+  for _ in 0..2 { tap(tab, -30, 7) }
+  expect becomes_true(4s, () => caption(tab).starts_with("And up came the turnip"))
+  expect caption(tab).size > 300
+  expect_picture_sizes(tab)
 }
 
 test "on a phone, a tablet and a desktop, the longest preview and ending are all in view" {
