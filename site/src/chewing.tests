@@ -1,5 +1,6 @@
 import shading { vec2 }
 import ./art/haul
+import ./playing { click, hold_can, run }
 import ./story
 import ./things { Kind }
 import ./world { Hand, World }
@@ -23,10 +24,6 @@ test "a thing can be landed once an eighth of the grip lies off its strand" {
   expect not chew_round(one_long_strand(2), 13).is_free()
 }
 
-fn run(edit world: World, seconds: Int) {
-  for _ in 0..seconds * 60 { world.step() }
-}
-
 // Points at one strand after another, brightest first, and clicks the first whose preview doesn't
 // let go of the cellar.
 fn bite_carefully(edit world: World) {
@@ -37,8 +34,7 @@ fn bite_carefully(edit world: World) {
     world.point(Hand { at })
     if world.aim is none or story.caption(world).contains("cellar") { continue }
 
-    world.point(Hand { at, is_pressed: true })
-    world.point(Hand { at })
+    click(edit world, at)
     while world.mouse.is_busy() { world.step() }
     return
   }
@@ -52,7 +48,7 @@ test "on any seed, a reader who waters the cottage and heeds the preview lands t
 ) {
   set_time_limit(4m)
   var world = World(Kind.all.filter(kind => kind == :cellar or not left_out.has(kind)), seed)
-  world.point(Hand { at: vec2(world.cottage_x, -25), is_pressed: true })
+  hold_can(edit world, vec2(world.cottage_x, -25))
   while not world.plant.tug.roots.holds(cellar) and world.time < 20 { world.step() }
   expect world.plant.tug.roots.holds(cellar)
 

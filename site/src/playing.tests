@@ -1,5 +1,5 @@
 // Ways for a test to play a tale.
-import shading { vec2 }
+import shading { Vec2, vec2 }
 import ./aim { Aim }
 import ./roots { RootId, ThingId }
 import ./things { Kind }
@@ -7,6 +7,16 @@ import ./world { Hand, World }
 
 pub fn run(edit world: World, seconds: Int) {
   for _ in 0..seconds * 60 { world.step() }
+}
+
+// Presses with the can, and doesn't let go.
+pub fn hold_can(edit world: World, at: Vec2) { world.point(Hand { at, is_pressed: true }) }
+
+// Holds the can in one place, and then takes it away.
+pub fn pour(edit world: World, at: Vec2, seconds: Int) {
+  hold_can(edit world, at)
+  run(edit world, seconds)
+  world.point(none)
 }
 
 pub fn first_of(world: World, kind: Kind) -> ThingId {
@@ -21,7 +31,7 @@ pub fn water(edit world: World, kind: Kind) {
   world.choose(:can)
   for _ in 0..5 {
     if world.plant.tug.roots.holds(id) { return }
-    world.point(Hand { at: thing.at - vec2(0, kind.height), is_pressed: true })
+    hold_can(edit world, thing.at - vec2(0, kind.height))
     for _ in 0..12 { world.step() }
     world.point(none)
     run(edit world, 16)
@@ -33,6 +43,13 @@ pub fn water(edit world: World, kind: Kind) {
 pub fn aim(edit world: World, root: RootId) {
   world.choose(:mouse)
   world.aim_at(root)
+}
+
+// Points at a place, and then presses and lets go there.
+pub fn click(edit world: World, at: Vec2) {
+  world.point(Hand { at })
+  world.point(Hand { at, is_pressed: true })
+  world.point(Hand { at })
 }
 
 pub fn bite(edit world: World, root: RootId) {

@@ -1,7 +1,6 @@
 import shading { vec2 }
-import ./playing { bite, first_of, land_all, run, water }
+import ./playing { bite, first_of, land_all, pour, run, water }
 import ./roots
-import ./world { Hand }
 
 test "a bare turnip pleases just the two who dreaded something" {
   var world = World(things.usual, 1)
@@ -67,8 +66,7 @@ fn strands_to(world: World, kind: Kind) -> List<Size> {
 test "only the bite that lets go of a dreaded thing pleases, and watering changes that back" {
   // Grandmother dreads the clock. The other roots make the mouse's eighth large.
   var world = World(things.usual, 1)
-  world.point(Hand { at: vec2(70, 30), is_pressed: true })
-  run(edit world, 20)
+  pour(edit world, vec2(70, 30), 20)
   water(edit world, :clock)
   strands = strands_to(world, :clock)
   expect strands.size >= 2
@@ -110,10 +108,7 @@ test "each bite pleases and disappoints just those whom its preview named" (
 ) {
   set_time_limit(4m)
   var world = World(Kind.all, seed)
-  for x in [-50, 50] {
-    world.point(Hand { at: vec2(F32(x), 28), is_pressed: true })
-    run(edit world, 2)
-  }
+  for x in [-50, 50] { pour(edit world, vec2(F32(x), 28), 2) }
 
   for pick in picks {
     all = world.plant.tug.roots.all

@@ -1,18 +1,13 @@
+import ./playing { bite, pour, run }
 import ./things { Kind }
 
 // The cottage has been watered, the roots have stopped growing, and the family is hauling.
-fn hauling(seed: Int) -> World {
+fn hauling_at_the_cellar(seed: Int) -> World {
   var world = World(things.usual, seed)
-  world.point(Hand { at: vec2(world.cottage_x, -25), is_pressed: true })
-  for _ in 0..60 { world.step() }
+  pour(edit world, vec2(world.cottage_x, -25), 1)
   world.choose(:mouse)
-  for _ in 0..900 { world.step() }
+  run(edit world, 15)
   world
-}
-
-fn bite(edit world: World, root: RootId) {
-  world.nibble(root, :reader)
-  while world.mouse.is_busy() { world.step() }
 }
 
 fn hand_over(edit world: World) {
@@ -27,7 +22,7 @@ fn hand_over(edit world: World) {
 }
 
 test "handed a tale that's all but finished, the storyteller lands the cellar" {
-  var world = hauling(1)
+  var world = hauling_at_the_cellar(1)
   while world.plant.tug.shortfall() > 3 { bite(edit world, careful_bite(world, most: 0.8)) }
   hand_over(edit world)
   expect world.harvest.any(id => world.plant.things[id].kind == :cellar)
@@ -38,7 +33,7 @@ test "however far the reader has got, the storyteller disappoints nobody who's p
   bites: List<u8>,
 ) {
   set_time_limit(4m)
-  var world = hauling(seed)
+  var world = hauling_at_the_cellar(seed)
   for size in bites {
     most = F32(size) / 256
     bite(edit world, world.strain.tautness.find_where(it => most / 2 < it <= most) else continue)

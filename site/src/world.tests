@@ -1,16 +1,6 @@
-import ./playing
+import ./playing { bite, click, first_of, pour, run, water }
 import ./plot
 import ./story
-
-fn run(edit world: World, seconds: Int) {
-  for _ in 0..seconds * 60 { world.step() }
-}
-
-fn pour(edit world: World, at: Vec2, seconds: Int) {
-  world.point(Hand { at, is_pressed: true })
-  run(edit world, seconds)
-  world.point(none)
-}
 
 test "the tale opens with a few roots, which spread to where it's watered" {
   var world = World([], 1)
@@ -35,7 +25,7 @@ test "water from the sky soaks deep, and the soil dries again" {
 }
 
 // The roots reach far to each side, and the family is hauling.
-fn hauling(buried: [Kind]) -> World {
+fn hauling_at_wide_roots(buried: [Kind]) -> World {
   var world = World(buried, 1)
   for x in [-80, -40, 50, 85] { pour(edit world, vec2(F32(x), 28), 2) }
   run(edit world, 10)
@@ -44,14 +34,8 @@ fn hauling(buried: [Kind]) -> World {
   world
 }
 
-fn click(edit world: World, at: Vec2) {
-  world.point(Hand { at })
-  world.point(Hand { at, is_pressed: true })
-  world.point(Hand { at })
-}
-
 test "pointing foretells a bite, and a click makes just that bite" {
-  var world = hauling([])
+  var world = hauling_at_wide_roots([])
   root = world.strain.tautness.find_last_where(it => it > 0.1) else panic("nothing is taut")
   at = world.strain.place_of(root, world.plant, world.land)
   world.point(Hand { at })
@@ -65,7 +49,7 @@ test "pointing foretells a bite, and a click makes just that bite" {
 }
 
 test "a click on bare soil bites nothing, and the mouse pours no water" {
-  var world = hauling([])
+  var world = hauling_at_wide_roots([])
   world.point(Hand { at: vec2(100, 55), is_pressed: true })
   run(edit world, 1)
   expect world.water.drops.is_empty()
@@ -80,19 +64,19 @@ fn bite_and_wait(edit world: World, root: RootId) {
 }
 
 test "the seven can haul for minutes, and nothing comes up" {
-  var world = hauling(Kind.all)
+  var world = hauling_at_wide_roots(Kind.all)
   run(edit world, 120)
   expect not world.is_won() and world.flight.age < 0 and world.harvest.is_empty()
 }
 
 test "a bite at the tail frees a bare turnip" {
-  var world = hauling(Kind.all)
+  var world = hauling_at_wide_roots(Kind.all)
   bite_and_wait(edit world, roots.tail)
   expect world.is_won() and world.flight.age > 0 and world.harvest.is_empty()
 }
 
 test "careful chewing lands the entire cellar" {
-  var world = hauling([:cellar])
+  var world = hauling_at_wide_roots([:cellar])
   for _ in 0..5 {
     if world.is_won() { break }
     on_the_right = List
@@ -108,7 +92,7 @@ test "careful chewing lands the entire cellar" {
 }
 
 test "nothing is still aimed at once the turnip is out" {
-  var world = hauling([])
+  var world = hauling_at_wide_roots([])
   loads = world.plant.tug.loads()
   is_enough = loads.map(load => world.plant.tug.shortfall() <= load)
   world.aim_at(loads.find(1))
@@ -159,7 +143,7 @@ test "growing roots wait for a bite, which does what was foretold, and then they
 }
 
 test "a second click calls off the first, even if it's on bare soil" {
-  var world = hauling([])
+  var world = hauling_at_wide_roots([])
   click_on(edit world, roots.tail)
   while world.mouse.gnawed_for == 0 { world.step() }
   click(edit world, vec2(100, 55))
@@ -221,7 +205,7 @@ fn outlook(world: World) -> (List<roots.Root>, Text, List<Bool>, Int, List<F32>)
 }
 
 test "each of three bites is taken back in turn, and leaves all as it was before that bite" {
-  var world = hauling(things.usual)
+  var world = hauling_at_wide_roots(things.usual)
   run(edit world, 15)
   var earlier = [outlook(world)].list()
   for _ in 0..3 {
@@ -231,10 +215,10 @@ test "each of three bites is taken back in turn, and leaves all as it was before
   }
 
   expect not world.is_won() and earlier[3].3 > earlier[2].3 > earlier[1].3 > 0
-  for bite in reverse 0..3 {
+  for count in reverse 0..3 {
     expect world.can_take_back()
     world.take_back()
-    expect outlook(world) == earlier[bite] and world.tool == :mouse
+    expect outlook(world) == earlier[count] and world.tool == :mouse
     expect world.strain.shivers_at.all(time => time < 0)
     run(edit world, 1)
   }
@@ -246,12 +230,12 @@ test "taking back the bite that let go of the cellar keeps every root that has g
   // The other roots make the mouse's eighth larger than the cellar's grip.
   var world = World(things.usual, 1)
   for x in [-15, 5, 20, 35, 50, 65] { pour(edit world, vec2(F32(x), -20), 4) }
-  playing.water(edit world, :cellar)
-  cellar = playing.first_of(world, :cellar)
+  water(edit world, :cellar)
+  cellar = first_of(world, :cellar)
   uncle = copy (world.hopes.first_where(it => it.relative == :uncle) else panic("he has no hope"))
   while world.plant.tug.roots.all.find_where(it => it.is_living and it.clasps == cellar)
       is some(root) {
-    playing.bite(edit world, root)
+    bite(edit world, root)
     expect not world.is_won()
   }
 
@@ -270,7 +254,7 @@ test "taking back the bite that let go of the cellar keeps every root that has g
 }
 
 test "taking a bite back calls the mouse off the next, and clears the preview" {
-  var world = hauling([])
+  var world = hauling_at_wide_roots([])
   bite_and_wait(edit world, world.plant.joints.size - 1)
   click_on(edit world, roots.tail)
   expect world.mouse.is_busy() and world.aim is not none
@@ -283,7 +267,7 @@ test "at any moment of the ending, taking back leaves the family hauling at the 
   var world = World(things.usual, 1)
   run(edit world, 10)
   (before, view) = (outlook(world), world.camera.view())
-  playing.bite(edit world, world.strain.tautness.find_last_where(it => it == 1) else roots.tail)
+  bite(edit world, world.strain.tautness.find_last_where(it => it == 1) else roots.tail)
   run(edit world, each(0, 1, 10))
   world.camera.follow(camera.Pinch { from: vec2(0.5, 0), to: vec2(0.5, 0), scale: 3 })
   expect world.is_won() and not world.harvest.is_empty() and world.tool == :can

@@ -1,8 +1,7 @@
 import ../camera { Camera }
-import ../playing { bite, run, water }
+import ../playing { bite, pour, water }
 import ../roots
 import ../things
-import ../world { Hand }
 
 // The sizes that the picture has at 390 by 780, with a mouse and with touch, and at 1280 by 768.
 const phone: Vec2 = vec2(390, 492)
@@ -35,10 +34,7 @@ test "a bubble is over 74 pixels wide on an upright phone, as it is on a desktop
 test "through a heave, no bubble covers a face or the soil, and each trail leads to its own head" {
   set_time_limit(2m)
   var world = World(things.usual, 1)
-  for x in [-70, 40, 85] {
-    world.point(Hand { at: vec2(F32(x), 25), is_pressed: true })
-    run(edit world, 4)
-  }
+  for x in [-70, 40, 85] { pour(edit world, vec2(F32(x), 25), 4) }
 
   world.choose(:mouse)
   for _ in 0..240 {

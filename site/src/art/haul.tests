@@ -1,3 +1,4 @@
+import ../playing { run }
 import ../things { Kind, usual }
 
 // On the first seed, the seedling holds the submarine, the chest and a stone.
@@ -12,7 +13,7 @@ fn after_losing_the_submarine() -> World {
     }
   }
 
-  for _ in 0..600 { world.step() }
+  run(edit world, 10)
   world
 }
 

@@ -1,10 +1,9 @@
-import ../playing { land_all, run, water }
-import ../world { Hand }
+import ../playing { hold_can, land_all, run, water }
 
 // The roots run under the apple tree, and the family is at the top of its first heave.
 fn heaving() -> World {
   var world = World([], 1)
-  world.point(Hand { at: vec2(70, 22), is_pressed: true })
+  hold_can(edit world, vec2(70, 22))
   while world.time < 13.8 { world.step() }
   world
 }

@@ -1,10 +1,12 @@
+import ../playing { bite, run }
 import ../things
 import ./paints { Edition, Paints }
 
-fn hauling(seed: Int) -> World {
+// Nothing has been watered, and the family is hauling.
+fn hauling_at_a_seedling(seed: Int) -> World {
   var world = World(things.usual, seed)
   world.choose(:mouse)
-  for _ in 0..180 { world.step() }
+  run(edit world, 3)
   world
 }
 
@@ -24,7 +26,7 @@ fn colors(world: World, paints: Paints) -> List<Rgb> {
 }
 
 test "in every set of colors, a hauled strand is white just where a bite frees the turnip" {
-  world = hauling(each(1, 2))
+  world = hauling_at_a_seedling(each(1, 2))
   frees = List.filled_by(world.plant.joints.size, id => world.plant.tug.after_bite(id).is_free())
   expect frees.has(true) and frees.has(false)
   for edition in Edition.all {
@@ -33,7 +35,7 @@ test "in every set of colors, a hauled strand is white just where a bite frees t
 }
 
 test "just the strands that the aimed bite would kill are blue, even if they were white" {
-  var world = hauling(1)
+  var world = hauling_at_a_seedling(1)
   least: F32 = each(0.2, 1)
   root = world.strain.tautness.find_last_where(it => it >= least) else panic("nothing is taut")
   world.aim_at(root)
@@ -49,7 +51,7 @@ fn is_plainly_not_white(color: Rgb) -> Bool {
 }
 
 test "at bedtime, a strand that's nearly enough can't be taken for white" {
-  world = hauling(1)
+  world = hauling_at_a_seedling(1)
   root = world.strain.tautness.find_where(it => 0.95 < it < 1) else panic("nothing is that taut")
   expect is_plainly_not_white(colors(world, Paints(:bedtime))[root])
 }
@@ -59,9 +61,8 @@ test "in every set of colors, no strand that falls short looks white, even as it
   steps_after_bite: u8,
 ) {
   set_time_limit(2m)
-  var world = hauling(seed)
-  world.nibble(world.plant.joints.size - 1, :reader)
-  while world.mouse.is_busy() { world.step() }
+  var world = hauling_at_a_seedling(seed)
+  bite(edit world, world.plant.joints.size - 1)
   for _ in 0..steps_after_bite { world.step() }
   strands = of(world)
   for edition in Edition.all {
