@@ -3,8 +3,8 @@ import test_tabs { BrowserTab, css, wait }
 import ./looking { color, colors_below, is_earth, is_near, is_white, look, ticked }
 import ./tabs {
   bare_ending, bite_at, caption, choose_seed, enter, is_unbitten, is_watching, one_rosette,
-  open_and_watch, open_book, open_panel, reload_to_panel, rosettes_shown, settled_tally, tally,
-  triumph_on_734,
+  open_and_watch, open_book, open_hauling, open_panel, reload_to_panel, rosettes_shown,
+  settled_tally, tally, triumph_on_734,
 }
 import ./things
 
@@ -25,6 +25,22 @@ test "the book waters itself until it's asked to stop" {
   tab.click("Just watch")
   wait(100ms)
   expect tab.attribute("Just watch", "aria-pressed") == "false"
+}
+
+test "the tools are disabled at the ending, and another turnip starts with the can" {
+  set_time_limit(10m)
+  tab = open_hauling()
+  expect tab.is_visible(css("progress"))
+  bite_at(tab, 0, 11)
+  expect caption(tab) == bare_ending and not tab.is_visible(css("progress"))
+  expect tab.is_disabled("Water") and tab.is_disabled("Heave and nibble")
+
+  tab.click("Plant another")
+  wait(100ms)
+  expect tab.is_enabled("Water") and tab.is_enabled("Heave and nibble")
+  expect tab.attribute("Water", "aria-pressed") == "true"
+  expect tab.attribute("Just watch", "aria-pressed") == "false"
+  expect not tab.is_visible(css("progress"))
 }
 
 test "taking back the bite that freed a bare turnip puts everything back as it was" {
@@ -164,4 +180,24 @@ test "a screen reader gets a pony as it was typed, and the field keeps it" {
   enter(tab, "And a parcel of", label)
   expect thoughts(tab)[6].starts_with("Baby wants {label} (")
   expect tab.value("And a parcel of") == label
+}
+
+test "the tally counts a lone treasure, and with nothing buried there are no hopes to count or hear" {
+  set_time_limit(10m)
+  tab = open_book()
+  has_piano = each(true, false)
+  tab.click("Bury and paint")
+  for kind in things.usual {
+    if kind != :piano or not has_piano { tab.click(kind.noun) }
+  }
+
+  tab.press("escape")
+  tab.click("Try again")
+  wait(10s)
+  if has_piano {
+    expect tally(tab) == "3,248 root hairs, holding 0 of 1 treasure, pleasing 0 of 1"
+    expect thoughts(tab).size == 1
+  } else {
+    expect tally(tab) == "3,248 root hairs" and thoughts(tab).is_empty()
+  }
 }

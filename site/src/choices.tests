@@ -2,7 +2,7 @@
 import shading
 import test_tabs { BrowserTab, css, open_tab, wait }
 import ./looking { color, is_near, look }
-import ./tabs { enter, is_watching, open_book, open_panel, reload_to_panel }
+import ./tabs { choose_seed, enter, is_watching, open_book, open_panel, reload_to_panel }
 
 with test_tabs
 
@@ -31,6 +31,17 @@ test "a reload keeps the colours, what's buried, the parcel's word and the seed"
   expect tab.value("And a parcel of") == "cake" and tab.value("Seed") == "42"
   expect is_watching(tab)
   expect tab.attribute("Water", "aria-pressed") == "true"
+}
+
+test "the seed after the highest is 0, and a reload keeps it" {
+  tab = open_tab("/")
+  choose_seed(tab, 4_294_967_295)
+  tab.click("Plant another")
+  wait(100ms)
+  tab.click("Bury and paint")
+  expect tab.value("Seed") == "0"
+  reload_to_panel(tab)
+  expect tab.value("Seed") == "0"
 }
 
 test "after a reload, the picture has the same things in the same places and colors" {

@@ -323,6 +323,20 @@ test "with any device, every line of a preview can be read without biting, from 
   }
 }
 
+test "Page Down scrolls the words from the picture, but not while the panel is open" {
+  set_time_limit(10m)
+  tab = open_for(:mouse, 320, 256)
+  for button in ["Try again", "Bury and paint"] { tab.click(button) }
+  wait(100ms)
+  scroll(tab, :keys, 1)
+  expect pixels_scrolled(tab) == 0
+
+  tab.press("escape")
+  tab.focus(canvas)
+  scroll(tab, :keys, 1)
+  expect pixels_scrolled(tab) > 0
+}
+
 // Looks at the middle of the picture's top edge.
 fn is_sky_overhead(tab: BrowserTab) -> Bool {
   look(tab)

@@ -4,11 +4,13 @@ import test_tabs { BrowserTab, becomes_true, css, wait }
 import ./looking { color, colors_below, is_blue, is_can_tipped, is_green, is_near, look }
 import ./tabs {
   bare_ending, canvas, caption, click, hairs, in_pixels, is_unbitten, is_watching, open_and_watch,
-  open_book, open_hauling, open_settled, point_at, settled_hairs, settled_tally, tally, tap,
-  tap_again, time_to_bite, touch,
+  open_book, open_for, open_hauling, open_settled, point_at, settled_hairs, settled_tally, tally,
+  tap, tap_again, time_to_bite, touch,
 }
 
 with test_tabs
+
+const no_preview = "So they called the mouse. Point at a bright strand, and click to nibble it."
 
 const tail_preview = "This bite will be enough! It would disappoint Grandfather and Brother. It lets go of the submarine, the treasure chest and a stone."
 
@@ -44,6 +46,41 @@ test "Space with no preview only aims, and the next Space bites" {
   tab.press("space")
   wait(time_to_bite)
   expect not is_unbitten(tab)
+}
+
+test "Space bites nothing if the focus leaves the picture before it's let go" {
+  set_time_limit(10m)
+  tab = open_settled()
+  tab.click("Heave and nibble")
+  tab.focus(canvas)
+  point_at(tab, 0, 11)
+  wait(100ms)
+  expect caption(tab) == tail_preview
+
+  tab.key_down("space")
+  tab.press("tab")
+  tab.key_up("space")
+  wait(4s)
+  expect caption(tab) == no_preview and is_unbitten(tab) and tab.is_disabled("Take it back")
+}
+
+test "a second tap that the browser cancels bites nothing, and the next one only aims" {
+  set_time_limit(10m)
+  tab = open_for(:finger, 864, 432 + 184)  // The buttons are taller on a touch screen.
+  tab.click("Try again")
+  tab.click("Heave and nibble")
+  wait(4s)
+  tap(tab, 0, 11)
+  expect caption(tab) == tail_preview and tab.is_visible(tap_again)
+
+  touch(tab, 0, 11)
+  tab.cancel_touch()
+  wait(4s)
+  expect is_unbitten(tab) and caption(tab) == no_preview and not tab.is_visible(tap_again)
+
+  tap(tab, 0, 11)
+  wait(time_to_bite)
+  expect is_unbitten(tab) and caption(tab) == tail_preview and tab.is_visible(tap_again)
 }
 
 // Pouring

@@ -1,6 +1,56 @@
 import shading { vec2 }
 import ./playing { bite, first_of, land_all, pour, run, water }
 import ./roots
+import ./storyteller { Storyteller }
+
+const planted = "Grandfather planted a turnip. Press anywhere to water, and the roots will come."
+const grew = "It grew and it grew, and took hold of everything that it met."
+const enormous = "It grew quite enormous. Perhaps it's time to heave, and to wake the mouse."
+
+test "while the family rests, the story of the watering follows the count of root hairs" {
+  var world = World(things.usual, 1), teller = Storyteller(1), told = List<Text>()
+  while world.tool == :can {
+    if world.family.effort < 0.1 {
+      (hairs, words) = (world.plant.joints.size * hairs_per_root, caption(world))
+      expect words
+        == if hairs <= 14_400 { planted } else if hairs <= 28_800 { grew } else { enormous }
+      if told.last() != words { told.push(words) }
+    }
+
+    teller.step(edit world)
+    world.step()
+  }
+
+  expect told == [planted, grew, enormous]
+
+  // A spurt of growth can skip the very counts at which it changes.
+  for (hairs, words) in [(14_400, planted), (14_408, grew), (28_800, grew), (28_808, enormous)] {
+    expect growing(false, hairs / hairs_per_root) == words
+  }
+}
+
+const called = "So they called the mouse. Point at a bright strand, and click to nibble it."
+const shivered = "The strain shivered into the other strands. A white one would be enough."
+const creaked = "Everything creaked. Just one more little bite..."
+
+test "with no preview, the story of the heave follows the progress bar" {
+  var world = World(things.usual, 1), told = List<Text>()
+  run(edit world, 4)
+  world.choose(:mouse)
+  while not world.is_won() {
+    (percent, words) = (percent_loosened(world.plant.tug), caption(world))
+    expect words == if percent == 0 { called } else if percent < 70 { shivered } else { creaked }
+    if told.last() != words { told.push(words) }
+
+    newest = world.plant.tug.roots.all.find_last_where(root => root.is_living)
+    bite(edit world, newest else panic("no root is living"))
+  }
+
+  expect told == [called, shivered, creaked]
+  for (percent, words) in [(1, shivered), (69, shivered), (70, creaked), (99, creaked)] {
+    expect hauling(percent) == words
+  }
+}
 
 test "a bare turnip pleases just the two who dreaded something" {
   var world = World(things.usual, 1)
