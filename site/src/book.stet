@@ -37,6 +37,7 @@ pub data Report {
   percent_loosened: Int = 0,
   tool: Tool = :can,
   is_won: Bool = false,
+  can_water: Bool = true,
   can_take_back: Bool = false,
   seed: u32 = 1,
   is_watching: Bool = false,
@@ -216,6 +217,7 @@ pub fn Book.report(self) -> Report {
     percent_loosened: story.percent_loosened(@world.plant.tug),
     tool: @world.tool,
     is_won: @world.is_won(),
+    can_water: @world.can_water(),
     can_take_back: @world.can_take_back(),
     seed: @seed,
     is_watching: @teller is not none,

@@ -5,7 +5,9 @@ import ./sheet { Sheet }
 
 // The roots have time to blaze before anything gives.
 const suspense_seconds = 0.55
-const height = 98.0
+
+// How far the turnip rises.
+pub const height = 98.0
 
 // `age` is the time since the turnip left the ground. `ruffle` is what the pointer does to the
 // beard.

@@ -8,7 +8,9 @@ import ./tug { Tug }
 
 pub const root_length = 1.1
 pub const hairs_per_root = 8
-pub const spurt_seconds = 1.0 / 12.0
+
+// A time before the tale began, so that whatever happened then is over by its first frame.
+pub const long_ago = -10.0
 
 // A root drinks water that's this near, and clasps a thing that's this near.
 const drinking_distance = 1.25
@@ -54,7 +56,7 @@ pub type Plant {
 pub fn Plant.new(take things: List<Thing>) -> Plant {
   claim identical(result.things, old things) and result.tug == Tug()
 
-  tip = Joint { at: plot.tail_tip, heading: vec2(0, 1), anchor: plot.tail_tip, born: -10 }
+  tip = Joint { at: plot.tail_tip, heading: vec2(0, 1), anchor: plot.tail_tip, born: long_ago }
   Plant { things, joints: [tip] }
 }
 

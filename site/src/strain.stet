@@ -1,12 +1,11 @@
 // What a pull does to each root.
 import shading { Vec2, saturate }
 import ./land { Land }
-import ./plant { Plant, root_length }
+import ./plant { Plant, long_ago, root_length }
 import ./roots { RootId, tail }
 import ./tug { Tug }
 
 const shiver_speed = 75.0
-const long_ago = -10.0
 
 // Each list has an item for each root. `girths` has the most load that it has ever carried, and
 // `shivers_at` the time when the latest bite's shiver reaches it.

@@ -24,11 +24,7 @@ task measure_preview {
 }
 
 // The watering is one passage, since its words change at every heave.
-live passage = if reader.report.tool == :can and not reader.report.is_won {
-  ""
-} else {
-  reader.report.caption
-}
+live passage = if reader.report.can_water { "" } else { reader.report.caption }
 
 // Each passage is read from its start.
 task rewind {

@@ -8,14 +8,17 @@ import ./flight { Flight }
 import ./hopes { Hope }
 import ./land { Land }
 import ./mouse { Mouse }
-import ./plant { Plant }
+import ./plant { Plant, long_ago }
 import ./roots { RootId, ThingId }
 import ./strain { Strain }
 import ./things { Kind, Thing }
 import ./water { Water }
 
 pub const step_seconds = 1.0 / 60.0
+
+// Each growing strand gains one root in a spurt, and the picture has it creep out for that long.
 const steps_per_spurt = 5
+pub const spurt_seconds = steps_per_spurt * step_seconds
 
 // Where the pointer is, in the world's units.
 pub data Hand { at: Vec2, is_pressed: Bool = false }
@@ -148,13 +151,15 @@ fn seedling(take buried: List<Thing>, edit dice: Dice) -> Plant {
       }
     }
 
-    sprouted.spurt(-10)
+    sprouted.spurt(long_ago)
   }
 
   sprouted
 }
 
 pub fn World.is_won(self) -> Bool { @plant.tug.is_free() }
+
+pub fn World.can_water(self) -> Bool { @tool == :can and not @is_won() }
 
 pub fn World.can_take_back(self) -> Bool { not @plant.tug.bites.is_empty() }
 
@@ -246,8 +251,6 @@ pub fn World.point(edit self, hand: Hand?) {
     @aim_at(aim.root_near(now.at, @plant, @strain, @land))
   }
 }
-
-fn World.can_water(self) -> Bool { @tool == :can and not @is_won() }
 
 // Pours one step's worth of water, if the can is in use.
 pub fn World.pour(edit self, at: Vec2) {

@@ -2,6 +2,7 @@
 import shading {
   Rgb, Rgba, Vec2, abs, exp, floor, fract, noise, sin, smoothstep, transparent, vec2,
 }
+import ../flight
 import ../land { Land }
 import ../plot
 import ./pits
@@ -32,7 +33,7 @@ pub fn sky(stage: Stage, at: Vec2) -> Rgb {
 
 // Rays wheel behind the turnip once it's aloft.
 fn glory(stage: Stage, at: Vec2) -> F32 {
-  out = at - vec2(0.01, -98)
+  out = at - vec2(0.01, -flight.height)
   rays = smoothstep(-0.12, 0.12, sin(out.y.atan2(out.x) * 16 + stage.time * 0.5))
   (rays * 0.2 + 0.12) * exp(out.length() / -42) * stage.airiness()
 }

@@ -38,9 +38,13 @@ pub fn place_of(world: World, id: ThingId) -> (Vec2, F32) {
   (in_soil + world.flight.carry(thing.at), thing.angle + world.flight.swing(thing.at))
 }
 
+// Where the tip of the turnip's tail is.
+pub fn turnip_at(world: World) -> Vec2 {
+  world.land.moved(plot.tail_tip) + world.flight.carry(plot.tail_tip)
+}
+
 pub fn bulb(world: World) -> List<Shape> {
-  age = world.flight.age
-  tail = world.land.moved(plot.tail_tip) + world.flight.carry(plot.tail_tip)
+  (age, tail) = (world.flight.age, turnip_at(world))
   fist = if age > 0 { none } else { relatives.fist(world) - tail }
   drawing = turnip.drawing(world.plant.bulb_radius(), world.time, fist, world.family.effort)
   placed(drawing, tail, angle: sin(age * 1.3) * smoothstep(0, 1, age) * 0.12)

@@ -1,8 +1,8 @@
 // The rosette that's pinned on a prize turnip, and the confetti that falls for it.
 import math { tau }
 import shading { direction, fract, random, sin, smoothstep, vec2 }
-import ../plot
 import ../world { World }
+import ./haul
 import ./paints { Paint }
 import ./shapes { Shape, block, line, oval, placed, ring }
 
@@ -30,9 +30,7 @@ pub fn drawing(world: World) -> List<Shape> {
   age = world.flight.age - 1.5
   if age <= 0 or not world.earns_rosette() { return [] }
 
-  pin = world.land.moved(plot.tail_tip)
-    + world.flight.carry(plot.tail_tip)
-    - vec2(world.plant.bulb_radius() + 2, 14)
+  pin = haul.turnip_at(world) - vec2(world.plant.bulb_radius() + 2, 14)
   scale = smoothstep(0, 0.5, age) * (1.4 + sin(age * 3) * 0.05) + 0.01
   confetti(age) + placed(rosette, pin, angle: sin(age * 1.7) * 0.12 + 0.1, scale: scale)
 }

@@ -3,9 +3,8 @@ import gpu
 import graphics { Blend, RenderPass }
 import shading { Rgb, Rgba, Vec2, clamp, direction, exp, saturate, sin, smoothstep, sqrt, vec2 }
 import ../flight { Flight }
-import ../plant { spurt_seconds }
 import ../roots { RootId }
-import ../world { World }
+import ../world { World, spurt_seconds }
 import ./stage { Stage, corner_of }
 
 // One end of a root, which lies at `slack` until it's pulled to `taut`.

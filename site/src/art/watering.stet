@@ -19,11 +19,7 @@ const can: List<Shape> = [
 
 pub fn can_in_hand(world: World) -> List<Shape> {
   hand = world.hand else return []
-  if world.tool == :can and not world.is_won() {
-    placed(can, hand.at, angle: world.can_tilt * -0.85)
-  } else {
-    []
-  }
+  if world.can_water() { placed(can, hand.at, angle: world.can_tilt * -0.85) } else { [] }
 }
 
 data Droplet { at: Vec2, tail: Vec2 = Vec2.zero() }
