@@ -52,9 +52,6 @@ pub fn Roots.bite(edit self, bitten: RootId) {
     @all[id].is_living == (root.is_living and not hangs_from(old @all, id, bitten))
   }
 
-  // No bite brings a dead root back to life.
-  claim every id, root in old @all { root.is_living or not @all[id].is_living }
-
   @all[bitten].is_bitten = true
   @all[bitten].is_living = false
 

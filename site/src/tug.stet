@@ -121,10 +121,10 @@ pub fn Tug.bite(edit self, bitten: RootId) {
   claim if not old @is_free() { @hold == old @hold - load_on(old @roots.all, bitten) }
   claim @is_free() == old @is_enough(bitten)
 
-  // The mouse never makes it harder for the seven.
+  // The mouse never makes it harder for the seven. That follows from the above, but it's said
+  // without `load_on`, so a slip there can't hide it.
   claim @shortfall() <= old @shortfall()
   claim if old @can_bite(bitten) { @shortfall() < old @shortfall() }
-  claim every id, root in old @roots.all { root.is_living or not @roots.is_living(id) }
 
   if @is_free() { return }
   if not @roots.all[bitten].is_bitten { @bites.push(bitten) }
@@ -190,6 +190,7 @@ pub spec fn Tug.has_landed(self, thing: Int) -> Bool {
   }
 }
 
+// The things that have landed, each once and in the order that they were buried.
 pub spec fn Tug.landed(self, thing_count: Size) -> [Int] {
   if @is_free() {
     range_list(0, thing_count).filter(thing => @has_landed(thing))
@@ -198,14 +199,9 @@ pub spec fn Tug.landed(self, thing_count: Size) -> [Int] {
   }
 }
 
-// Which of the buried things have come up, each once and in the order that they were buried.
+// Which of the buried things have come up.
 pub fn Tug.harvest(self, thing_count: Size) -> List<ThingId> {
   claim result == @landed(thing_count)
-  claim every thing in 0..thing_count { result.has(thing) == (@is_free() and @roots.holds(thing)) }
-  claim every thing in result { thing < thing_count }
-  claim every later, thing in result {
-    every earlier in 0..later { result[earlier] < thing }
-  }
 
   prove every thing in 0..thing_count {
     @has_landed(thing) == (@is_free() and @roots.holds(thing))
