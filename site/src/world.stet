@@ -197,8 +197,8 @@ pub fn World.choose(edit self, tool: Tool) {
   @tool = tool
 }
 
-// The mouse is sent as the hand lets go, and only to a root that it was previewing before it
-// pressed. She aims only when the hand moves, or else each heave would slide another root under it.
+// The hand moves, presses or lets go, or is taken away if it's none. The mouse is sent as it lets
+// go, and only to a root that it was previewing before it pressed.
 pub fn World.point(edit self, hand: Hand?) {
   spec was_pressed = old @hand?.is_pressed == true
   spec stays = hand is some(held) and held.at == old @hand?.at
@@ -225,31 +225,52 @@ pub fn World.point(edit self, hand: Hand?) {
   // A hand that stays where it is keeps its preview, through a press and a release.
   claim if stays and old @aim is not none { @aim == old @aim }
 
-  // The can pours at each step. A press that's over before the next one pours as it ends.
-  if hand?.is_pressed != true and @unwatered.take() is some(at) { @pour(at) }
+  if hand?.is_pressed != true { @pour_unwatered() }
 
   (before, primed) = (replace(edit @hand, hand), @primed.take())
   now = hand else return @aim_at(none)
   (was_down, is_still) = (before?.is_pressed == true, before?.at == now.at)
-  if now.is_pressed and not was_down and @can_water() { @unwatered = now.at }
-  if is_still and now.is_pressed {
-    @primed = if was_down { primed } else { @aim?.root }
-  }
-
-  if @tool == :mouse and was_down and not now.is_pressed {
-    if is_still and primed is some(root) and root == @aim?.root {
-      @nibble(root, :reader)
-    } else {
-      @mouse.call_off()
-    }
+  match (was_down, now.is_pressed) {
+    (false, false) => {}
+    (false, true) => @begin_press(now.at, is_still)
+    (true, true) => if is_still { @primed = primed }
+    (true, false) => @let_go(if is_still { primed } else { none })
   }
 
   if @is_won() {
     @flight.comb(now.at, now.at - (before?.at else now.at))
-  } else if @tool == :mouse and (not is_still or (now.is_pressed and @aim is none)) {
-    @mouse.call(@land.rest_of(now.at))
-    @aim_at(aim.root_near(now.at, @plant, @strain, @land))
+  } else if not is_still or (now.is_pressed and @aim is none) {
+    // Aiming afresh under a still hand would let each heave slide another root under it.
+    @aim_near(now.at)
   }
+}
+
+fn World.begin_press(edit self, at: Vec2, is_still: Bool) {
+  proved require @hand?.is_pressed == true
+
+  if @can_water() { @unwatered = at }
+  if is_still { @primed = @aim?.root }
+}
+
+fn World.let_go(edit self, primed: RootId?) {
+  if @tool != :mouse { return }
+  if primed is some(root) and root == @aim?.root {
+    @nibble(root, :reader)
+  } else {
+    @mouse.call_off()
+  }
+}
+
+// The mouse comes to the hand, and previews the nearest strand.
+fn World.aim_near(edit self, at: Vec2) {
+  if @tool != :mouse { return }
+  @mouse.call(@land.rest_of(at))
+  @aim_at(aim.root_near(at, @plant, @strain, @land))
+}
+
+// The can pours at each step. A press that's over before the next one pours as it ends.
+fn World.pour_unwatered(edit self) {
+  if @unwatered.take() is some(at) { @pour(at) }
 }
 
 // Pours one step's worth of water, if the can is in use.
