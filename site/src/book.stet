@@ -3,7 +3,7 @@ import shading { Vec2, vec2 }
 import ./camera { Pinch }
 import ./choices { Choices }
 import ./hopes
-import ./pointer { Pointer, Trail }
+import ./pointer { Pointer, Trail, Withdrawal }
 import ./story
 import ./storyteller { Storyteller }
 import ./things { Kind }
@@ -11,12 +11,11 @@ import ./world { Hand, Tool, World, step_seconds }
 
 part presses
 
-// `touch` is a finger that may yet be the first of a pinch. It's a press unless `pinch` follows.
+// The first three come from the pointer, and presses.stet explains them.
 pub type Order =
-  | point(Pointer?)
-  | touch(Vec2)
-  | pinch
-  | leave
+  | point(Pointer)
+  | hold_back(Vec2)
+  | withdraw(Withdrawal)
   | choose(Tool)
   | take_back
   | try_again
@@ -48,9 +47,10 @@ pub data Report {
   earns_rosette: Bool = false,
 }
 
-// `unspent` is time that has passed, but was too little for another step. `blankness` fades from 1
-// to 0 as a new page is turned. `size` is the picture's, in CSS pixels. `rosettes` has the seeds
-// that have won one, and `is_rosette_new` says that this very ending won its seed's.
+// `rosettes` has the seeds that have won one, and `is_rosette_new` says that this very ending won
+// its seed's. `trail` and `held_finger` belong to presses.stet. `size` is the picture's, in CSS
+// pixels. `blankness` fades from 1 to 0 as a new page is turned. `unspent` is time that has passed,
+// but was too little for another step.
 pub type Book {
   pub readonly world: World,
   seed: u32,
@@ -60,7 +60,7 @@ pub type Book {
   rosettes: Set<u32> = Set(),
   is_rosette_new: Bool = false,
   trail: Trail = Trail(),
-  touch: Touch? = none,
+  held_finger: HeldFinger? = none,
   size: Vec2 = vec2(864, 432),
   pub readonly blankness: F32 = 0,
   unspent: F64 = step_seconds / 4,
@@ -112,22 +112,16 @@ pub fn Book.obey(edit self, order: Order) {
   }
 
   // Until a finger is known to be a press, it can't pour, send the mouse or stop the storyteller.
-  claim if order is :touch(_) | :pinch {
+  claim if order is :hold_back(_) | :withdraw(:began_a_pinch) {
     identical(@teller, old @teller) and is_undisturbed(@world, old @world)
   }
 
-  if order is :point(_) | :leave | :choose(_) { @press_with_touch() }
   match order {
-    :point(some(now)) => @point(now)
-    :point(none) => @withdraw()
-    :touch(at) => @hold_back(at)
-    :pinch => {
-      @touch = none
-      @withdraw()
-    }
-    // A finger leaves the picture whenever it lifts, and its preview has to stay for the next tap.
-    :leave => if not @has_tapped_preview() { @withdraw() }
+    :point(now) => @follow(now)
+    :hold_back(at) => @hold_back(at)
+    :withdraw(cause) => @withdraw(cause)
     :choose(tool) => {
+      @confirm_held_finger()  // Its water is poured before the can is put down.
       @teller = none
       @world.choose(tool)
     }
@@ -182,7 +176,7 @@ pub fn Book.pass_time(edit self, seconds: F64, is_panel_open: Bool = false) {
   @blankness = max(@blankness - F32(seconds), 0)
   while @unspent >= step_seconds {
     if edit @teller is some(teller) { teller.step(edit @world) }
-    if edit @touch is some(touch) { touch.spots.push(touch.at) }
+    if edit @held_finger is some(finger) { finger.note_step() }
     @world.step()
     @unspent -= step_seconds
   }
@@ -222,7 +216,7 @@ pub fn Book.report(self) -> Report {
     seed: @seed,
     is_watching: @teller is not none,
     is_awaiting_tap: @has_tapped_preview() and not @world.mouse.is_busy(),
-    is_pointing: @teller is none and @world.aim is not none and @trail.last?.device != :finger,
+    is_pointing: @has_pointed_preview(),
     rosette_count: @rosettes.size,
     has_rosette: @rosettes.has(@seed),
     earns_rosette,

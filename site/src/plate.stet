@@ -1,16 +1,20 @@
 // The picture's canvas. One pointer waters or nibbles, and two fingers, a wheel or keys zoom.
+// presses.stet follows a press from here to its end.
 import browser
 import shading { Vec2, saturate, vec2 }
 import extra/gestures { Motion }
 import ./camera { Pinch }
-import ./pointer { Device, Pointer }
+import ./pointer { Device, Pointer, Withdrawal }
 import ./reader
 import ./words
 
 // Two fingers that land within this time of each other are a pinch. A slower one begins as a press.
 const pinch_limit = 200ms
 
+// All that are down, which is how a pinch is known.
 var pointers = gestures.Pointers()
+
+// The one that the book is told about. The keys steer it from wherever it was left.
 var pointer = Pointer { at: vec2(0.5, 0.75), is_pressed: false }
 
 pub view Plate() {
@@ -24,13 +28,10 @@ pub view Plate() {
     on.pointerup={lift(event)}
     on.pointercancel={
       @pointers.cancel(event)
-      withdraw()
+      withdraw(:interrupted)
     }
-    on.pointerleave={
-      @pointer.is_pressed = false
-      reader.ask(:leave)
-    }
-    on.blur={withdraw()}
+    on.pointerleave={withdraw(:left_the_picture)}
+    on.blur={withdraw(:interrupted)}
     on.wheel.prevent={
       if not words.scroll_by_wheel(event) { zoom(gestures.wheel(event, always_zooms: true), event) }
     }
@@ -47,9 +48,10 @@ pub view Plate() {
 fn point(at: Vec2, is_pressed: Bool, device: Device) {
   @pointer = Pointer { at, is_pressed, device }
   if not is_pressed { wait_for_pinch.stop() }
-  reader.ask(if wait_for_pinch.running { :touch(at) } else { :point(@pointer) })
+  reader.ask(if wait_for_pinch.running { :hold_back(at) } else { :point(@pointer) })
 }
 
+// A finger is held back for as long as this runs. If it's still down and alone then, it's a press.
 action wait_for_pinch() {
   restart if running
 
@@ -57,18 +59,14 @@ action wait_for_pinch() {
   if @pointer.is_pressed { reader.ask(:point(@pointer)) }
 }
 
-// Takes the pointer away without letting go of it, so that nothing is bitten.
-fn withdraw() {
+fn withdraw(cause: Withdrawal) {
   @pointer.is_pressed = false
-  reader.ask(:point(none))
+  reader.ask(:withdraw(cause))
 }
 
 fn press(event: PointerEvent) {
   @pointers.press(event)
-  if @pointers.count() > 1 {
-    @pointer.is_pressed = false
-    return reader.ask(:pinch)
-  }
+  if @pointers.count() > 1 { return withdraw(:began_a_pinch) }
 
   // The press that closes the panel does nothing else.
   if reader.take_closing_press() { return }

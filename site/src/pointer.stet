@@ -12,6 +12,17 @@ pub table Device | wobble: F32 | reach: F32 {
 // `at` runs from (0, 0) to (1, 1) across the picture.
 pub data Pointer { at: Vec2, is_pressed: Bool, device: Device = :mouse }
 
+// Why the pointer is taken away. That isn't letting go, so it never bites.
+// - `interrupted`: the browser has canceled a touch, or the picture has lost the focus or its GPU.
+// - `left_the_picture`: a finger does this whenever it lifts, and its preview has to stay for the
+//   next tap.
+// - `began_a_pinch`: a second finger has landed, so one that was held back was never a press.
+pub table Withdrawal | confirms_held_finger: Bool | keeps_tapped_preview: Bool {
+  interrupted        | true                       | false
+  left_the_picture   | true                       | true
+  began_a_pinch      | false                      | false
+}
+
 // `pressed_at` is where a press began, until it slides or is let go.
 pub type Trail { pub readonly last: Pointer? = none, pressed_at: Vec2? = none }
 

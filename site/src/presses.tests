@@ -6,7 +6,7 @@ import ./roots
 fn tap(edit book: Book, pixels: Vec2) {
   point(edit book, pixels, is_pressed: true, device: :finger)
   point(edit book, pixels, device: :finger)
-  book.obey(:leave)
+  book.obey(:withdraw(:left_the_picture))
 }
 
 // The reader has watched for 40 seconds, and now the family is hauling.
@@ -23,7 +23,7 @@ fn full_grown() -> Book {
 test "a press takes the tale over, and it can be handed back" {
   var book = Book()
   book.obey(:point(Pointer { at: vec2(0.5, 0.5), is_pressed: true }))
-  book.obey(:point(none))
+  book.obey(:withdraw(:interrupted))
   book.pass_time(100)
   expect book.world.plant.joints.size < 700 and book.report().tool == :can
 
@@ -90,13 +90,13 @@ test "only a finger's preview stays when the pointer leaves, and the roots grow 
   point(edit book, by_cellar, is_pressed: true, device: :finger)  // This takes over, and pours.
   book.pass_time(1)
   point(edit book, by_cellar, device: :finger)
-  book.obey(:leave)
+  book.obey(:withdraw(:left_the_picture))
   expect book.world.hand is none
 
   book.obey(:choose(:mouse))
   point(edit book, vec2(432, 280))
   expect book.world.aim is not none
-  book.obey(:leave)
+  book.obey(:withdraw(:left_the_picture))
   expect book.world.aim is none
 
   tap(edit book, vec2(432, 280))
@@ -161,7 +161,7 @@ test "a press bites just if it stays on the reader's own preview, and any other 
         point(edit book, at)
         was_finger = false
       }
-      :leave => book.obey(:leave)
+      :leave => book.obey(:withdraw(:left_the_picture))
       :watch => {
         book.obey(:watch(true))
         book.pass_time(1.6)  // By now the storyteller has sent the mouse.
@@ -251,7 +251,7 @@ test "until the pointer moves, a click sends the mouse to the root that was firs
 
 // Pouring
 
-type Parting = lift | leave | withdraw | choose_the_mouse
+type Parting = lift | leave | interrupt | choose_the_mouse
 type Milliseconds = u8 where it <= 20
 
 // A press is `held` for less than a step or a little more, and may slide, before it's over.
@@ -275,8 +275,8 @@ test "with the can, each press pours where it is, however short it is and howeve
     point(edit book, last, is_pressed: true, device: dribble.device)
     match dribble.parting {
       :lift => point(edit book, last, device: dribble.device)
-      :leave => book.obey(:leave)
-      :withdraw => book.obey(:point(none))
+      :leave => book.obey(:withdraw(:left_the_picture))
+      :interrupt => book.obey(:withdraw(:interrupted))
       :choose_the_mouse => book.obey(:choose(:mouse))
     }
 
@@ -295,15 +295,15 @@ test "a finger that's held back loses none of its water, all along its path" {
   book.obey(:watch(each(false, true)))
   path = [vec2(0.2, 0.6), vec2(0.5, 0.6), vec2(0.8, 0.6)]
   for at in path {
-    book.obey(:touch(at))
+    book.obey(:hold_back(at))
     book.pass_time(3 * step_seconds)
   }
 
   expect book.world.water.drops.is_empty()
   parting: Order = each(
     :point(Pointer { at: path[2], is_pressed: false, device: :finger }),
-    :point(none),
-    :leave,
+    :withdraw(:interrupted),
+    :withdraw(:left_the_picture),
     :choose(:mouse),
   )
   book.obey(parting)

@@ -16,7 +16,7 @@ fn random_order(edit dice: Dice) -> Order {
   }
 
   if dice.chance(0.03) { return :watch(true) }
-  if dice.chance(0.03) { return :point(none) }
+  if dice.chance(0.03) { return :withdraw(:interrupted) }
   if dice.chance(0.03) {
     return :zoom(Pinch { from: at, to: at, scale: dice.between(0.3, 1.5) })
   }
@@ -28,7 +28,7 @@ fn random_order(edit dice: Dice) -> Order {
 fn act_at_random(edit book: Book, edit dice: Dice) {
   order = random_order(edit dice)
   book.obey(order)
-  if order is :point(some(resting)) and not resting.is_pressed and dice.chance(0.5) {
+  if order is :point(resting) and not resting.is_pressed and dice.chance(0.5) {
     book.obey(:point(Pointer { ..resting, is_pressed: true }))
     book.obey(order)
   }

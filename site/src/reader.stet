@@ -76,7 +76,11 @@ fn keep(next: Choices) {
 // picture to aim at, the pointer is taken away.
 pub fn ask(order: Order) {
   @orders.push(
-    if @has_gpu == false and order is :point(_) | :touch(_) { :point(none) } else { order }
+    if @has_gpu == false and order is :point(_) | :hold_back(_) {
+      :withdraw(:interrupted)
+    } else {
+      order
+    }
   )
 }
 
