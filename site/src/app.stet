@@ -1,5 +1,6 @@
 // The page: a picture, with the story and a few buttons under it.
 import icons { Icon }
+import ./orders
 import ./plate { Plate }
 import ./reader
 import ./settings { Settings }
@@ -26,31 +27,31 @@ view Buttons() {
         <button
           aria-pressed={reader.report.tool == :can}
           disabled={reader.report.is_won}
-          on.click={reader.ask(:choose(:can))}
+          on.click={orders.ask(:choose(:can))}
         >
           <Icon name={icons.droplets}/>"Water"
         </button>
         <button
           aria-pressed={reader.report.tool == :mouse}
           disabled={reader.report.is_won}
-          on.click={reader.ask(:choose(:mouse))}
+          on.click={orders.ask(:choose(:mouse))}
         >
           <Icon name={icons.rat}/>"Heave and nibble"
         </button>
       </div>
-      <button disabled={not reader.report.can_take_back} on.click={reader.ask(:take_back)}>
+      <button disabled={not reader.report.can_take_back} on.click={orders.ask(:take_back)}>
         <Icon name={icons.undo_2}/>"Take it back"
       </button>
       <button
         aria-pressed={reader.report.is_watching}
-        on.click={reader.ask(:watch(not reader.report.is_watching))}
+        on.click={orders.ask(:watch(not reader.report.is_watching))}
       >
         <Icon name={icons.book_open}/>"Just watch"
       </button>
     </div>
     <div class="shelf">
-      <button on.click={reader.ask(:try_again)}><Icon name={icons.rotate_ccw}/>"Try again"</button>
-      <button class.primary={reader.report.is_won} on.click={reader.ask(:plant_another)}>
+      <button on.click={orders.ask(:try_again)}><Icon name={icons.rotate_ccw}/>"Try again"</button>
+      <button class.primary={reader.report.is_won} on.click={orders.ask(:plant_another)}>
         <Icon name={icons.sprout}/>"Plant another"
       </button>
       <Settings/>

@@ -4,8 +4,10 @@ import browser
 import shading { Vec2, saturate, vec2 }
 import extra/gestures { Motion }
 import ./camera { Pinch }
+import ./easel
+import ./orders
+import ./panel
 import ./pointer { Device, Pointer, Withdrawal }
-import ./reader
 import ./words
 
 // Two fingers that land within this time of each other are a pinch. A slower one begins as a press.
@@ -22,7 +24,7 @@ pub view Plate() {
     role="img"
     aria-label="Seven relatives pull at a turnip, whose roots spread through a cutaway of the countryside. The arrow keys move the can or the mouse, Space pours, aims or bites, plus and minus zoom, and Page Down and Page Up scroll the story."
     tabindex="0"
-    on.mount={reader.show_on(element)}
+    on.mount={easel.show_on(element)}
     on.pointerdown={if event.button == 0 { press(event) }}
     on.pointermove={move(event)}
     on.pointerup={lift(event)}
@@ -48,7 +50,7 @@ pub view Plate() {
 fn point(at: Vec2, is_pressed: Bool, device: Device) {
   @pointer = Pointer { at, is_pressed, device }
   if not is_pressed { wait_for_pinch.stop() }
-  reader.ask(if wait_for_pinch.running { :hold_back(at) } else { :point(@pointer) })
+  orders.ask(if wait_for_pinch.running { :hold_back(at) } else { :point(@pointer) })
 }
 
 // A finger is held back for as long as this runs. If it's still down and alone then, it's a press.
@@ -56,12 +58,12 @@ action wait_for_pinch() {
   restart if running
 
   await sleep(pinch_limit)
-  if @pointer.is_pressed { reader.ask(:point(@pointer)) }
+  if @pointer.is_pressed { orders.ask(:point(@pointer)) }
 }
 
 fn withdraw(cause: Withdrawal) {
   @pointer.is_pressed = false
-  reader.ask(:withdraw(cause))
+  orders.ask(:withdraw(cause))
 }
 
 fn press(event: PointerEvent) {
@@ -69,7 +71,7 @@ fn press(event: PointerEvent) {
   if @pointers.count() > 1 { return withdraw(:began_a_pinch) }
 
   // The press that closes the panel does nothing else.
-  if reader.take_closing_press() { return }
+  if panel.take_closing_press() { return }
   if event.touch { wait_for_pinch() }
   point(share(event.x, event.y, event), true, device_of(event))
 }
@@ -102,7 +104,7 @@ fn nudge(by: Vec2) {
 
 fn zoom(motion: Motion, event: PointerEvent) {
   to = share(motion.x, motion.y, event)
-  reader.ask(:zoom(Pinch {
+  orders.ask(:zoom(Pinch {
     from: to - share(motion.dx, motion.dy, event),
     to,
     scale: F32(motion.scale),
@@ -112,7 +114,7 @@ fn zoom(motion: Motion, event: PointerEvent) {
 // Like a wheel, the keys zoom about the pointer. The arrows steer it, so they don't pan.
 fn zoom_by_key(event: KeyEvent) {
   motion = gestures.key(event, 1, 1) else return
-  reader.ask(:zoom(Pinch { from: @pointer.at, to: @pointer.at, scale: F32(motion.scale) }))
+  orders.ask(:zoom(Pinch { from: @pointer.at, to: @pointer.at, scale: F32(motion.scale) }))
 }
 
 // Converts pixels to a share of the canvas's size.

@@ -1,8 +1,16 @@
 // Keeps rosettes in the browser. Each has a key of its own that's only ever set, so two tabs can't
 // undo each other's, even if they save at the same moment.
+import storage
+import ./orders
 
-pub const prefix = "rosette/"
+const prefix = "rosette/"
 const mark = "won"
+
+task recall_earlier_visits { recall() }
+
+live other_tabs = storage.watch(prefix, on.outside_change: recall())
+
+fn recall() { orders.ask(:recall(kept())) }
 
 fn key_of(seed: u32) -> Text { "{prefix}{seed}" }
 
@@ -10,7 +18,7 @@ fn key_of(seed: u32) -> Text { "{prefix}{seed}" }
 pub fn keep(seed: u32) { _ = Storage.set(:local, key_of(seed), mark) }
 
 // The seeds whose rosettes are kept, and aren't damaged.
-pub fn kept() -> List<u32> {
+fn kept() -> List<u32> {
   Storage.keys(:local).filter_map(key => {
     seed = try u32.of(try (try key.strip_prefix(prefix)).to_int())
     if Storage.get(:local, key_of(seed)) == mark { seed } else { none }

@@ -1,6 +1,6 @@
 // The rosettes that the browser keeps. Who wins one is tested in book.tests.
 import test_tabs { css, open_blank_tab, wait }
-import ./choices { choose_all_four, shown }
+import ./choosing { choose_all_four, shown }
 import ./tabs {
   caption, choose_seed, one_rosette, open_book, open_panel, play, reload_to_panel, rosettes_shown,
   triumph_on_734,

@@ -2,28 +2,47 @@
 import icons { Icon }
 import widgets/menus
 import ./art/paints { Edition }
+import ./choosing
+import ./panel
 import ./reader
 import ./things
 
 // What's in the two fields, which the reader may not have entered yet.
-var typed_label = reader.chosen.parcel_label
+var typed_label = choosing.chosen.parcel_label
 var typed_seed: u32? = none
 var is_seed_edited = false
 
 task follow_seed {
-  restart on reader.chosen.seed
+  restart on choosing.chosen.seed
 
-  @typed_seed = reader.chosen.seed
+  @typed_seed = choosing.chosen.seed
 }
 
 pub view Settings() {
   <menus.Popover popup_label="Bury and paint" popup_class="settings">
     view label() { <Icon name={icons.shovel}/>"Bury and paint" }
-    <Editions/>
-    <Hoard/>
-    <TypedFields/>
-    <small>"Another seed, or other things to bury, starts the tale again."</small>
+    <OpenPanel/>
   </menus.Popover>
+}
+
+view OpenPanel() {
+  // A Popover doesn't say when it opens or closes, but it draws this view only while it's open.
+  task follow_panel {
+    panel.note_opened()
+    on_exit(() => {
+      // A press outside the panel removes a field before it can report its change.
+      enter_fields()
+      panel.note_closed()
+    })
+
+    // `on_exit` would run at once if the task ended, so it waits to be stopped as the view goes.
+    await sleep(forever)
+  }
+
+  <Editions/>
+  <Hoard/>
+  <TypedFields/>
+  <small>"Another seed, or other things to bury, starts the tale again."</small>
 }
 
 view Editions() {
@@ -34,8 +53,8 @@ view Editions() {
         <input
           type="radio"
           name="edition"
-          checked={reader.chosen.edition == edition}
-          on.change={reader.paint_in(edition)}
+          checked={choosing.chosen.edition == edition}
+          on.change={choosing.paint_in(edition)}
         />
         {edition.title}
       </label>
@@ -50,8 +69,8 @@ view Hoard() {
       <label>
         <input
           type="checkbox"
-          checked={reader.chosen.ticked.has(kind)}
-          on.change={reader.tick(kind, checked)}
+          checked={choosing.chosen.ticked.has(kind)}
+          on.change={choosing.set_buried(kind, checked)}
         />
         {kind.noun}
       </label>
@@ -60,17 +79,6 @@ view Hoard() {
 }
 
 view TypedFields() {
-  task follow_panel {
-    reader.note_panel(is_open: true)
-    on_exit(() => {
-      // A press outside the panel removes a field before it can report its change.
-      enter_fields()
-      reader.note_panel(is_open: false)
-    })
-
-    loop { await sleep(24h) }
-  }
-
   <label>
     "And a parcel of"
     <input
@@ -78,7 +86,7 @@ view TypedFields() {
       placeholder="a word, or an emoji"
       value={edit @typed_label}
       on.change={enter_fields()}
-      on.keydown.escape={@typed_label = reader.chosen.parcel_label}
+      on.keydown.escape={@typed_label = choosing.chosen.parcel_label}
     />
   </label>
   <label>
@@ -88,20 +96,20 @@ view TypedFields() {
       value={edit @typed_seed}
       on.input={@is_seed_edited = true}
       on.change={enter_fields()}
-      on.keydown.escape={(@typed_seed, @is_seed_edited) = (reader.chosen.seed, false)}
+      on.keydown.escape={(@typed_seed, @is_seed_edited) = (choosing.chosen.seed, false)}
     />
   </label>
 }
 
 fn enter_fields() {
-  reader.wrap_parcel(@typed_label)
-  seed = @typed_seed else reader.chosen.seed
+  choosing.wrap_parcel(@typed_label)
+  seed = @typed_seed else choosing.chosen.seed
 
   // The storyteller is about to leave this seed, so entering it asks for it again.
   is_encore = @is_seed_edited
     and @typed_seed is not none
     and reader.report.is_watching
     and reader.report.is_won
-  if seed != reader.chosen.seed or is_encore { reader.reseed(seed) }
+  if seed != choosing.chosen.seed or is_encore { choosing.reseed(seed) }
   (@typed_seed, @is_seed_edited) = (seed, false)
 }

@@ -2,6 +2,8 @@
 // their preview, so they scroll the words from there.
 import browser
 import icons { Icon }
+import ./easel
+import ./panel
 import ./reader
 
 // This much of the words stays in view through each scroll, so that no line is skipped.
@@ -40,7 +42,7 @@ pub fn scroll_by_wheel(event: PointerEvent) -> Bool {
 }
 
 pub fn scroll_by_key(event: KeyEvent) {
-  if reader.is_panel_open or event.key is not "PageDown" | "PageUp" { return }
+  if panel.is_open or event.key is not "PageDown" | "PageUp" { return }
   event.prevent_default()
   _ = scroll(if event.key == "PageDown" { F64.max_value() } else { -F64.max_value() })
 }
@@ -64,7 +66,7 @@ pub view Prompt() {
 pub view Words() {
   <div class="words" on.mount={@frame = element}>
     <p class="caption" class.long={reader.report.caption.size > 110} on.mount={@caption = element}>
-      if reader.has_gpu == false { "This page needs WebGPU." } else { {reader.report.caption} }
+      if easel.has_gpu == false { "This page needs WebGPU." } else { {reader.report.caption} }
     </p>
     <div class="scores">
       <p class="tally">
