@@ -245,6 +245,22 @@ test "at any size there's room for the words and every button, and the picture n
   }
 }
 
+test "the words get the height that's meant for each kind of window" {
+  set_time_limit(10m)
+  device: Device = each(:finger, :mouse)
+  tab = open_for(device, 768, 1024)
+  for (width, height, with_mouse, with_finger) in [
+    (1101, 256, 101, 101), (1101, 699, 101, 101), (1101, 700, 101, 137),  // Beside the buttons.
+    (1100, 700, 105, 141), (761, 500, 105, 105), (760, 499, 105, 105),    // Over them.
+    (640, 320, 88, 88), (320, 256, 56, 56),                               // Short.
+    (760, 500, 140, 140), (390, 700, 175, 211), (390, 1000, 195, 231),    // Narrow.
+  ] {
+    tab.resize(width, height)
+    expect tab.bounding_box(words).height
+      == F64(if device == :mouse { with_mouse } else { with_finger })
+  }
+}
+
 const read_on = "Scroll or Page Down to read on."
 
 fn has_reached_the_end(tab: BrowserTab) -> Bool {

@@ -9,6 +9,10 @@ import ./reader
 // This much of the words stays in view through each scroll, so that no line is skipped.
 const overlap_pixels = 20.0
 
+// A caption of more bytes than this gets smaller lettering, since the words' height is fixed. The
+// story's set sentences are all shorter, but a preview or an ending can be three times as long.
+const long_caption_bytes = 110
+
 var frame: HTMLElement? = none
 var caption: HTMLElement? = none
 
@@ -65,7 +69,11 @@ pub view Prompt() {
 
 pub view Words() {
   <div class="words" on.mount={@frame = element}>
-    <p class="caption" class.long={reader.report.caption.size > 110} on.mount={@caption = element}>
+    <p
+      class="caption"
+      class.long={reader.report.caption.size > long_caption_bytes}
+      on.mount={@caption = element}
+    >
       if easel.has_gpu == false { "This page needs WebGPU." } else { {reader.report.caption} }
     </p>
     <div class="scores">
