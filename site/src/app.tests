@@ -2,15 +2,44 @@
 import test_tabs { BrowserTab, css, wait }
 import ./looking { color, colors_below, is_earth, is_near, is_white, look, ticked }
 import ./tabs {
-  bare_ending, bite_at, caption, choose_seed, enter, is_unbitten, is_watching, one_rosette,
-  open_and_watch, open_book, open_hauling, open_panel, reload_to_panel, rosettes_shown,
-  settled_tally, tally, triumph_on_734,
+  bare_ending, bite_at, caption, choose_seed, click, enter, is_unbitten, is_watching, no_preview,
+  one_rosette, open_and_watch, open_book, open_hauling, open_panel, point_at, reload_to_panel,
+  rosettes_shown, settled_tally, tail_preview, tally, tap, time_to_bite, triumph_on_734,
 }
 import ./things
 
 with test_tabs
 
 const take_it_back = "Take it back"
+
+test "the first game in README.md goes as it's shown, with a mouse or a finger" {
+  set_time_limit(10m)
+  is_finger = each(false, true)
+  tab = open_and_watch()
+  wait(5s)
+  tab.click("Try again")
+  wait(100ms)
+  expect caption(tab)
+    == "Grandfather planted a turnip. Press anywhere to water, and the roots will come."
+  wait(4s)
+  expect tally(tab) == settled_tally
+
+  tab.click("Heave and nibble")
+  wait(2s)
+  expect caption(tab) == no_preview
+
+  if is_finger { tap(tab, 0, 11) } else { point_at(tab, 0, 11) }
+  wait(1s)
+  expect caption(tab) == tail_preview
+
+  if is_finger { tap(tab, 0, 11) } else { click(tab) }
+  wait(time_to_bite)
+  expect caption(tab) == bare_ending
+
+  tab.click(take_it_back)
+  wait(100ms)
+  expect tally(tab) == settled_tally and is_unbitten(tab)
+}
 
 // The buttons
 

@@ -3,16 +3,12 @@
 import test_tabs { BrowserTab, becomes_true, css, wait }
 import ./looking { color, colors_below, is_blue, is_can_tipped, is_green, is_near, look }
 import ./tabs {
-  bare_ending, canvas, caption, click, hairs, in_pixels, is_unbitten, is_watching, open_and_watch,
-  open_book, open_for, open_hauling, open_settled, point_at, settled_hairs, settled_tally, tally,
-  tap, tap_again, time_to_bite, touch,
+  bare_ending, canvas, caption, click, hairs, in_pixels, is_unbitten, is_watching, no_preview,
+  open_and_watch, open_book, open_for, open_hauling, open_settled, point_at, settled_hairs,
+  settled_tally, tail_preview, tally, tap, tap_again, time_to_bite, touch,
 }
 
 with test_tabs
-
-const no_preview = "So they called the mouse. Point at a bright strand, and click to nibble it."
-
-const tail_preview = "This bite will be enough! It would disappoint Grandfather and Brother. It lets go of the submarine, the treasure chest and a stone."
 
 // Aiming and biting
 

@@ -13,6 +13,10 @@ pub const settled_tally = "4,416 root hairs, holding 2 of 14 treasures, pleasing
 
 pub const tap_again = "Tap again to bite."
 
+pub const no_preview = "So they called the mouse. Point at a bright strand, and click to nibble it."
+
+pub const tail_preview = "This bite will be enough! It would disappoint Grandfather and Brother. It lets go of the submarine, the treasure chest and a stone."
+
 pub const bare_ending = "And up came the turnip, with nothing at all! Grandmother and Baby got their hope, but Grandfather, Uncle, Aunt, Sister and Brother didn't."
 
 pub const one_rosette = "1 rosette, and this seed has one"
